@@ -1,0 +1,31 @@
+# A single line with a passing loop, and a bay at the east end.
+#
+#              Home>            MainEast>            Away>
+#   Far - West ---- J1 ---- Main ---- J2 ---- J3 ---- East - Beyond
+#        <Out        \  <MainWest    /         \    <Back
+#                     `---- Loop ---'           `---- Bay |
+#                   <LoopWest   LoopEast>     <BayWest   Buffer>
+
+delay 2m
+
+track Far West J1 Main J2 J3 East Beyond
+track J1 Loop J2
+track J3 Bay
+
+switch P1 in J1 toe West normal Main reverse Loop
+switch P2 in J2 toe J3 normal Main reverse Loop
+switch P3 in J3 toe J2 normal East reverse Bay
+
+# Eastbound
+signal Home from West to J1
+signal MainEast from Main to J2
+signal LoopEast from Loop to J2
+signal Away from East to Beyond
+signal Buffer ends Bay
+
+# Westbound
+signal Back from East to J3
+signal BayWest from Bay to J3
+signal MainWest from Main to J1
+signal LoopWest from Loop to J1
+signal Out from West to Far

@@ -1,0 +1,170 @@
+// A track plan: its sections, switches and signals, and the text that describes them.
+import time
+
+// A delay of zero would free a canceled route in front of a train that can't stop.
+pub type Delay = Duration where it > 0s
+
+// A train that comes from `toe` is steered to `normal` or `reverse`. All three are sections.
+pub data Switch { name: Text, toe: Text, normal: Text, reverse: Text }
+
+// A signal faces trains that go from one section to the next. At the end of a track, `to` is none.
+pub data Signal { from: Text, to: Text? }
+
+// The only way to get a Plan is `Plan.parse`, so all the names in one fit together.
+pub type Plan {
+  pub readonly delay: Delay,
+  pub readonly neighbors: Map<Text, List<Text>>,  // Every section is a key.
+  pub readonly switches: Map<Text, Switch>,       // The key is the section that the switch is in.
+  pub readonly signals: Map<Text, Signal>,
+  signal_names: Map<Signal, Text>,
+}
+
+// `line` is none for something that the whole plan lacks.
+pub data PlanError { line: Int?, message: Text }
+
+PlanError is Shown {
+  fn text(self) -> Text {
+    if @line is some(line) { "line {line}: {@message}" } else { @message }
+  }
+}
+
+// Returns the name of the signal that a train meets as it leaves `from` for `to`, if there's one.
+pub fn Plan.signal_between(self, from: Str, take to: Text?) -> Text? {
+  @signal_names.get(Signal { from, to })
+}
+
+// Splits a line of a plan or a script into words, and drops its comment.
+pub fn words_of(line: Str) -> List<Str> { line.cut('#').0.words().list() }
+
+// Reads a plan in the format that README.md describes.
+pub fn Plan.parse(text: Str) -> Plan fails PlanError {
+  lines = text.trim_prefix("\u{feff}").lines()
+  var draft = Draft {}
+
+  // The tracks are read first, so that the lines can come in any order.
+  for is_track_pass in [true, false] {
+    for index, line in lines {
+      words = words_of(line)
+      if words.is_empty() or (words[0] == "track") != is_track_pass { continue }
+      draft.add(words) catch e { fail PlanError { line: index + 1, message: e.message } }
+    }
+  }
+
+  draft.finish()
+}
+
+type Draft {
+  delay: Delay? = none,
+  neighbors: Map<Text, List<Text>> = Map(),
+  switches: Map<Text, Switch> = Map(),
+  switch_names: Set<Text> = Set(),
+  signals: Map<Text, Signal> = Map(),
+  signal_names: Map<Signal, Text> = Map(),
+}
+
+fn mistake(take message: Text) -> PlanError { PlanError { line: none, message } }
+
+fn Draft.add(edit self, words: [Str]) {
+  match words {
+    ["delay", length] => @set_delay(length)
+    ["track", _, ..] => @add_track(words[1..])
+    ["switch", name, "in", section, "toe", toe, "normal", normal, "reverse", reverse] => {
+      @add_switch(section, Switch { name, toe, normal, reverse })
+    }
+    ["signal", name, "from", from, "to", to] => @add_signal(name, Signal { from, to })
+    ["signal", name, "ends", from] => @add_signal(name, Signal { from, to: none })
+    else => fail mistake("expected {usage(words[0])}")
+  }
+}
+
+table usage(keyword: Str) -> Str {
+  "delay"  => "delay DURATION"
+  "track"  => "track SECTION SECTION ..."
+  "switch" => "switch NAME in SECTION toe SECTION normal SECTION reverse SECTION"
+  "signal" => "signal NAME from SECTION to SECTION, or signal NAME ends SECTION"
+  else     => "delay, track, switch or signal"
+}
+
+fn Draft.set_delay(edit self, length: Str) {
+  if @delay is not none { fail mistake("the delay is given twice") }
+  duration = time.parse_duration(length) else fail mistake("expected a delay such as 90s or 2m")
+  delay = Delay.of(duration) else fail mistake("the delay has to be more than zero")
+  @delay = delay
+}
+
+fn Draft.add_track(edit self, sections: [Str]) {
+  for section in sections { _ = @neighbors.get_or_insert(section, []) }
+  for at in 1..sections.size {
+    (left, right) = (sections[at - 1], sections[at])
+    if left == right { fail mistake("{left} can't join itself") }
+    @add_neighbor(left, right)
+    @add_neighbor(right, left)
+  }
+}
+
+fn Draft.add_neighbor(edit self, section: Str, neighbor: Str) {
+  edit neighbors = @neighbors[section]
+  if neighbors.has(neighbor) { fail mistake("{section} already joins {neighbor}") }
+  if neighbors.size == 3 {
+    fail mistake("{section} joins more than three sections: give each switch its own section")
+  }
+
+  neighbors.push(neighbor)
+}
+
+fn Draft.neighbors_of(self, section: Str) -> [Text] {
+  @neighbors.get(section) else fail mistake("no track has a section {section}")
+}
+
+fn Draft.check_joined(self, section: Str, neighbor: Str) {
+  if not @neighbors_of(section).has(neighbor) { fail mistake("{section} doesn't join {neighbor}") }
+}
+
+fn Draft.add_switch(edit self, section: Str, take switch: Switch) {
+  if @switch_names.has(switch.name) { fail mistake("there's already a switch {switch.name}") }
+  if @switches.has(section) { fail mistake("{section} already has a switch") }
+  @check_joined(section, switch.toe)
+  @check_joined(section, switch.normal)
+  @check_joined(section, switch.reverse)
+  if switch.toe == switch.normal
+      or switch.toe == switch.reverse
+      or switch.normal == switch.reverse {
+    fail mistake("toe, normal and reverse have to be three different sections")
+  }
+
+  @switch_names.add(switch.name)
+  @switches[section] = switch
+}
+
+fn Draft.add_signal(edit self, name: Str, take signal: Signal) {
+  if @signals.has(name) { fail mistake("there's already a signal {name}") }
+  if signal.to is some(to) {
+    @check_joined(signal.from, to)
+  } else if @neighbors_of(signal.from).size > 1 {
+    fail mistake("{signal.from} isn't the end of a track")
+  }
+
+  if @signal_names.get(signal) is some(other) {
+    fail mistake("signal {other} already stands there")
+  }
+
+  @signal_names[signal] = name
+  @signals[name] = signal
+}
+
+fn Draft.finish(take self) -> Plan {
+  for section, neighbors in @neighbors {
+    if neighbors.size == 3 and not @switches.has(section) {
+      fail mistake("{section} joins three sections, so it needs a switch")
+    }
+  }
+
+  delay = @delay else fail mistake("the plan needs a delay, such as: delay 2m")
+  Plan {
+    delay,
+    neighbors: @neighbors,
+    switches: @switches,
+    signals: @signals,
+    signal_names: @signal_names,
+  }
+}

@@ -1,0 +1,78 @@
+import ./samples { station, station_text }
+
+fn problem(text: Str) -> Text {
+  _ = Plan.parse(text) catch e { return "{e}" }
+  "accepted"
+}
+
+const fork = "delay 1s\ntrack A J B\ntrack J C\n"
+const switch_line = "switch P in J toe A normal B reverse C\n"
+
+test "reads the sample station" {
+  plan = station()
+  expect plan.delay == 2m
+  expect plan.neighbors.size == 10 and plan.neighbors["J1"] == ["West", "Main", "Loop"]
+  expect plan.switches["J2"] == Switch { name: "P2", toe: "J3", normal: "Main", reverse: "Loop" }
+  expect plan.signals["Buffer"] == Signal { from: "Bay", to: none }
+  expect plan.signal_between("West", "J1") == "Home"
+  expect plan.signal_between("J1", "West") is none
+}
+
+test "lines can come in any order, with comments, CR LF and a byte-order mark" {
+  plan = Plan.parse("\u{feff}signal S from A to B # west\r\n\r\n\ttrack A  B\r\ndelay 1m30s")
+  expect plan.delay == 90s and plan.signal_between("A", "B") == "S"
+}
+
+test "a malformed line is refused with its form" {
+  expect problem("\nbridge A") == "line 2: expected delay, track, switch or signal"
+  expect problem("track") == "line 1: expected track SECTION SECTION ..."
+  expect problem("delay") == "line 1: expected delay DURATION"
+  expect problem("switch P in J").starts_with("line 1: expected switch NAME in")
+  expect problem("signal S A B").starts_with("line 1: expected signal NAME from")
+}
+
+test "a plan has one delay, which is more than zero" {
+  expect problem("") == "the plan needs a delay, such as: delay 2m"
+  expect problem("delay soon") == "line 1: expected a delay such as 90s or 2m"
+  expect problem("delay {each("0s", "-1s")}") == "line 1: the delay has to be more than zero"
+  expect problem("delay 1s\ndelay 1s") == "line 2: the delay is given twice"
+}
+
+test "tracks have to fit together" {
+  expect problem("track A A") == "line 1: A can't join itself"
+  expect problem("track A B A") == "line 1: B already joins A"
+  expect problem(fork) == "J joins three sections, so it needs a switch"
+  expect problem(fork + "track D J")
+    == "line 4: J joins more than three sections: give each switch its own section"
+}
+
+test "a switch has to match its section's three neighbors" {
+  expect problem(fork + switch_line) == "accepted"
+  expect problem(fork + "switch P in K toe A normal B reverse C")
+    == "line 4: no track has a section K"
+  expect problem(fork + switch_line.replace(each(" A", " B", " C"), " D"))
+    == "line 4: J doesn't join D"
+  (repeated, dropped) = each((" A", " B"), (" A", " C"), (" B", " C"))
+  expect problem(fork + switch_line.replace(dropped, repeated))
+    == "line 4: toe, normal and reverse have to be three different sections"
+  expect problem(fork + switch_line + switch_line) == "line 5: there's already a switch P"
+  expect problem(fork + switch_line + switch_line.replace("P", "Q"))
+    == "line 5: J already has a switch"
+}
+
+test "a signal has to stand alone at a joint, or at the end of a track" {
+  line = "delay 1s\ntrack A B C\nsignal S from A to B\n"
+  expect problem(line + "signal T from B to A\nsignal U ends A") == "accepted"
+  expect problem(line + "signal S from B to C") == "line 4: there's already a signal S"
+  expect problem(line + "signal T from A to B") == "line 4: signal S already stands there"
+  expect problem(line + "signal T from A to C") == "line 4: A doesn't join C"
+  expect problem(line + "signal T ends B") == "line 4: B isn't the end of a track"
+  expect problem(line + "signal T ends D") == "line 4: no track has a section D"
+}
+
+test "a damaged plan is read or refused, with no panic" (position: u16, new_byte: u8?) {
+  var input = copy station_text.bytes
+  index = Int(position) % input.size
+  if new_byte is some(byte) { input[index] = byte } else { input.truncate(index) }
+  _ = problem(input.utf8_lossy())
+}
