@@ -1,0 +1,129 @@
+// Finds the route from one signal to the next, so that nobody has to write a table of routes.
+import ./plan { Plan }
+
+pub type Position = normal | reverse
+
+// How a switch has to lie.
+pub data Setting { switch: Text, position: Position }
+
+// One section of a route, and what the route needs of that section's switch, if it has one.
+pub data Step { section: Text, setting: Setting? = none }
+
+// A route is known by the signals at its two ends.
+pub data RouteName { entry: Text, exit: Text }
+
+RouteName is Shown {
+  fn text(self) -> Text { "{@entry}-{@exit}" }
+}
+
+pub type Route {
+  pub readonly name: RouteName,
+  pub readonly approach: Text,  // The section in front of the entry signal.
+  pub readonly steps: List<Step>,
+  // The section past the exit signal, with how its switch has to lie for a train to get there from
+  // this route. It's none at the end of a track.
+  pub readonly beyond: Step?,
+}
+  claim @steps.size > 0
+  claim are_distinct(@steps)
+
+pub type NoRoute = unknown_signal(Text) | not_next | doubles_back
+
+pub spec fn are_distinct(steps: [Step]) -> Bool {
+  every i in 0..steps.size {
+    every j in 0..i { steps[i].section != steps[j].section }
+  }
+}
+
+// Returns the way from the entry signal to the exit signal that passes no other signal facing the
+// train. Of several, it takes the one with the fewest sections, and then the one that goes normal
+// where they first part.
+pub fn Route.find(plan: Plan, name: RouteName) -> Route fails NoRoute {
+  claim if succeeds { result.name == name }
+
+  entry = plan.signals.get(name.entry) else fail :unknown_signal(name.entry)
+  exit = plan.signals.get(name.exit) else fail :unknown_signal(name.exit)
+  first = entry.to else fail :not_next
+  steps = shortest_path(plan, entry.from, first, name.exit) else fail :not_next
+
+  // Around a reversing loop, a route would need the same switch to lie both ways.
+  if has_repeat(steps) { fail :doubles_back }
+  beyond = exit.to.map(section => step_into(plan, exit.from, section))
+  Route { name, approach: entry.from, steps, beyond }
+}
+
+fn has_repeat(steps: [Step]) -> Bool {
+  claim result or are_distinct(steps)
+
+  var seen = Set<Text>()
+  for at, step in steps {
+    invariant every i in 0..at { seen.has(steps[i].section) }
+    invariant are_distinct(steps[..at])
+
+    if seen.has(step.section) { return true }
+    seen.add(step.section)
+  }
+
+  false
+}
+
+// One way through a section. `to` is none at the end of a track.
+data Way { step: Step, to: Text? }
+
+// Returns the ways on for a train that enters `section` from `from`, with the normal one first.
+fn ways_through(plan: Plan, from: Str, section: Str) -> List<Way> {
+  switch = plan.switches.get(section) else {
+    other = plan.neighbors[section].first_where(neighbor => neighbor != from)
+    return [Way { step: Step { section }, to: other }]
+  }
+
+  normal = Step { section, setting: Setting { switch: switch.name, position: :normal } }
+  reverse = Step { section, setting: Setting { switch: switch.name, position: :reverse } }
+  if from == switch.toe {
+    [Way { step: normal, to: switch.normal }, Way { step: reverse, to: switch.reverse }]
+  } else {
+    [Way { step: if from == switch.normal { normal } else { reverse }, to: switch.toe }]
+  }
+}
+
+// A train can enter a switch at its toe whichever way it lies, so that needs no setting.
+fn step_into(plan: Plan, from: Str, section: Str) -> Step {
+  if ways_through(plan, from, section) is [only] { only.step } else { Step { section } }
+}
+
+// The search entered `section` from `from`. `before` is the visit before that, and the step taken.
+type Visit { from: Text, section: Text, before: (Size, Step)? }
+
+// Searches breadth first, so a plan with very many paths takes no longer than it takes to read.
+fn shortest_path(plan: Plan, approach: Str, first: Str, exit: Str) -> List<Step>? {
+  claim if result is some(steps) { steps.size > 0 }
+
+  var visits: List<Visit> = [Visit { from: approach, section: first, before: none }]
+  var crossed = Set<(Text, Text)>(), at: Size = 0
+  while at < visits.size {
+    for way in ways_through(plan, visits[at].from, visits[at].section) {
+      section = way.step.section
+      if plan.signal_between(section, way.to) is some(signal) {
+        if signal == exit { return steps_before(visits, at) + [way.step] }
+      } else if way.to is some(next) and not crossed.has((section, next)) {
+        crossed.add((section, next))
+        visits.push(Visit { from: section, section: next, before: (at, way.step) })
+      }
+    }
+
+    at += 1
+  }
+
+  none
+}
+
+fn steps_before(visits: [Visit], last: Size) -> List<Step> {
+  var steps = List<Step>(), at = last
+  while visits[at].before is some((earlier, step)) {
+    steps.push(step)
+    at = earlier
+  }
+
+  steps.reverse()
+  steps
+}
