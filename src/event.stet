@@ -1,0 +1,24 @@
+// What the interlocking reports: the things that a command caused, or why it was refused.
+import ./route { RouteName, Setting }
+
+pub data Event { route: RouteName, change: Change }
+
+pub type Change =
+  | reserved(sections: List<Text>)
+  | switch_moved(Setting)
+  | switch_locked(Setting)
+  | signal_green
+  | signal_stop
+  | fault(Fault)
+
+// A detection that doesn't fit a train running along the route.
+pub type Fault =
+  | occupied_early(section: Text)  // No train had reached the section before this one.
+
+pub type Refusal =
+  | unknown_signal(Text)
+  | unknown_section(Text)
+  | not_next  // The exit signal isn't a next signal after the entry signal.
+  | doubles_back
+  | held(section: Text, by: RouteName)
+  | occupied(section: Text)

@@ -1,0 +1,165 @@
+// The interlocking: it takes commands and detector changes, and returns what each one caused.
+import ./event { Event, Refusal }
+import ./lock { Detection, Lock }
+import ./plan { Plan }
+import ./route { Position, Route, RouteName, Step }
+
+pub type Interlocking {
+  pub readonly plan: Plan,
+  pub readonly locks: List<Lock> = [],  // The routes that hold anything, oldest first.
+  pub readonly occupied: Set<Text> = Set(),
+  reversed: Set<Text> = Set(),  // The sections whose switches lie reverse.
+}
+  // Two routes never hold the same section.
+  claim every i, a in @locks {
+    every j, b in @locks { i == j or are_apart(a, b) }
+  }
+
+  // Every switch that a route holds lies the way that the route needs.
+  claim every lock in @locks { is_lined_up(lock, @reversed) }
+
+  // A signal is green only while its route is empty.
+  claim every lock in @locks { matches_detectors(lock, @occupied) }
+
+  // A switch never moves while a route holds it or a train is on it.
+  claim every method {
+    every section: Text {
+      if old @occupied.has(section) or (old self).is_held(section) {
+        @position_in(section) == (old self).position_in(section)
+      }
+    }
+  }
+
+spec fn are_apart(a: Lock, b: Lock) -> Bool {
+  every step in a.route.steps { not b.holds(step.section) }
+}
+
+spec fn is_lined_up(lock: Lock, reversed: Set<Text>) -> Bool {
+  every step in lock.route.steps { lies_right(step, reversed) }
+}
+
+spec fn lies_right(step: Step, reversed: Set<Text>) -> Bool {
+  if step.setting is some(setting) {
+    reversed.has(step.section) == (setting.position == :reverse)
+  } else {
+    true
+  }
+}
+
+spec fn matches_detectors(lock: Lock, occupied: Set<Text>) -> Bool {
+  match lock.phase {
+    :green => every step in lock.route.steps { not occupied.has(step.section) }
+    :faulty => true
+  }
+}
+
+// At the start every section is empty, every switch lies normal and every signal is at stop.
+pub fn Interlocking.new(take plan: Plan) -> Interlocking { Interlocking { plan } }
+
+pub fn Interlocking.is_green(self, signal: Str) -> Bool {
+  @locks.any(lock => lock.phase is :green and lock.route.name.entry == signal)
+}
+
+pub fn Interlocking.is_held(self, section: Str) -> Bool { @locks.any(lock => lock.holds(section)) }
+
+pub fn Interlocking.holder(self, section: Str) -> RouteName? {
+  @locks.first_where(lock => lock.holds(section))?.route.name
+}
+
+// Returns how the switch in this section lies. A section without one counts as normal.
+pub fn Interlocking.position_in(self, section: Str) -> Position {
+  if @reversed.has(section) { :reverse } else { :normal }
+}
+
+// Reserves the route's sections, moves and locks its switches, and turns its signal green.
+pub fn Interlocking.request(edit self, name: RouteName) -> List<Event> fails Refusal {
+  claim if fails { identical(self, old self) }
+  claim if succeeds { @is_green(name.entry) }
+
+  // A route is set exactly when all of its sections are free and empty.
+  claim if Route.find(old @plan, name) returns route { succeeds == (old self).is_available(route) }
+
+  // The routes that were already set stay as they were.
+  claim (old @locks).is_prefix_of(@locks)
+
+  route = find_route(@plan, name)
+  for at, step in route.steps {
+    invariant every i in 0..at { @is_free(route.steps[i].section) }
+
+    if @holder(step.section) is some(other) { fail :held(step.section, other) }
+    if @occupied.has(step.section) { fail :occupied(step.section) }
+  }
+
+  var events: List<Event> = [
+    Event { route: name, change: :reserved(route.steps.map(step => step.section)) },
+  ]
+  line_up(route, edit @reversed, edit events)
+  @locks.push(Lock.new(route))
+  events.push(Event { route: name, change: :signal_green })
+  events
+}
+
+spec fn Interlocking.is_free(self, section: Text) -> Bool {
+  not @occupied.has(section) and not @is_held(section)
+}
+
+spec fn Interlocking.is_available(self, route: Route) -> Bool {
+  every step in route.steps { @is_free(step.section) }
+}
+
+fn find_route(plan: Plan, name: RouteName) -> Route fails Refusal {
+  Route.find(plan, name) catch e {
+    match e {
+      :unknown_signal(signal) => fail :unknown_signal(signal)
+      :not_next => fail :not_next
+      :doubles_back => fail :doubles_back
+    }
+  }
+}
+
+// This is the only place where a switch moves.
+fn line_up(route: Route, edit reversed: Set<Text>, edit events: List<Event>) {
+  claim every step in route.steps { lies_right(step, reversed) }
+  claim every section: Text {
+    reversed.has(section) == (old reversed).has(section)
+      or any step in route.steps { step.section == section }
+  }
+
+  for at, step in route.steps {
+    invariant every i in 0..at { lies_right(route.steps[i], reversed) }
+    invariant every section: Text {
+      reversed.has(section) == (old reversed).has(section)
+        or any i in 0..at { route.steps[i].section == section }
+    }
+
+    setting = step.setting else continue
+    needs_reverse = setting.position == :reverse
+    if reversed.has(step.section) != needs_reverse {
+      set_member(edit reversed, step.section, needs_reverse)
+      events.push(Event { route: route.name, change: :switch_moved(setting) })
+    }
+
+    events.push(Event { route: route.name, change: :switch_locked(setting) })
+  }
+}
+
+// Takes a detector's report. One that repeats what's already known has no effect.
+pub fn Interlocking.detect(edit self, section: Str, is_occupied: Bool) -> List<Event>
+    fails Refusal {
+  claim fails == not old @plan.neighbors.has(section)
+  claim if fails { identical(self, old self) }
+  claim if succeeds { @occupied.has(section) == is_occupied }
+
+  if not @plan.neighbors.has(section) { fail :unknown_section(section) }
+  var events = List<Event>()
+  if @occupied.has(section) == is_occupied { return events }
+
+  detection = Detection { section, is_occupied }
+  set_member(edit @occupied, section, is_occupied)
+  for edit lock in @locks { lock.detect(detection, edit events) }
+  events
+}
+
+fn set_member(edit sections: Set<Text>, section: Str, is_member: Bool) {
+  if is_member { sections.add(section) } else { _ = sections.swap_remove(section) }
+}
