@@ -1,5 +1,5 @@
 // What the interlocking reports: the things that a command caused, or why it was refused.
-import ./route { RouteName, Setting }
+import ./route { RouteName, Setting, Step }
 
 pub data Event { route: RouteName, change: Change }
 
@@ -9,11 +9,17 @@ pub type Change =
   | switch_locked(Setting)
   | signal_green
   | signal_stop
+  | entered(section: Text)
+  | freed(Step)
+  | released  // The route holds nothing any more.
   | fault(Fault)
 
 // A detection that doesn't fit a train running along the route.
 pub type Fault =
   | occupied_early(section: Text)  // No train had reached the section before this one.
+  | emptied_early(section: Text)   // The train hadn't reached the next section.
+  | emptied_ahead(section: Text)   // The train is still in the section before this one.
+  | occupied_again(section: Text)  // The train had just left this section.
 
 pub type Refusal =
   | unknown_signal(Text)

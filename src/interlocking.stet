@@ -1,6 +1,6 @@
 // The interlocking: it takes commands and detector changes, and returns what each one caused.
 import ./event { Event, Refusal }
-import ./lock { Detection, Lock }
+import ./lock { Detection, Lock, may_free }
 import ./plan { Plan }
 import ./route { Position, Route, RouteName, Step }
 
@@ -18,8 +18,9 @@ pub type Interlocking {
   // Every switch that a route holds lies the way that the route needs.
   claim every lock in @locks { is_lined_up(lock, @reversed) }
 
-  // A signal is green only while its route is empty.
-  claim every lock in @locks { matches_detectors(lock, @occupied) }
+  // A signal is green only while its route is empty, and a route that's following a train has the
+  // same idea of where it is as the detectors do.
+  claim every lock in @locks { lock.matches(@occupied) }
 
   // A switch never moves while a route holds it or a train is on it.
   claim every method {
@@ -31,11 +32,11 @@ pub type Interlocking {
   }
 
 spec fn are_apart(a: Lock, b: Lock) -> Bool {
-  every step in a.route.steps { not b.holds(step.section) }
+  every i in a.freed..a.route.steps.size { not b.holds(a.route.steps[i].section) }
 }
 
 spec fn is_lined_up(lock: Lock, reversed: Set<Text>) -> Bool {
-  every step in lock.route.steps { lies_right(step, reversed) }
+  every i in lock.freed..lock.route.steps.size { lies_right(lock.route.steps[i], reversed) }
 }
 
 spec fn lies_right(step: Step, reversed: Set<Text>) -> Bool {
@@ -43,13 +44,6 @@ spec fn lies_right(step: Step, reversed: Set<Text>) -> Bool {
     reversed.has(step.section) == (setting.position == :reverse)
   } else {
     true
-  }
-}
-
-spec fn matches_detectors(lock: Lock, occupied: Set<Text>) -> Bool {
-  match lock.phase {
-    :green => every step in lock.route.steps { not occupied.has(step.section) }
-    :faulty => true
   }
 }
 
@@ -150,13 +144,30 @@ pub fn Interlocking.detect(edit self, section: Str, is_occupied: Bool) -> List<E
   claim if fails { identical(self, old self) }
   claim if succeeds { @occupied.has(section) == is_occupied }
 
+  // A detection frees no section but its own, and that only behind a train.
+  claim every lock in old @locks {
+    every i in lock.freed..lock.route.steps.size {
+      @is_held(lock.route.steps[i].section)
+        or (may_free(lock, i, old @occupied)
+          and lock.route.steps[i].section == section
+          and not is_occupied)
+    }
+  }
+
   if not @plan.neighbors.has(section) { fail :unknown_section(section) }
   var events = List<Event>()
   if @occupied.has(section) == is_occupied { return events }
 
-  detection = Detection { section, is_occupied }
+  detection = Detection {
+    section,
+    is_occupied,
+    position: @position_in(section),
+    is_held: @is_held(section),
+  }
+
   set_member(edit @occupied, section, is_occupied)
   for edit lock in @locks { lock.detect(detection, edit events) }
+  @locks.retain(lock => lock.phase is not :released)
   events
 }
 
