@@ -9,6 +9,9 @@ pub type Change =
   | switch_locked(Setting)
   | signal_green
   | signal_stop
+  | approach_locked(section: Text)  // From now on, canceling the route takes the delay.
+  | held_for_approach(section: Text, delay: Duration)
+  | delay_ended
   | entered(section: Text)
   | freed(Step)
   | released  // The route holds nothing any more.
@@ -28,3 +31,7 @@ pub type Refusal =
   | doubles_back
   | held(section: Text, by: RouteName)
   | occupied(section: Text)
+  | not_set
+  | already_ending(left: Duration)  // The route's delay is running.
+  | train_in_route
+  | faulty

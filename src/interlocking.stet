@@ -1,6 +1,6 @@
 // The interlocking: it takes commands and detector changes, and returns what each one caused.
 import ./event { Event, Refusal }
-import ./lock { Detection, Lock, may_free }
+import ./lock { Detection, Elapsed, Lock, may_free }
 import ./plan { Plan }
 import ./route { Position, Route, RouteName, Step }
 
@@ -10,6 +10,8 @@ pub type Interlocking {
   pub readonly occupied: Set<Text> = Set(),
   reversed: Set<Text> = Set(),  // The sections whose switches lie reverse.
 }
+  claim every lock in @locks { lock.phase is not :released }
+
   // Two routes never hold the same section.
   claim every i, a in @locks {
     every j, b in @locks { i == j or are_apart(a, b) }
@@ -21,6 +23,16 @@ pub type Interlocking {
   // A signal is green only while its route is empty, and a route that's following a train has the
   // same idea of where it is as the detectors do.
   claim every lock in @locks { lock.matches(@occupied) }
+
+  // A green route knows of a train that's in front of its signal.
+  claim every lock in @locks {
+    if lock.is_green() and @occupied.has(lock.route.approach) { lock.phase == :green(true) }
+  }
+
+  // Only a request turns a signal green.
+  claim every method except [request] {
+    every signal: Text { not @is_green(signal) or (old self).is_green(signal) }
+  }
 
   // A switch never moves while a route holds it or a train is on it.
   claim every method {
@@ -51,7 +63,7 @@ spec fn lies_right(step: Step, reversed: Set<Text>) -> Bool {
 pub fn Interlocking.new(take plan: Plan) -> Interlocking { Interlocking { plan } }
 
 pub fn Interlocking.is_green(self, signal: Str) -> Bool {
-  @locks.any(lock => lock.phase is :green and lock.route.name.entry == signal)
+  @locks.any(lock => lock.is_green() and lock.route.name.entry == signal)
 }
 
 pub fn Interlocking.is_held(self, section: Str) -> Bool { @locks.any(lock => lock.holds(section)) }
@@ -88,8 +100,13 @@ pub fn Interlocking.request(edit self, name: RouteName) -> List<Event> fails Ref
     Event { route: name, change: :reserved(route.steps.map(step => step.section)) },
   ]
   line_up(route, edit @reversed, edit events)
-  @locks.push(Lock.new(route))
+  is_approached = @occupied.has(route.approach)
   events.push(Event { route: name, change: :signal_green })
+  if is_approached {
+    events.push(Event { route: name, change: :approach_locked(route.approach) })
+  }
+
+  @locks.push(Lock.new(route, is_approached))
   events
 }
 
@@ -169,6 +186,55 @@ pub fn Interlocking.detect(edit self, section: Str, is_occupied: Bool) -> List<E
   for edit lock in @locks { lock.detect(detection, edit events) }
   @locks.retain(lock => lock.phase is not :released)
   events
+}
+
+// Puts the route's signal to stop. The route is released at once, or after the plan's delay if a
+// train has approached.
+pub fn Interlocking.cancel(edit self, name: RouteName) -> List<Event> fails Refusal {
+  claim if fails { identical(self, old self) }
+
+  // It touches only a green route of that name, and holds all of it if a train has approached.
+  claim every lock in old @locks {
+    @locks.has(lock)
+      or (lock.route.name == name and lock.phase == :green(false))
+      or (lock.route.name == name and lock.phase == :green(true) and any after in @locks {
+        after.route == lock.route and after.phase == :canceled(@plan.delay)
+      })
+  }
+
+  at = @find_lock(name)
+  var events = List<Event>()
+  @locks[at].cancel(@plan.delay, edit events)
+  @locks.retain(lock => lock.phase is not :released)
+  events
+}
+
+// Lets time pass. The interlocking has no clock of its own.
+pub fn Interlocking.wait(edit self, elapsed: Elapsed) -> List<Event> {
+  // A route is left as it was unless its delay is running, and is held until all of that has
+  // passed.
+  claim every lock in old @locks {
+    match lock.time_left() {
+      none => @locks.has(lock)
+      some(left) => left <= elapsed or any after in @locks {
+        after.route == lock.route
+          and after.freed == lock.freed
+          and after.time_left() == left - elapsed
+      }
+    }
+  }
+
+  var events = List<Event>()
+  for edit lock in @locks { lock.wait(elapsed, edit events) }
+  @locks.retain(lock => lock.phase is not :released)
+  events
+}
+
+// A route holds its last section to the end, so no two routes that are set have the same name.
+fn Interlocking.find_lock(self, name: RouteName) -> Size fails Refusal {
+  if not @plan.signals.has(name.entry) { fail :unknown_signal(name.entry) }
+  if not @plan.signals.has(name.exit) { fail :unknown_signal(name.exit) }
+  @locks.find_where(lock => lock.route.name == name) else fail :not_set
 }
 
 fn set_member(edit sections: Set<Text>, section: Str, is_member: Bool) {

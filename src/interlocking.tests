@@ -134,3 +134,72 @@ test "a train that passes on the other leg isn't taken for the one that's waitin
   _ = tower.play("+J1 +Main -J1 +J3 +J2 -J3")
   expect tower.play("-Main") == [:fault(:emptied_early("Main"))] and tower.is_held("Main")
 }
+
+test "with no train near, canceling releases the route at once" {
+  var tower = station_with([to_loop])
+  expect changes(tower.cancel(to_loop)) is [:signal_stop, :freed(_), :freed(_), :released]
+  expect tower.held() == "" and not tower.is_green("Home")
+  expect tower.cancel(to_loop) fails :not_set
+  expect tower.cancel(RouteName { entry: "X", exit: "Away" }) fails :unknown_signal("X")
+}
+
+test "in front of a train, canceling holds the route for exactly the delay" {
+  var tower = station_with([to_loop])
+  expect tower.play("+West") == [:approach_locked("West")]
+  expect changes(tower.cancel(to_loop)) == [:signal_stop, :held_for_approach("West", 2m)]
+  expect not tower.is_green("Home")
+  expect tower.wait(1m) == [] and tower.wait(1m - 1us) == []
+  expect tower.request(to_main) fails :held("J1", _)
+  expect tower.cancel(to_loop) fails :already_ending(left) and left == 1us
+  expect changes(tower.wait(1us)) is [:delay_ended, :freed(_), :freed(_), :released]
+  _ = tower.request(to_main)
+}
+
+test "a train that was there before the request counts as approaching" {
+  var tower = station_with([])
+  _ = tower.play("+West")
+  expect changes(tower.request(to_main)).last() == :approach_locked("West")
+  _ = tower.cancel(to_main)
+  expect tower.held() == "J1 Main"
+}
+
+test "a flicker of the approach doesn't skip or shorten the delay" {
+  var tower = station_with([to_main])
+  _ = tower.play("+West -West")
+  _ = tower.cancel(to_main)
+  expect tower.play("+West -West") == [] and tower.wait(119s) == [] and tower.held() == "J1 Main"
+}
+
+test "a train that overruns a canceled route keeps it past the delay" {
+  var tower = station_with([to_main])
+  _ = tower.play("+West")
+  _ = tower.cancel(to_main)
+  expect tower.play("+J1") == [:entered("J1")]
+  expect tower.wait(1h) == [] and tower.held() == "J1 Main"
+  _ = tower.play("-West +Main -J1")
+  expect tower.held() == "Main"
+}
+
+test "a glitch during the delay keeps the route past it" {
+  var tower = station_with([to_main])
+  _ = tower.play("+West")
+  _ = tower.cancel(to_main)
+  expect tower.play("+Main -Main") == [:fault(:occupied_early("Main"))]
+  expect tower.wait(1h) == [] and tower.held() == "J1 Main"
+}
+
+test "a route can't be canceled under a train or after a fault" {
+  var tower = station_with([to_main])
+  _ = tower.play("+J1")
+  expect tower.cancel(to_main) fails :train_in_route
+  _ = tower.play("-J1")
+  expect tower.cancel(to_main) fails :faulty
+}
+
+test "however much time has passed, a delay still runs in full" {
+  var tower = station_with([to_main])
+  for _ in 0..3 { _ = tower.wait(Duration.from_seconds(Int.max_value())) }
+  _ = tower.play("+West")
+  _ = tower.cancel(to_main)
+  expect tower.wait(119s) == [] and tower.held() == "J1 Main"
+}

@@ -1,9 +1,13 @@
 // The state machine of one route, from when it's set until it holds nothing.
-import ./event { Event, Change, Fault }
+import ./event { Event, Change, Fault, Refusal }
+import ./plan { Delay }
 import ./route { Position, Route }
 
 pub type Phase =
-  | green  // The route is waiting for a train. In every other phase its signal is at stop.
+  // The route is waiting for a train. In every other phase its signal is at stop. Once a train has
+  // approached, that's remembered, so that a flicker of the approach can't cut the delay out.
+  | green(is_approached: Bool)
+  | canceled(left: Delay)  // A train may be too close to stop, so the route is still held.
   // A train has entered this many sections. The one past the exit signal counts too.
   | following(reached: Int)
   | faulty  // The detectors can't be trusted, so nothing is freed.
@@ -13,15 +17,17 @@ pub type Phase =
 pub type Lock { pub readonly route: Route, pub readonly freed: Size, pub readonly phase: Phase }
   claim @freed <= @route.steps.size
   claim (@freed == @route.steps.size) == (@phase is :released)
-  claim if @phase is :green { @freed == 0 }
+  claim if @phase is :green(_) | :canceled(_) { @freed == 0 }
   claim if @phase is :following(reached) {
     @freed < reached <= @route.steps.size + if @route.beyond is none { 0 } else { 1 }
   }
 
   // A route never takes a section back, and its signal never turns green again.
   claim every method {
-    @route == old @route and @freed >= old @freed and (@phase is not :green or old @phase is :green)
+    @route == old @route and @freed >= old @freed and (not @is_green() or (old self).is_green())
   }
+
+pub type Elapsed = Duration where it >= 0s
 
 // A detector's change, with how that section's switch lies and whether any route holds it.
 pub data Detection { section: Text, is_occupied: Bool, position: Position, is_held: Bool }
@@ -34,7 +40,7 @@ pub spec fn Lock.matches(self, occupied: Set<Text>) -> Bool {
 }
 
 // Whether every detection so far has fitted a train that runs along the route.
-pub spec fn Lock.is_watching(self) -> Bool { @phase is :green | :following(_) }
+pub spec fn Lock.is_watching(self) -> Bool { @phase is :green(_) | :canceled(_) | :following(_) }
 
 pub spec fn Lock.reached(self) -> Int {
   if @phase is :following(count) { count } else { 0 }
@@ -58,7 +64,16 @@ pub spec fn may_free(lock: Lock, at: Int, occupied: Set<Text>) -> Bool {
     and (at + 1 == lock.route.steps.size or occupied.has(lock.route.steps[at + 1].section))
 }
 
-pub fn Lock.new(take route: Route) -> Lock { Lock { route, freed: 0, phase: :green } }
+pub fn Lock.new(take route: Route, is_approached: Bool) -> Lock {
+  Lock { route, freed: 0, phase: :green(is_approached) }
+}
+
+pub fn Lock.is_green(self) -> Bool { @phase is :green(_) }
+
+// Returns how long it is until the route is released, if its delay is running.
+pub fn Lock.time_left(self) -> Delay? {
+  if @phase is :canceled(left) { left } else { none }
+}
 
 pub fn Lock.holds(self, section: Str) -> Bool { @place_of(section) is not none }
 
@@ -99,6 +114,15 @@ pub fn Lock.detect(edit self, detection: Detection, edit events: List<Event>) {
   claim if was.holds(detection.section) and not front_moves and not rear_moves { @phase is :faulty }
   claim if was.phase is :faulty { @phase is :faulty }
 
+  // An approaching train is noticed and never forgotten, and no detection shortens a delay.
+  claim if @phase is :green(is_approached) {
+    is_approached
+      == (was.phase == :green(true)
+        or (detection.is_occupied and detection.section == @route.approach))
+  }
+
+  claim if @phase is :canceled(_) { @phase == was.phase }
+
   claim if @is_watching() {
     every i in @freed..@route.steps.size {
       (i < @reached())
@@ -111,8 +135,15 @@ pub fn Lock.detect(edit self, detection: Detection, edit events: List<Event>) {
   }
 
   match @phase {
-    :green => if @place_of(detection.section) is some(at) {
+    :green(is_approached) => if @place_of(detection.section) is some(at) {
       @report(:signal_stop, edit events)
+      @follow(0, at, detection, edit events)
+    } else if not is_approached and detection.is_occupied and detection.section == @route.approach {
+      @phase = :green(true)
+      @report(:approach_locked(detection.section), edit events)
+    }
+    // A train that couldn't stop ends the delay, and the route is freed behind it instead.
+    :canceled(_) => if @place_of(detection.section) is some(at) {
       @follow(0, at, detection, edit events)
     }
     :following(reached) => if @place_of(detection.section) is some(at) {
@@ -147,7 +178,8 @@ fn Lock.is_just_behind(self, detection: Detection) -> Bool {
 
 // Only two changes fit a moving train: its front enters the next section, or its rear leaves one.
 fn Lock.follow(edit self, reached: Int, at: Int, detection: Detection, edit events: List<Event>) {
-  proved require @phase == :following(reached) or (@phase is :green and reached == 0)
+  proved require @phase == :following(reached)
+    or (@phase is :green(_) | :canceled(_) and reached == 0)
   proved require at < @route.steps.size or (at == @route.steps.size and @route.beyond is not none)
 
   if detection.is_occupied {
@@ -163,6 +195,46 @@ fn Lock.follow(edit self, reached: Int, at: Int, detection: Detection, edit even
     @fault(:emptied_early(detection.section), edit events)
   } else {
     @free_up_to(at + 1, edit events)
+  }
+}
+
+pub fn Lock.cancel(edit self, delay: Delay, edit events: List<Event>) fails Refusal {
+  claim succeeds == (old self).is_green()
+  claim if fails { self == old self }
+  claim if old @phase == :green(true) { @phase == :canceled(delay) }
+  claim if old @phase == :green(false) { @phase is :released }
+
+  is_approached = match @phase {
+    :green(is_approached) => is_approached
+    :canceled(left) => fail :already_ending(left)
+    :following(_) => fail :train_in_route
+    :faulty => fail :faulty
+    :released => fail :not_set
+  }
+
+  @report(:signal_stop, edit events)
+  if is_approached {
+    @phase = :canceled(delay)
+    @report(:held_for_approach(@route.approach, delay), edit events)
+  } else {
+    @free_up_to(@route.steps.size, edit events)
+  }
+}
+
+pub fn Lock.wait(edit self, elapsed: Elapsed, edit events: List<Event>) {
+  // Time only counts a delay down, and releases the route exactly when none of it is left.
+  claim match (old self).time_left() {
+    none => self == old self
+    some(left) if left > elapsed => @time_left() == left - elapsed and @freed == old @freed
+    some(_) => @phase is :released
+  }
+
+  left = @time_left() else return
+  if left > elapsed {
+    @phase = :canceled(left - elapsed)
+  } else {
+    @report(:delay_ended, edit events)
+    @free_up_to(@route.steps.size, edit events)
   }
 }
 
