@@ -11,6 +11,7 @@ pub type Change =
   | signal_stop
   | approach_locked(section: Text)  // From now on, canceling the route takes the delay.
   | held_for_approach(section: Text, delay: Duration)
+  | reset(delay: Duration)
   | delay_ended
   | entered(section: Text)
   | freed(Step)
@@ -23,6 +24,7 @@ pub type Fault =
   | emptied_early(section: Text)   // The train hadn't reached the next section.
   | emptied_ahead(section: Text)   // The train is still in the section before this one.
   | occupied_again(section: Text)  // The train had just left this section.
+  | unsettled(section: Text)       // It changed while the route was waiting to be released.
 
 pub type Refusal =
   | unknown_signal(Text)
@@ -35,3 +37,4 @@ pub type Refusal =
   | already_ending(left: Duration)  // The route's delay is running.
   | train_in_route
   | faulty
+  | no_fault

@@ -24,6 +24,11 @@ pub type Interlocking {
   // same idea of where it is as the detectors do.
   claim every lock in @locks { lock.matches(@occupied) }
 
+  // When a delay ends, no train is part of the way along the route that's released.
+  claim every lock in @locks {
+    lock.time_left() is none or lock.is_clear_up_to_last(@occupied)
+  }
+
   // A green route knows of a train that's in front of its signal.
   claim every lock in @locks {
     if lock.is_green() and @occupied.has(lock.route.approach) { lock.phase == :green(true) }
@@ -206,6 +211,26 @@ pub fn Interlocking.cancel(edit self, name: RouteName) -> List<Event> fails Refu
   var events = List<Event>()
   @locks[at].cancel(@plan.delay, edit events)
   @locks.retain(lock => lock.phase is not :released)
+  events
+}
+
+// Recovers from a fault. The route is released once its detectors have been steady for the delay.
+pub fn Interlocking.reset(edit self, name: RouteName) -> List<Event> fails Refusal {
+  claim if fails { identical(self, old self) }
+
+  // It touches only a faulty route of that name, and frees nothing yet.
+  claim every lock in old @locks {
+    @locks.has(lock)
+      or (lock.route.name == name and lock.phase is :faulty and any after in @locks {
+        after.route == lock.route
+          and after.freed == lock.freed
+          and after.phase == :settling(@plan.delay)
+      })
+  }
+
+  at = @find_lock(name)
+  var events = List<Event>()
+  @locks[at].reset(@occupied, @plan.delay, edit events)
   events
 }
 

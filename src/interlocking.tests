@@ -203,3 +203,36 @@ test "however much time has passed, a delay still runs in full" {
   _ = tower.cancel(to_main)
   expect tower.wait(119s) == [] and tower.held() == "J1 Main"
 }
+
+test "a reset releases a faulty route after the delay, with its signal still at stop" {
+  var tower = station_with([to_loop])
+  expect tower.reset(to_loop) fails :no_fault
+  _ = tower.play("+J1 -J1")
+  expect changes(tower.reset(to_loop)) == [:reset(2m)]
+  expect tower.wait(119s) == [] and tower.held() == "J1 Loop" and not tower.is_green("Home")
+  expect tower.reset(to_loop) fails :already_ending(_)
+  expect tower.cancel(to_loop) fails :already_ending(_)
+  expect changes(tower.wait(1s)) is [:delay_ended, :freed(_), :freed(_), :released]
+  expect tower.reset(to_loop) fails :not_set
+}
+
+test "a reset needs every section but the last to be empty" {
+  var tower = station_with([to_main])
+  _ = tower.play("+Main +J1")
+  expect tower.reset(to_main) fails :occupied("J1")
+  _ = tower.play("-J1")
+  _ = tower.reset(to_main)
+  _ = tower.wait(2m)
+  expect tower.request(to_main) fails :occupied("Main")
+}
+
+test "a detection during a reset makes the route faulty again" {
+  var tower = station_with([to_main])
+  _ = tower.play("+J1 -J1")
+  _ = tower.reset(to_main)
+  _ = tower.wait(119s)
+  expect tower.play("+J1 -J1") == [:fault(:unsettled("J1"))]
+  expect tower.wait(1h) == []
+  _ = tower.reset(to_main)
+  expect tower.wait(119s) == [] and tower.held() == "J1 Main"
+}

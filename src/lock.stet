@@ -10,7 +10,8 @@ pub type Phase =
   | canceled(left: Delay)  // A train may be too close to stop, so the route is still held.
   // A train has entered this many sections. The one past the exit signal counts too.
   | following(reached: Int)
-  | faulty  // The detectors can't be trusted, so nothing is freed.
+  | faulty                 // The detectors can't be trusted, so nothing is freed.
+  | settling(left: Delay)  // The route is released if none of its detectors changes for this long.
   | released
 
 // The route holds its sections from number `freed` on.
@@ -72,7 +73,7 @@ pub fn Lock.is_green(self) -> Bool { @phase is :green(_) }
 
 // Returns how long it is until the route is released, if its delay is running.
 pub fn Lock.time_left(self) -> Delay? {
-  if @phase is :canceled(left) { left } else { none }
+  if @phase is :canceled(left) | :settling(left) { left } else { none }
 }
 
 pub fn Lock.holds(self, section: Str) -> Bool { @place_of(section) is not none }
@@ -121,7 +122,7 @@ pub fn Lock.detect(edit self, detection: Detection, edit events: List<Event>) {
         or (detection.is_occupied and detection.section == @route.approach))
   }
 
-  claim if @phase is :canceled(_) { @phase == was.phase }
+  claim if @time_left() is not none { self == was and not @holds(detection.section) }
 
   claim if @is_watching() {
     every i in @freed..@route.steps.size {
@@ -155,6 +156,9 @@ pub fn Lock.detect(edit self, detection: Detection, edit events: List<Event>) {
       }
     } else if @is_just_behind(detection) {
       @fault(:occupied_again(detection.section), edit events)
+    }
+    :settling(_) => if @holds(detection.section) {
+      @fault(:unsettled(detection.section), edit events)
     }
     :faulty | :released => {}
   }
@@ -206,7 +210,7 @@ pub fn Lock.cancel(edit self, delay: Delay, edit events: List<Event>) fails Refu
 
   is_approached = match @phase {
     :green(is_approached) => is_approached
-    :canceled(left) => fail :already_ending(left)
+    :canceled(left) | :settling(left) => fail :already_ending(left)
     :following(_) => fail :train_in_route
     :faulty => fail :faulty
     :released => fail :not_set
@@ -221,6 +225,28 @@ pub fn Lock.cancel(edit self, delay: Delay, edit events: List<Event>) fails Refu
   }
 }
 
+pub fn Lock.reset(edit self, occupied: Set<Text>, delay: Delay, edit events: List<Event>)
+    fails Refusal {
+  claim succeeds == (old @phase is :faulty and (old self).is_clear_up_to_last(occupied))
+  claim if fails { self == old self } else { @phase == :settling(delay) and @freed == old @freed }
+
+  if @phase is :settling(left) { fail :already_ending(left) }
+  if @phase is not :faulty { fail :no_fault }
+
+  // A train may stand in the last section, since there's nothing of the route ahead of it.
+  for at in @freed..@route.steps.size - 1 {
+    section = @route.steps[at].section
+    if occupied.has(section) { fail :occupied(section) }
+  }
+
+  @phase = :settling(delay)
+  @report(:reset(delay), edit events)
+}
+
+pub spec fn Lock.is_clear_up_to_last(self, occupied: Set<Text>) -> Bool {
+  every i in @freed..@route.steps.size - 1 { not occupied.has(@route.steps[i].section) }
+}
+
 pub fn Lock.wait(edit self, elapsed: Elapsed, edit events: List<Event>) {
   // Time only counts a delay down, and releases the route exactly when none of it is left.
   claim match (old self).time_left() {
@@ -231,7 +257,11 @@ pub fn Lock.wait(edit self, elapsed: Elapsed, edit events: List<Event>) {
 
   left = @time_left() else return
   if left > elapsed {
-    @phase = :canceled(left - elapsed)
+    @phase = if @phase is :canceled(_) {
+      :canceled(left - elapsed)
+    } else {
+      :settling(left - elapsed)
+    }
   } else {
     @report(:delay_ended, edit events)
     @free_up_to(@route.steps.size, edit events)
