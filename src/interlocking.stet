@@ -188,7 +188,7 @@ pub fn Interlocking.detect(edit self, section: Str, is_occupied: Bool) -> List<E
   }
 
   set_member(edit @occupied, section, is_occupied)
-  for edit lock in @locks { lock.detect(detection, edit events) }
+  for edit lock in @locks { lock.detect(detection, @plan.delay, edit events) }
   @locks.retain(lock => lock.phase is not :released)
   events
 }

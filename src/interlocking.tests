@@ -5,6 +5,7 @@ import ./samples { station }
 const to_main = RouteName { entry: "Home", exit: "MainEast" }
 const to_loop = RouteName { entry: "Home", exit: "LoopEast" }
 const leaving = RouteName { entry: "MainEast", exit: "Away" }
+const to_bay = RouteName { entry: "MainEast", exit: "Buffer" }
 const opposing = RouteName { entry: "Back", exit: "MainWest" }
 const opposing_to_loop = RouteName { entry: "Back", exit: "LoopWest" }
 
@@ -235,4 +236,21 @@ test "a detection during a reset makes the route faulty again" {
   expect tower.wait(1h) == []
   _ = tower.reset(to_main)
   expect tower.wait(119s) == [] and tower.held() == "J1 Main"
+}
+
+test "at the end of a track, the last section is freed once it has stayed empty for the delay" {
+  var tower = station_with([to_bay])
+  _ = tower.play("+J2 +J3 -J2 +Bay -J3")
+  expect tower.wait(1h) == [] and tower.held() == "Bay"
+  _ = tower.request(RouteName { entry: "BayWest", exit: "LoopWest" })
+  expect tower.play("+J3 -Bay") == [:signal_stop, :entered("J3"), :held_at_track_end("Bay", 2m)]
+  expect tower.wait(119s) == []
+  expect changes(tower.wait(1s)) == [:delay_ended, :freed(Step { section: "Bay" }), :released]
+}
+
+test "a flicker at the end of a track is a fault" {
+  var tower = station_with([to_bay])
+  expect tower.play(each("+J2 +J3 -J2 +Bay -J3 -Bay +Bay", "+J2 +J3 -J2 +Bay -Bay")).last()
+    is some(:fault(_))
+  expect tower.wait(1h) == [] and tower.is_held("Bay")
 }

@@ -95,12 +95,14 @@ fn Lock.place_of(self, section: Str) -> Int? {
   none
 }
 
-pub fn Lock.detect(edit self, detection: Detection, edit events: List<Event>) {
+pub fn Lock.detect(edit self, detection: Detection, delay: Delay, edit events: List<Event>) {
   spec was = old self
   spec front_moves = detection.is_occupied and is_place(was.route, was.reached(), detection.section)
   spec rear_moves = not detection.is_occupied
     and is_place(was.route, was.freed, detection.section)
     and was.reached() > was.freed + 1
+  spec leaves_track_end =
+    not detection.is_occupied and was.holds(detection.section) and was.is_at_track_end()
 
   // The train is counted into sections only one at a time, in order, as each becomes occupied.
   claim if @is_watching() {
@@ -112,7 +114,10 @@ pub fn Lock.detect(edit self, detection: Detection, edit events: List<Event>) {
   claim @freed == was.freed + if rear_moves { 1 } else { 0 }
 
   // Any other change in a section that the route holds is a fault, and no detection clears that.
-  claim if was.holds(detection.section) and not front_moves and not rear_moves { @phase is :faulty }
+  claim if was.holds(detection.section) and not (front_moves or rear_moves or leaves_track_end) {
+    @phase is :faulty
+  }
+
   claim if was.phase is :faulty { @phase is :faulty }
 
   // An approaching train is noticed and never forgotten, and no detection shortens a delay.
@@ -122,8 +127,13 @@ pub fn Lock.detect(edit self, detection: Detection, edit events: List<Event>) {
         or (detection.is_occupied and detection.section == @route.approach))
   }
 
-  claim if @time_left() is not none { self == was and not @holds(detection.section) }
+  claim if leaves_track_end {
+    @phase == :settling(delay)
+  } else {
+    @time_left() is none or (self == was and not @holds(detection.section))
+  }
 
+  // While it's watching, the route keeps up with the detectors.
   claim if @is_watching() {
     every i in @freed..@route.steps.size {
       (i < @reached())
@@ -148,7 +158,13 @@ pub fn Lock.detect(edit self, detection: Detection, edit events: List<Event>) {
       @follow(0, at, detection, edit events)
     }
     :following(reached) => if @place_of(detection.section) is some(at) {
-      @follow(reached, at, detection, edit events)
+      if @is_at_track_end() and not detection.is_occupied {
+        // No next section can confirm that the train has gone, so the delay rules out a flicker.
+        @phase = :settling(delay)
+        @report(:held_at_track_end(detection.section, delay), edit events)
+      } else {
+        @follow(reached, at, detection, edit events)
+      }
     } else if reached >= @route.steps.size and @leads_to(detection) {
       // Until the train is seen there, the section beyond can only empty behind an earlier train.
       if detection.is_occupied or reached > @route.steps.size {
@@ -162,6 +178,11 @@ pub fn Lock.detect(edit self, detection: Detection, edit events: List<Event>) {
     }
     :faulty | :released => {}
   }
+}
+
+// Whether the whole train is in the route's last section, and the track ends there.
+fn Lock.is_at_track_end(self) -> Bool {
+  @route.beyond is none and @phase is :following(_) and @freed == @route.steps.size - 1
 }
 
 // Whether a train could run on from the last section into this one. If the switch there lies the
