@@ -1,0 +1,106 @@
+// Puts the interlocking's responses and its state into words for a trainee.
+import time
+import ./event { Event, Fault, Refusal }
+import ./interlocking { Interlocking }
+import ./lock { Phase }
+
+pub fn event(happened: Event) -> Text {
+  route = happened.route
+  words = match happened.change {
+    :reserved(sections) => "reserved {sections.join(", ")}"
+    :switch_moved(setting) => "switch {setting.switch} moved to {setting.position.name}"
+    :switch_locked(setting) => "switch {setting.switch} locked {setting.position.name}"
+    :signal_green => "signal {route.entry} is green"
+    :signal_stop => "signal {route.entry} is at stop"
+    :approach_locked(section) =>
+      "a train is approaching in {section}, so canceling would take the delay"
+    :held_for_approach(section, delay) =>
+      "held for {length(delay)}, since the train seen in {section} may not be able to stop"
+    :held_at_track_end(section, delay) =>
+      "{section} ends the track, so it's freed once it has stayed empty for {length(delay)}"
+    :reset(delay) => "will be released if its detectors stay steady for {length(delay)}"
+    :delay_ended => "the delay is over"
+    :entered(section) => "the train entered {section}"
+    :freed(step) => if step.setting is some(setting) {
+      "freed {step.section}, and unlocked switch {setting.switch}"
+    } else {
+      "freed {step.section}"
+    }
+    :released => "released"
+    :fault(cause) => "FAULT: {fault(cause)}; the locks stay on until the route is reset"
+  }
+
+  "{route}: {words}"
+}
+
+fn fault(cause: Fault) -> Text {
+  match cause {
+    :occupied_early(section) => "{section} became occupied before the section leading to it"
+    :emptied_early(section) =>
+      "{section} emptied before the train was seen entering the next section"
+    :emptied_ahead(section) => "{section} emptied while the train was still behind it"
+    :occupied_again(section) => "{section} became occupied again behind the train"
+    :unsettled(section) => "{section} changed during the delay"
+  }
+}
+
+pub fn refusal(reason: Refusal) -> Text {
+  match reason {
+    :unknown_signal(name) => "the plan has no signal {name}"
+    :unknown_section(name) => "the plan has no section {name}"
+    :not_next => "no path leads there without passing another signal"
+    :doubles_back => "the path would run through one section twice"
+    :held(section, by) => "{section} is held by route {by}"
+    :occupied(section) => "{section} is occupied"
+    :not_set => "that route isn't set"
+    :already_ending(left) => "that route is already due to be released in {length(left)}"
+    :train_in_route => "a train has entered that route, and will free it as it goes"
+    :faulty => "that route has a fault, so it has to be reset"
+    :no_fault => "that route has no fault"
+  }
+}
+
+pub fn running_delays(tower: Interlocking) -> List<Text> {
+  tower.locks.filter_map(
+    lock => "{lock.route.name}: still held, {length(try lock.time_left())} to go"
+  )
+}
+
+// Returns a line for each route that's set, and one each for the trains, switches and signals.
+pub fn state(tower: Interlocking) -> List<Text> {
+  plan = tower.plan
+  var lines = tower.locks.map(lock => {
+    held = lock.route.steps[lock.freed..].map(step => step.section)
+    "{lock.route.name}: holds {held.join(", ")}; {phase(lock.phase)}"
+  })
+
+  switches = plan.switches.map((section, switch) => {
+    "{switch.name} {tower.position_in(section).name}{if tower.is_held(section) { " (locked)" } else { "" }}"
+  })
+
+  lines.push("occupied: {listed(plan.neighbors.keys().filter(name => tower.occupied.has(name)))}")
+  lines.push("switches: {listed(switches)}")
+  lines.push("green signals: {listed(plan.signals.keys().filter(name => tower.is_green(name)))}")
+  lines
+}
+
+fn phase(current: Phase) -> Text {
+  match current {
+    :green(is_approached) => if is_approached {
+      "a train has approached"
+    } else {
+      "waiting for a train"
+    }
+    :canceled(left) => "canceled, {length(left)} to go"
+    :following(_) => "a train has entered"
+    :faulty => "FAULT, needs a reset"
+    :settling(left) => "waiting for steady detectors, {length(left)} to go"
+    :released => "released"
+  }
+}
+
+fn listed(items: [Text]) -> Text {
+  if items.is_empty() { "none" } else { items.join(", ") }
+}
+
+fn length(duration: Duration) -> Text { time.format_duration(duration) }

@@ -1,0 +1,67 @@
+import ./samples { station }
+
+// Plays commands that are separated by semicolons, and returns the response to the last.
+fn response(commands: Str) -> Text {
+  var tower = Interlocking.new(station()), lines = List<Text>()
+  for command in commands.split(';') { lines = play_line(edit tower, command) }
+  lines[1..].map(line => Text(line.trim())).join("\n")
+}
+
+fn problem(command: Str) -> Text {
+  response(command) catch ScriptError(e) { e.message }
+}
+
+const set = "request Home MainEast"
+
+test "a command is echoed without its comment, and a blank line says nothing" {
+  var tower = Interlocking.new(station())
+  expect play_line(edit tower, " occupy  Far # a train")
+    == ["> occupy Far", "  Far is occupied; no route holds it"]
+  expect play_line(edit tower, each("", " \t", "# a note")) == []
+}
+
+test "each refusal says why" {
+  expect response("request Home Away")
+    == "refused: no path leads there without passing another signal"
+  expect response("{set}; request Back MainWest") == "refused: Main is held by route Home-MainEast"
+  expect response("occupy J1; {set}") == "refused: J1 is occupied"
+  expect response("cancel Home MainEast") == "refused: that route isn't set"
+  expect response("{set}; reset Home MainEast") == "refused: that route has no fault"
+  expect response("{set}; occupy J1; cancel Home MainEast")
+    == "refused: a train has entered that route, and will free it as it goes"
+  expect response("{set}; occupy Main; cancel Home MainEast")
+    == "refused: that route has a fault, so it has to be reset"
+  expect response("{set}; occupy West; cancel Home MainEast; wait 30s; cancel Home MainEast")
+    == "refused: that route is already due to be released in 1m30s"
+}
+
+test "a command that changes no route is explained too" {
+  expect response("clear J1") == "J1 was already empty"
+  expect response("wait 0s") == "no delay is running"
+  expect response("{set}; occupy Main; clear Main")
+    == "Main is empty, and stays held, since route Home-MainEast has a fault"
+  expect response("{set}; occupy West; cancel Home MainEast; wait 100s")
+    == "Home-MainEast: still held, 20s to go"
+}
+
+test "show lists the routes, trains, switches and signals" {
+  expect response("request Home LoopEast; request MainEast Away; occupy J2; show") == """
+    Home-LoopEast: holds J1, Loop; waiting for a train
+    MainEast-Away: holds J2, J3, East; a train has entered
+    occupied: J2
+    switches: P1 reverse (locked), P2 normal (locked), P3 normal (locked)
+    green signals: Home
+    """
+  expect response("show")
+    == "occupied: none\nswitches: P1 normal, P2 normal, P3 normal\ngreen signals: none"
+}
+
+test "a mistake in the script is an error, and not a refusal" {
+  expect problem("go") == "expected request, cancel, reset, occupy, clear, wait or show"
+  expect problem("cancel Home") == "expected cancel ENTRY_SIGNAL EXIT_SIGNAL"
+  expect problem("occupy") == "expected occupy SECTION"
+  expect problem("wait {each("-1s", "soon", "99999999999h")}")
+    == "expected a time such as 30s or 2m"
+  expect problem("{each("request", "cancel", "reset")} Home X") == "the plan has no signal X"
+  expect problem("clear X") == "the plan has no section X"
+}
