@@ -3,7 +3,7 @@ import server/scenarios { CommandResult, run_command }
 import ./samples { station_text }
 
 fn with_tool(scene: fn()) {
-  files = [("station", station_text), ("broken", "delay 1s\ntrack A A\n")]
+  files = [("station", station_text), ("script", "show"), ("broken", "delay 1s\ntrack A A\n")]
   scenarios.run(main, autostart: false, files: files.map(x => (x.0, x.1.bytes)), scene)
 }
 
@@ -15,5 +15,37 @@ test "a plan that's wrong or missing is reported" with scenarios {
     expect run_command("x")
       == CommandResult { exit_code: 2, stderr: "interlock: \"x\": no such file or folder\n" }
     expect run_command("--help").stdout.contains("usage")
+  })
+}
+
+test "a script comes from a file or from standard input" with scenarios {
+  with_tool(() => {
+    from_file = run_command("station script")
+    expect from_file.exit_code == 0 and from_file.stdout.starts_with("> show\n  occupied: none\n")
+    expect run_command("station", input: "\u{feff}show\r\n") == from_file
+    expect run_command("station x")
+      == CommandResult { exit_code: 2, stderr: "interlock: \"x\": no such file or folder\n" }
+  })
+}
+
+test "a refusal lets the script go on, and a mistake stops it" with scenarios {
+  with_tool(() => {
+    expect run_command("station", input: "cancel Home MainEast\n\noccupy X\nshow\n")
+      == CommandResult {
+        exit_code: 1,
+        stdout: "> cancel Home MainEast\n  refused: that route isn't set\n",
+        stderr: "interlock: script: line 3: the plan has no section X\n",
+      }
+
+    expect run_command("station", input: [0xff])
+      == CommandResult { exit_code: 1, stderr: "interlock: script: line 1: the line isn't UTF-8\n" }
+  })
+}
+
+test "a name can't send control characters to the terminal" with scenarios {
+  with_tool(() => {
+    scenarios.write_file("odd", "delay 1s\ntrack A\u{1b}")
+    expect run_command("odd", input: "clear A\u{1b}").stdout
+      == "> clear A\u{fffd}\n  A\u{fffd} was already empty\n"
   })
 }

@@ -3,7 +3,10 @@
 set -eu
 examples=$(dirname "$0")/../examples
 
-"$PROGRAM" "$examples/station.plan"
+"$PROGRAM" "$examples/station.plan" "$examples/lesson.script" > out
+diff "$examples/lesson.out" out
+"$PROGRAM" "$examples/station.plan" < "$examples/lesson.script" > out
+diff "$examples/lesson.out" out
 
 code=0
 "$PROGRAM" missing 2> err || code=$?
