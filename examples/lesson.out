@@ -49,7 +49,7 @@
   LoopEast-Buffer: signal LoopEast is green
   LoopEast-Buffer: a train is approaching in Loop, so canceling would take the delay
 > occupy J2
-  Home-LoopEast: the train entered J2
+  Home-LoopEast: the train passed signal LoopEast into J2
   LoopEast-Buffer: signal LoopEast is at stop
   LoopEast-Buffer: the train entered J2
 > clear Loop

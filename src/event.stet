@@ -15,6 +15,7 @@ pub type Change =
   | reset(delay: Duration)
   | delay_ended
   | entered(section: Text)
+  | ran_on(section: Text)  // The train passed the exit signal, into this section.
   | freed(Step)
   | released  // The route holds nothing any more.
   | fault(Fault)

@@ -21,6 +21,7 @@ pub fn event(happened: Event) -> Text {
     :reset(delay) => "will be released if its detectors stay steady for {length(delay)}"
     :delay_ended => "the delay is over"
     :entered(section) => "the train entered {section}"
+    :ran_on(section) => "the train passed signal {route.exit} into {section}"
     :freed(step) => if step.setting is some(setting) {
       "freed {step.section}, and unlocked switch {setting.switch}"
     } else {

@@ -79,8 +79,8 @@ test "sections are freed one by one behind a train" {
   expect tower.play("+J2") == [:signal_stop, :entered("J2")]
   expect tower.play("+J3") == [:entered("J3")] and tower.held() == "J2 J3 East"
   expect tower.play("-J2") is [:freed(Step { section: "J2", .. })] and tower.held() == "J3 East"
-  _ = tower.play("+East -J3 +Beyond")
-  expect tower.held() == "East"
+  _ = tower.play("+East -J3")
+  expect tower.play("+Beyond") == [:ran_on("Beyond")] and tower.held() == "East"
   expect tower.play("-East") == [:freed(Step { section: "East" }), :released]
   expect tower.locks.is_empty() and not tower.is_green("MainEast")
 }

@@ -213,7 +213,8 @@ fn Lock.follow(edit self, reached: Int, at: Int, detection: Detection, edit even
     }
 
     @phase = :following(reached + 1)
-    @report(:entered(detection.section), edit events)
+    section = detection.section
+    @report(if at < @route.steps.size { :entered(section) } else { :ran_on(section) }, edit events)
   } else if at != @freed {
     @fault(:emptied_ahead(detection.section), edit events)
   } else if reached <= at + 1 {
