@@ -1,0 +1,42 @@
+#!/bin/sh
+# Plays plans far larger than a trainee's. The format has no limits, so these only show the scale.
+set -eu
+
+# A line of 1,000 passing loops. Every loop is requested, and then a train runs into each and on.
+awk 'BEGIN {
+  print "delay 2m"
+  for (n = 0; n < 1000; n++) {
+    print "track T" n, "A" n, "M" n, "B" n, "T" n + 1
+    print "track A" n, "L" n, "B" n
+    print "switch P" n, "in A" n, "toe T" n, "normal M" n, "reverse L" n
+    print "switch Q" n, "in B" n, "toe T" n + 1, "normal M" n, "reverse L" n
+    print "signal H" n, "from T" n, "to A" n
+    print "signal X" n, "from L" n, "to B" n
+  }
+  print "track T1000 Out\nsignal H1000 from T1000 to Out"
+}' > loops.plan
+awk 'BEGIN {
+  for (n = 0; n < 1000; n++) print "request H" n, "X" n "\nrequest X" n, "H" n + 1
+  print "show\noccupy T0"
+  for (n = 0; n < 1000; n++) {
+    print "occupy A" n "\nclear T" n "\noccupy L" n "\nclear A" n
+    print "occupy B" n "\nclear L" n "\noccupy T" n + 1 "\nclear B" n
+  }
+  print "occupy Out\nclear T1000"
+}' > loops.script
+"$PROGRAM" loops.plan loops.script > out
+[ "$(grep -c ': released$' out)" = 2000 ]
+[ "$(grep -c -e FAULT -e refused out)" = 0 ]
+
+# One route of 10,000 sections.
+awk 'BEGIN {
+  print "delay 2m\nsignal In from S0 to S1\nsignal Out from S10000 to S10001"
+  for (n = 0; n <= 10000; n++) print "track S" n, "S" n + 1
+}' > long.plan
+awk 'BEGIN {
+  print "request In Out"
+  for (n = 0; n <= 10000; n++) print "occupy S" n + 1 "\nclear S" n
+}' > long.script
+"$PROGRAM" long.plan long.script > out
+[ "$(grep -c ': freed ' out)" = 10000 ]
+[ "$(tail -n 1 out)" = "  In-Out: released" ]
