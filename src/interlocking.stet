@@ -34,6 +34,10 @@ pub type Interlocking {
     if lock.is_green() and @occupied.has(lock.route.approach) { lock.phase == :green(true) }
   }
 
+  // The plan never changes, and only a detector changes where the trains are.
+  claim every method { identical(@plan, old @plan) }
+  claim every method except [detect] { identical(@occupied, old @occupied) }
+
   // Only a request turns a signal green.
   claim every method except [request] {
     every signal: Text { not @is_green(signal) or (old self).is_green(signal) }
@@ -82,13 +86,28 @@ pub fn Interlocking.position_in(self, section: Str) -> Position {
   if @reversed.has(section) { :reverse } else { :normal }
 }
 
+// A driver who sees green has a whole route ahead that's held, empty and lined up.
+pub proof fn green_is_safe(tower: Interlocking, signal: Text) {
+  require tower.is_green(signal)
+
+  claim any lock in tower.locks {
+    lock.route.name.entry == signal and every step in lock.route.steps {
+      tower.holder(step.section) == lock.route.name
+        and not tower.occupied.has(step.section)
+        and (step.setting is none or step.setting?.position == tower.position_in(step.section))
+    }
+  }
+}
+
 // Reserves the route's sections, moves and locks its switches, and turns its signal green.
 pub fn Interlocking.request(edit self, name: RouteName) -> List<Event> fails Refusal {
   claim if fails { identical(self, old self) }
   claim if succeeds { @is_green(name.entry) }
 
   // A route is set exactly when all of its sections are free and empty.
-  claim if Route.find(old @plan, name) returns route { succeeds == (old self).is_available(route) }
+  claim if Route.find(old @plan, name) returns route {
+    succeeds == (old self).is_available(route) and (fails or @locks.last()?.route == route)
+  }
 
   // The routes that were already set stay as they were.
   claim (old @locks).is_prefix_of(@locks)
@@ -165,6 +184,9 @@ pub fn Interlocking.detect(edit self, section: Str, is_occupied: Bool) -> List<E
   claim fails == not old @plan.neighbors.has(section)
   claim if fails { identical(self, old self) }
   claim if succeeds { @occupied.has(section) == is_occupied }
+  claim every other: Text {
+    other == section or @occupied.has(other) == old @occupied.has(other)
+  }
 
   // A detection frees no section but its own, and that only behind a train.
   claim every lock in old @locks {
