@@ -160,13 +160,7 @@ fn line_up(route: Route, edit reversed: Set<Text>, edit events: List<Event>) {
       or any step in route.steps { step.section == section }
   }
 
-  for at, step in route.steps {
-    invariant every i in 0..at { lies_right(route.steps[i], reversed) }
-    invariant every section: Text {
-      reversed.has(section) == (old reversed).has(section)
-        or any i in 0..at { route.steps[i].section == section }
-    }
-
+  for step in route.steps {
     setting = step.setting else continue
     needs_reverse = setting.position == :reverse
     if reversed.has(step.section) != needs_reverse {

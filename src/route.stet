@@ -56,10 +56,7 @@ fn has_repeat(steps: [Step]) -> Bool {
   claim result or are_distinct(steps)
 
   var seen = Set<Text>()
-  for at, step in steps {
-    invariant every i in 0..at { seen.has(steps[i].section) }
-    invariant are_distinct(steps[..at])
-
+  for step in steps {
     if seen.has(step.section) { return true }
     seen.add(step.section)
   }
