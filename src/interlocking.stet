@@ -1,7 +1,7 @@
 // The interlocking: it takes commands and detector changes, and returns what each one caused.
 import ./event { Event, Refusal }
 import ./lock { Detection, Elapsed, Lock, may_free }
-import ./plan { Plan }
+import ./plan { Delay, Plan }
 import ./route { Position, Route, RouteName, Step }
 
 pub type Interlocking {
@@ -192,21 +192,43 @@ pub fn Interlocking.detect(edit self, section: Str, is_occupied: Bool) -> List<E
     }
   }
 
+  // Every route is told of every change, so the claims of `Lock.detect` hold for all of them.
+  claim if succeeds and old @occupied.has(section) != is_occupied {
+    every lock in old @locks {
+      told = once_told(lock, (old self).detection(section, is_occupied), @plan.delay)
+      told.phase is :released or @locks.has(told)
+    }
+  }
+
+  claim if old @occupied.has(section) == is_occupied { identical(self, old self) }
+
   if not @plan.neighbors.has(section) { fail :unknown_section(section) }
   var events = List<Event>()
   if @occupied.has(section) == is_occupied { return events }
 
-  detection = Detection {
-    section,
-    is_occupied,
-    position: @position_in(section),
-    is_held: @is_held(section),
-  }
+  detection = @detection(section, is_occupied)
 
   set_member(edit @occupied, section, is_occupied)
-  for edit lock in @locks { lock.detect(detection, @plan.delay, edit events) }
+  spec earlier = @locks
+  for at, edit lock in @locks {
+    invariant every i in 0..at { @locks[i] == once_told(earlier[i], detection, @plan.delay) }
+
+    events += lock.detect(detection, @plan.delay)
+  }
+
+  prove every i in 0..earlier.size { @locks[i] == once_told(earlier[i], detection, @plan.delay) }
   @locks.retain(lock => lock.phase is not :released)
   events
+}
+
+fn Interlocking.detection(self, section: Str, is_occupied: Bool) -> Detection {
+  Detection { section, is_occupied, position: @position_in(section), is_held: @is_held(section) }
+}
+
+// A claim can't make a call that edits, so this makes it on a copy.
+fn once_told(take lock: Lock, detection: Detection, delay: Delay) -> Lock {
+  _ = lock.detect(detection, delay)
+  lock
 }
 
 // Puts the route's signal to stop. The route is released at once, or after the plan's delay if a

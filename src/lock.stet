@@ -95,7 +95,7 @@ fn Lock.place_of(self, section: Str) -> Int? {
   none
 }
 
-pub fn Lock.detect(edit self, detection: Detection, delay: Delay, edit events: List<Event>) {
+pub fn Lock.detect(edit self, detection: Detection, delay: Delay) -> List<Event> {
   spec was = old self
   spec front_moves = detection.is_occupied and is_place(was.route, was.reached(), detection.section)
   spec rear_moves = not detection.is_occupied
@@ -145,6 +145,7 @@ pub fn Lock.detect(edit self, detection: Detection, delay: Delay, edit events: L
     }
   }
 
+  var events = List<Event>()
   match @phase {
     :green(is_approached) => if @place_of(detection.section) is some(at) {
       @report(:signal_stop, edit events)
@@ -178,6 +179,8 @@ pub fn Lock.detect(edit self, detection: Detection, delay: Delay, edit events: L
     }
     :faulty | :released => {}
   }
+
+  events
 }
 
 // Whether the whole train is in the route's last section, and the track ends there.
