@@ -11,8 +11,31 @@
 2. A switch never moves while a route holds it or a train is on it.
 3. A signal is green only while its whole route is held and empty, with every switch lying right.
 4. A section is freed behind a train only after it was occupied, the next became occupied, and it
-   then emptied.
+   then emptied. At the end of a track, which has no next, it has to stay empty for the delay.
 5. A flickering or out-of-order detection leaves the locks on and the signal at stop, until the
    signaler resets the route.
 6. A route that's canceled in front of an approaching train stays held for the whole delay.
 7. A command that's refused changes nothing.
+
+## Other rules that a user would notice
+- At the start, every section is empty, every switch lies normal and every signal is at stop.
+- Switches move at once, and stay where they are when they're unlocked.
+- A refused request isn't queued, and a route that still holds anything can't be requested again.
+- If several paths join two signals, the route is the one with the fewest sections, and then the one
+  that goes normal where they first part. The others aren't tried when it's blocked. If it would use
+  a section twice, as around a reversing loop with no signal, the request is refused.
+- A train counts as approaching if the section in front of the signal was occupied at any time while
+  the signal was green, so a flicker there can't skip the delay.
+- A train that enters a canceled route ends its delay, and frees it in the usual way.
+- Only a green route can be canceled, and only a faulty one can be reset.
+- A train may appear in a route's first section without having been seen in the approach.
+- A report that repeats a detector's state is ignored.
+- A section that was just freed and shows occupied again, with no other route holding it, is a fault
+  for the rest of the route. The section itself isn't taken back, since its dropout looked exactly
+  like the train leaving, but it can't be used while it's occupied.
+- The section past the exit signal counts as a route's next only if it becomes occupied after the
+  last section did, and its switch, if it has one, lies so that the train can get there. If it then
+  empties before the last section does, that's a fault.
+- A train that backs out of a route looks like a flicker, so the route needs a reset. That includes
+  one that reverses in the last section, unless the track ends there.
+- Any change in a route's sections during the delay of a reset, or of a track's end, is a new fault.
