@@ -1,4 +1,6 @@
-import ./samples { station }
+import random
+import ./samples { random_plan_text, sample_texts, station }
+import ./survey { Survey }
 
 fn step_text(step: Step) -> Text {
   if step.setting is some(setting) {
@@ -97,4 +99,40 @@ test "the search ends on a ring, with a signal or without" {
     """
   expect path(Plan.parse(ring), "In", "Stop") fails :not_next
   expect path(Plan.parse(ring + "\nsignal S from A to B"), "S", "S") == "B J:P:normal A"
+}
+
+fn surveyed_step(survey: Survey, section: Str, is_reverse: Bool?) -> Step {
+  points = survey.switches.get(section) else return Step { section }
+  position: Position = if (is_reverse else return Step { section }) { :reverse } else { :normal }
+  Step { section, setting: Setting { switch: points.name, position } }
+}
+
+fn compare_with_survey(text: Str) {
+  (plan, survey) = (Plan.parse(text), Survey.of(text))
+  for entry in survey.signals {
+    for exit in survey.signals {
+      name = RouteName { entry: entry.name, exit: exit.name }
+      match survey.line(entry, exit) {
+        none => expect Route.find(plan, name) fails :not_next
+        some(line) if line.doubles_back() => expect Route.find(plan, name) fails :doubles_back
+        some(line) => {
+          (route, reversed) = (Route.find(plan, name), survey.reversed_for(line))
+          beyond = surveyed_step(survey, line.beyond, survey.needs_reverse(line.beyond, exit.from))
+          expect route.approach == line.approach
+          expect route.steps
+            == line.path.map(each => surveyed_step(survey, each, reversed.has(each)))
+          expect route.beyond == if line.beyond == "" { none } else { beyond }
+        }
+      }
+    }
+  }
+}
+
+test "on each sample plan, the search agrees with a walk of every path" {
+  compare_with_survey(each(sample_texts))
+}
+
+test "on any plan, the search agrees with a walk of every path" (seed: u32) {
+  var rng = random.new(seed)
+  for _ in 0..10 { compare_with_survey(random_plan_text(edit rng)) }
 }

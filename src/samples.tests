@@ -1,6 +1,84 @@
 // What the tests of several modules share.
+import random
 import ./plan { Plan }
 
 pub const station_text: Str = embed "../examples/station.plan"
 
 pub fn station() -> Plan { Plan.parse(station_text) }
+
+// The route S-S ends in its own approach, and the section beyond it is its own first.
+pub const ring_text: Str = """
+  delay 2m
+  track A B C A
+  signal S from C to A
+  """
+
+// The routes S-T and V-U have one section each, and meet head on where T and U stand.
+pub const back_to_back_text: Str = """
+  delay 2m
+  track A B C D
+  signal S from A to B
+  signal T from B to C
+  signal EastEnd ends D
+  signal V from D to C
+  signal U from C to B
+  signal WestEnd ends A
+  """
+
+// The only route has one section, where the track ends.
+pub const stub_text: Str = """
+  delay 2m
+  track A B
+  signal S from A to B
+  signal End ends B
+  """
+
+// The route In-Turn holds J normal, and a train can only run on from it with J reverse.
+pub const balloon_text: Str = """
+  delay 2m
+  track W J A B J
+  switch P in J toe W normal A reverse B
+  signal In from W to J
+  signal Turn from B to J
+  signal Out from J to W
+  """
+
+pub const sample_texts: List<Text> = [
+  station_text,
+  ring_text,
+  back_to_back_text,
+  stub_text,
+  balloon_text,
+]
+
+// Returns a valid plan of up to nine sections, which are joined and signaled at random.
+pub fn random_plan_text(edit rng: random.Rng) -> Text {
+  count = 2 + rng.below(8)
+  var text = "delay 2m\n", neighbors = List.filled(count, List<Int>())
+  for _ in 0..count + rng.below(3 * count) {
+    (a, b) = (rng.below(count), rng.below(count))
+    if a == b or neighbors[a].has(b) or neighbors[a].size == 3 or neighbors[b].size == 3 {
+      continue
+    }
+
+    neighbors[a].push(b)
+    neighbors[b].push(a)
+    text.add("track T{a} T{b}\n")
+  }
+
+  signal_odds = 2 + rng.below(4)
+  for a, edit joined in neighbors {
+    text.add("track T{a}\n")
+    rng.shuffle(edit joined)
+    if joined is [toe, normal, reverse] {
+      text.add("switch P{a} in T{a} toe T{toe} normal T{normal} reverse T{reverse}\n")
+    }
+
+    if joined.size <= 1 and rng.below(4) > 0 { text.add("signal E{a} ends T{a}\n") }
+    for b in joined {
+      if rng.below(signal_odds) == 0 { text.add("signal S{a}{b} from T{a} to T{b}\n") }
+    }
+  }
+
+  text
+}
