@@ -1,39 +1,25 @@
 // Plays random sessions on the interlocking and on a plain model of SPEC.md and NOTES.md. The model
-// has its own table of the station's routes, and calls nothing of the library's.
+// takes its routes from a survey of the plan's text, and calls nothing of the library's.
 import random
-import ./event { Event }
+import ./event { Change, Event }
 import ./interlocking { Interlocking }
+import ./plan { Plan }
 import ./route { RouteName }
-import ./samples { station }
-
-// `reverse` lists the switch sections that the route needs reverse.
-table Line     | entry: Str | exit: Str  | approach: Str | path: Str    | beyond: Str | reverse: Str {
-  to_main      | "Home"     | "MainEast" | "West"        | "J1 Main"    | "J2"        | ""
-  to_loop      | "Home"     | "LoopEast" | "West"        | "J1 Loop"    | "J2"        | "J1"
-  main_away    | "MainEast" | "Away"     | "Main"        | "J2 J3 East" | "Beyond"    | ""
-  loop_to_bay  | "LoopEast" | "Buffer"   | "Loop"        | "J2 J3 Bay"  | ""          | "J2 J3"
-  back_to_loop | "Back"     | "LoopWest" | "East"        | "J3 J2 Loop" | "J1"        | "J2"
-  bay_to_main  | "BayWest"  | "MainWest" | "Bay"         | "J3 J2 Main" | "J1"        | "J3"
-  loop_out     | "LoopWest" | "Out"      | "Loop"        | "J1 West"    | "Far"       | "J1"
-}
-
-const sections: List<Text> = [
-  "Far", "West", "J1", "Main", "Loop", "J2", "J3", "Bay", "East", "Beyond",
-]
+import ./samples { random_plan_text, sample_texts, station_text }
+import ./survey { Line, Survey }
 
 const delay_seconds = 120
 
-type SectionNumber = Int where 0 <= it < 10
-
-// `front` and `rear` move a train properly, so that sessions get to the ends of routes.
+// A number picks a line or a section of whatever plan is in use. `front` and `rear` move a train
+// properly, so that sessions get to the ends of routes.
 type Action =
-  | request(Line)
-  | cancel(Line)
-  | reset(Line)
-  | front(Line)
-  | rear(Line)
-  | toggle(SectionNumber)
-  | wait(u8)
+  | request(line: u8)
+  | cancel(line: u8)
+  | reset(line: u8)
+  | front(line: u8)
+  | rear(line: u8)
+  | toggle(section: u8)
+  | wait(seconds: u8)
 
 data Booking {
   line: Line,
@@ -49,22 +35,22 @@ data Booking {
 }
 
 data Model {
+  survey: Survey,
   now: Int = 0,
   bookings: List<Booking> = [],
   occupied: Set<Text> = Set(),
   reversed: Set<Text> = Set(),
 }
 
-fn names(text: Str) -> List<Text> { text.words().map(word => Text(word)) }
-
 fn Model.is_held(self, section: Str) -> Bool { @bookings.any(each => each.held.has(section)) }
 
 fn Model.request(edit self, line: Line) -> Bool {
-  path = names(line.path)
+  path = line.path
   if path.any(section => @occupied.has(section) or @is_held(section)) { return false }
-  @reversed = @reversed.difference(Set.of(path)).union(Set.of(names(line.reverse)))
+  @reversed = @reversed.difference(Set.of(path)).union(Set.of(@survey.reversed_for(line)))
   is_approached = @occupied.has(line.approach)
-  @bookings.push(Booking { line, held: path, ahead: path + names(line.beyond), is_approached })
+  ahead = (path + [line.beyond]).filter(section => section != "")
+  @bookings.push(Booking { line, held: path, ahead, is_approached })
   true
 }
 
@@ -99,9 +85,8 @@ fn Model.toggle(edit self, section: Str) {
     if is_occupied and section == booking.line.approach { booking.is_approached = true }
     if booking.is_faulty { continue }
 
-    // In this station, a switch past an exit signal leads on from the loop only when it's reverse.
-    is_in_line =
-      not section.starts_with("J") or @reversed.has(section) == booking.line.path.ends_with("Loop")
+    needs_reverse = @survey.needs_reverse(section, booking.last_section())
+    is_in_line = needs_reverse is none or needs_reverse == @reversed.has(section)
     is_onward = section == booking.line.beyond
       and is_in_line
       and not booking.is_settling
@@ -116,6 +101,8 @@ fn Model.toggle(edit self, section: Str) {
   }
 }
 
+fn Booking.last_section(self) -> Text { @line.path[@line.path.size - 1] }
+
 fn Booking.fits(edit self, section: Str, is_occupied: Bool, now: Int) -> Bool {
   if @is_settling { return false }
   if is_occupied and @ahead.first() == section {
@@ -123,7 +110,7 @@ fn Booking.fits(edit self, section: Str, is_occupied: Bool, now: Int) -> Bool {
   } else if not is_occupied and @under.size > 1 and @under[0] == section {
     @last_freed = @under.remove(0)
     @held.retain(each => each != section)
-  } else if not is_occupied and section == "Bay" and @under == [section] {
+  } else if not is_occupied and @line.beyond == "" and @under == [@last_section()] {
     @is_settling = true
     @ends_at = now + delay_seconds
   } else {
@@ -137,22 +124,33 @@ fn Booking.fits(edit self, section: Str, is_occupied: Bool, now: Int) -> Bool {
 data Panel {
   holders: Map<Text, RouteName> = Map(),
   green: Set<Text> = Set(),
+  faulty: Set<RouteName> = Set(),
+  locked: Set<Text> = Set(),  // These two have the names of switches.
   reversed: Set<Text> = Set(),
 }
 
 fn Panel.read(edit self, event: Event) {
   match event.change {
     :reserved(reserved) => for section in reserved { @holders[section] = event.route }
-    :freed(step) => expect @holders.swap_remove(step.section) == event.route
+    :freed(step) => {
+      expect @holders.swap_remove(step.section) == event.route
+      if step.setting is some(setting) { expect @locked.swap_remove(setting.switch) }
+    }
+    :switch_locked(setting) => {
+      expect @reversed.has(setting.switch) == (setting.position == :reverse)
+      @locked.add(setting.switch)
+    }
+    :fault(_) => @faulty.add(event.route)
+    :reset(_) => expect @faulty.swap_remove(event.route)
     :signal_green => @green.add(event.route.entry)
     :signal_stop => expect @green.swap_remove(event.route.entry)
     :switch_moved(setting) => {
-      section = setting.switch.replace("P", "J")
-      expect @reversed.has(section) == (setting.position == :normal)
+      expect not @locked.has(setting.switch)
+      expect @reversed.has(setting.switch) == (setting.position == :normal)
       if setting.position == :reverse {
-        @reversed.add(section)
+        @reversed.add(setting.switch)
       } else {
-        _ = @reversed.swap_remove(section)
+        _ = @reversed.swap_remove(setting.switch)
       }
     }
     else => {}
@@ -161,9 +159,26 @@ fn Panel.read(edit self, event: Event) {
 
 type Session {
   tower: Interlocking,
-  model: Model = Model {},
+  model: Model,
+  lines: List<Line>,
   panel: Panel = Panel {},
-  events: List<Event> = [],
+  seen: List<Change> = [],
+}
+
+fn Session.new(text: Str) -> Session {
+  survey = Survey.of(text)
+  Session {
+    tower: Interlocking.new(Plan.parse(text)),
+    lines: survey.lines(),
+    model: Model { survey },
+  }
+}
+
+fn Session.line(self, number: u8) -> Line { @lines[Int(number) % @lines.size] }
+
+fn Session.booking(self, number: u8) -> Booking? {
+  line = @line(number)
+  @model.bookings.first_where(each => each.line == line)
 }
 
 fn name_of(line: Line) -> RouteName { RouteName { entry: line.entry, exit: line.exit } }
@@ -176,12 +191,12 @@ fn Session.toggle(edit self, section: Text?) -> List<Event>? {
 
 fn Session.send(edit self, action: Action) -> List<Event>? {
   match action {
-    :request(line) => @tower.request(name_of(line))
-    :cancel(line) => @tower.cancel(name_of(line))
-    :reset(line) => @tower.reset(name_of(line))
-    :front(line) => @toggle(@model.bookings.first_where(each => each.line == line)?.ahead.first())
-    :rear(line) => @toggle(@model.bookings.first_where(each => each.line == line)?.under.first())
-    :toggle(number) => @toggle(sections[number])
+    :request(line) => @tower.request(name_of(@line(line)))
+    :cancel(line) => @tower.cancel(name_of(@line(line)))
+    :reset(line) => @tower.reset(name_of(@line(line)))
+    :front(line) => @toggle(@booking(line)?.ahead.first())
+    :rear(line) => @toggle(@booking(line)?.under.first())
+    :toggle(number) => @toggle(@model.survey.sections[Int(number) % @model.survey.sections.size])
     :wait(seconds) => {
       @model.wait(seconds)
       @tower.wait(Duration.from_seconds(seconds))
@@ -191,9 +206,9 @@ fn Session.send(edit self, action: Action) -> List<Event>? {
 
 fn Session.act(edit self, action: Action) {
   is_accepted = match action {
-    :request(line) => @model.request(line)
-    :cancel(line) => @model.cancel(line)
-    :reset(line) => @model.reset(line)
+    :request(line) => @model.request(@line(line))
+    :cancel(line) => @model.cancel(@line(line))
+    :reset(line) => @model.reset(@line(line))
     else => true
   }
 
@@ -201,7 +216,7 @@ fn Session.act(edit self, action: Action) {
   expect (events is not none) == is_accepted
   for event in events else [] {
     @panel.read(event)
-    @events.push(event)
+    @seen.push(event.change)
   }
 
   @model.bookings.retain(booking => not booking.held.is_empty())
@@ -209,31 +224,43 @@ fn Session.act(edit self, action: Action) {
 }
 
 fn Session.compare(self) {
-  for section in sections {
+  for section in @model.survey.sections {
     holder =
       @model.bookings.first_where(each => each.held.has(section)).map(each => name_of(each.line))
     expect @tower.holder(section) == holder and @panel.holders.get(section) == holder
     expect (@tower.position_in(section) == :reverse) == @model.reversed.has(section)
   }
 
+  for section, points in @model.survey.switches {
+    expect @panel.reversed.has(points.name) == @model.reversed.has(section)
+    expect @panel.locked.has(points.name) == @model.is_held(section)
+  }
+
   green = Set.of(@model.bookings.filter(each => each.is_green).map(each => Text(each.line.entry)))
   expect Set.of(@tower.plan.signals.keys().filter(signal => @tower.is_green(signal))) == green
-  expect @panel.green == green and @panel.reversed == @model.reversed
+  expect @panel.green == green
   expect @tower.occupied == @model.occupied
   expect @tower.locks.map(lock => lock.phase is :faulty)
     == @model.bookings.map(each => each.is_faulty)
+  expect @panel.faulty
+    == Set.of(@model.bookings.filter(each => each.is_faulty).map(each => name_of(each.line)))
+  expect @tower.locks.map(lock => lock.time_left()?.seconds())
+    == @model.bookings.map(each => each.ends_at.map(end => end - @model.now))
 }
 
-test "any session agrees with the model" (actions: List<Action>) {
-  var session = Session { tower: Interlocking.new(station()) }
-  for action in actions { session.act(action) }
+test "any session on a sample plan agrees with the model" (actions: List<Action>) {
+  for text in sample_texts {
+    var session = Session.new(text)
+    for action in actions { session.act(action) }
+  }
 }
 
-// Mostly picks a route that's set, and mostly empties sections, so that the station stays in use.
-fn busy_action(model: Model, edit rng: random.Rng) -> Action {
-  any_line = Line.all[rng.below(Line.all.size)]
-  line = rng.choice(model.bookings)?.line else any_line
-  number = rng.below(sections.size)
+// Mostly picks a route that's set, and mostly empties sections, so that the plan stays in use.
+fn Session.busy_action(self, edit rng: random.Rng) -> Action {
+  any_line = u8(rng.below(@lines.size))
+  line = u8(rng.choice(@model.bookings.filter_map(each => @lines.find(each.line))) else any_line)
+  sections = @model.survey.sections
+  number = u8(rng.below(sections.size))
   match rng.below(20) {
     0..=2 => :request(any_line)
     3 => :cancel(line)
@@ -241,16 +268,20 @@ fn busy_action(model: Model, edit rng: random.Rng) -> Action {
     6..=10 => :front(line)
     11..=13 => :rear(line)
     14 => :toggle(number)
-    15..=17 if model.occupied.has(sections[number]) => :toggle(number)
+    15..=17 if @model.occupied.has(sections[number]) => :toggle(number)
     else => :wait(u8(rng.below(5) * 30))
   }
 }
 
-test "a long, busy session agrees with the model, and meets every kind of fault" {
-  var session = Session { tower: Interlocking.new(station()) }, rng = random.new(1)
-  for _ in 0..60_000 { session.act(busy_action(session.model, edit rng)) }
+// Returns all that happened in the session.
+fn busy_session(text: Str, length: Int, edit rng: random.Rng) -> List<Change> {
+  var session = Session.new(text)
+  if session.lines.is_empty() { return [] }
+  for _ in 0..length { session.act(session.busy_action(edit rng)) }
+  session.seen
+}
 
-  seen = session.events.map(event => event.change)
+fn expect_every_outcome(seen: [Change]) {
   expect seen.count(change => change is :released) > 500
   expect seen.any(change => change is :held_for_approach(_, _))
   expect seen.any(change => change is :held_at_track_end(_, _))
@@ -259,4 +290,29 @@ test "a long, busy session agrees with the model, and meets every kind of fault"
   expect seen.any(change => change is :fault(:emptied_ahead(_)))
   expect seen.any(change => change is :fault(:occupied_again(_)))
   expect seen.any(change => change is :fault(:unsettled(_)))
+}
+
+test "a long, busy session agrees with the model, and meets every kind of fault" {
+  var rng = random.new(1)
+  expect_every_outcome(busy_session(station_text, 60_000, edit rng))
+}
+
+test "so do sessions on many random plans" {
+  var rng = random.new(1), seen = List<Change>()
+  for _ in 0..200 {
+    seen += busy_session(random_plan_text(edit rng), 300, edit rng)
+  }
+
+  expect_every_outcome(seen)
+}
+
+test "a busy session on each small plan agrees with the model" {
+  var rng = random.new(1)
+  seen = busy_session(each(sample_texts[1..]), 20_000, edit rng)
+  expect seen.count(change => change is :released) > 100
+}
+
+test "a busy session on any plan agrees with the model" (seed: u32) {
+  var rng = random.new(seed)
+  _ = busy_session(random_plan_text(edit rng), 200, edit rng)
 }
