@@ -34,8 +34,8 @@
   for the rest of the route. The section itself isn't taken back, since its dropout looked exactly
   like the train leaving, but it can't be used while it's occupied.
 - The section past the exit signal counts as a route's next only if it becomes occupied after the
-  last section did, and its switch, if it has one, lies so that the train can get there. If it then
-  empties before the last section does, that's a fault.
+  last section did, its switch, if it has one, lies so that the train can get there, and no oncoming
+  route holds it. If it then empties before the last section does, that's a fault.
 - A train that backs out of a route looks like a flicker, so the route needs a reset. That includes
   one that reverses in the last section, unless the track ends there.
 - Any change in a route's sections during the delay of a reset, or of a track's end, is a new fault.

@@ -222,7 +222,7 @@ pub fn Interlocking.detect(edit self, section: Str, is_occupied: Bool) -> List<E
 }
 
 fn Interlocking.detection(self, section: Str, is_occupied: Bool) -> Detection {
-  Detection { section, is_occupied, position: @position_in(section), is_held: @is_held(section) }
+  Detection { section, is_occupied, position: @position_in(section), holder: @holder(section) }
 }
 
 // A claim can't make a call that edits, so this makes it on a copy.

@@ -1,6 +1,6 @@
 import ./event { Change, Fault }
 import ./route { Setting }
-import ./samples { station }
+import ./samples { back_to_back_text, station }
 
 const to_main = RouteName { entry: "Home", exit: "MainEast" }
 const to_loop = RouteName { entry: "Home", exit: "LoopEast" }
@@ -11,11 +11,15 @@ const opposing_to_loop = RouteName { entry: "Back", exit: "LoopWest" }
 
 fn changes(events: [Event]) -> List<Change> { events.map(event => event.change) }
 
-fn station_with(routes: [RouteName]) -> Interlocking {
-  var tower = Interlocking.new(station())
+fn tower_with(take plan: Plan, routes: [RouteName]) -> Interlocking {
+  var tower = Interlocking.new(plan)
   for name in routes { _ = tower.request(name) }
   tower
 }
+
+fn station_with(routes: [RouteName]) -> Interlocking { tower_with(station(), routes) }
+
+fn named(entry: Str, exit: Str) -> RouteName { RouteName { entry, exit } }
 
 // Plays detections such as "+A -A", in which A is occupied and then empties.
 fn Interlocking.play(edit self, detections: Str) -> List<Change> {
@@ -134,6 +138,23 @@ test "a train that passes on the other leg isn't taken for the one that's waitin
   var tower = station_with([to_main, opposing_to_loop])
   _ = tower.play("+J1 +Main -J1 +J3 +J2 -J3")
   expect tower.play("-Main") == [:fault(:emptied_early("Main"))] and tower.is_held("Main")
+}
+
+test "a train that draws up from the other way isn't taken for the one that's waiting" {
+  var tower = tower_with(Plan.parse(back_to_back_text), [named("S", "T"), named("V", "U")])
+  expect tower.play("+B +C") == [:signal_stop, :entered("B"), :signal_stop, :entered("C")]
+  expect tower.play("-B +B") == [:fault(:emptied_early("B"))] and tower.held() == "B C"
+}
+
+test "a train that overruns into an opposing route leaves both held" {
+  var tower = tower_with(Plan.parse(back_to_back_text), [named("S", "T"), named("V", "U")])
+  expect tower.play("+B +C -B +D -C").last() == :fault(:emptied_early("C"))
+  expect tower.held() == "B C"
+}
+
+test "a train runs on into its next route, past a signal that faces the other way" {
+  var tower = tower_with(Plan.parse(back_to_back_text), [named("S", "T"), named("T", "EastEnd")])
+  expect tower.play("+B +C -B").last() == :released and tower.held() == "C D"
 }
 
 test "with no train near, canceling releases the route at once" {

@@ -1,7 +1,7 @@
 // The state machine of one route, from when it's set until it holds nothing.
 import ./event { Event, Change, Fault, Refusal }
 import ./plan { Delay }
-import ./route { Position, Route }
+import ./route { Position, Route, RouteName }
 
 pub type Phase =
   // The route is waiting for a train. In every other phase its signal is at stop. Once a train has
@@ -30,8 +30,8 @@ pub type Lock { pub readonly route: Route, pub readonly freed: Size, pub readonl
 
 pub type Elapsed = Duration where it >= 0s
 
-// A detector's change, with how that section's switch lies and whether any route holds it.
-pub data Detection { section: Text, is_occupied: Bool, position: Position, is_held: Bool }
+// A detector's change, with how that section's switch lies and which route holds it.
+pub data Detection { section: Text, is_occupied: Bool, position: Position, holder: RouteName? }
 
 // Of the sections that the route holds, just those that it takes the train to be in are occupied.
 pub spec fn Lock.matches(self, occupied: Set<Text>) -> Bool {
@@ -189,17 +189,19 @@ fn Lock.is_at_track_end(self) -> Bool {
 }
 
 // Whether a train could run on from the last section into this one. If the switch there lies the
-// other way, then what's detected is some other train.
+// other way, or the section is held for an oncoming train, then what's detected is some other
+// train.
 fn Lock.leads_to(self, detection: Detection) -> Bool {
   beyond = @route.beyond else return false
   beyond.section == detection.section
     and (beyond.setting is none or beyond.setting?.position == detection.position)
+    and (detection.holder is none or detection.holder?.entry == @route.name.exit)
 }
 
 // Whether the section that was freed last is occupied again, with no other route to explain it.
 fn Lock.is_just_behind(self, detection: Detection) -> Bool {
   detection.is_occupied
-    and not detection.is_held
+    and detection.holder is none
     and @freed > 0
     and @route.steps[@freed - 1].section == detection.section
 }

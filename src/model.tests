@@ -80,22 +80,24 @@ fn Model.wait(edit self, seconds: Int) {
 fn Model.toggle(edit self, section: Str) {
   is_occupied = not @occupied.has(section)
   if is_occupied { @occupied.add(section) } else { _ = @occupied.swap_remove(section) }
-  is_explained = @is_held(section)
+  holder = @bookings.first_where(each => each.held.has(section))?.line
   for edit booking in @bookings {
     if is_occupied and section == booking.line.approach { booking.is_approached = true }
     if booking.is_faulty { continue }
 
     needs_reverse = @survey.needs_reverse(section, booking.last_section())
     is_in_line = needs_reverse is none or needs_reverse == @reversed.has(section)
+    is_oncoming = holder?.path.last() == section and holder?.beyond == booking.last_section()
     is_onward = section == booking.line.beyond
       and is_in_line
+      and not is_oncoming
       and not booking.is_settling
       and (booking.under.has(section) or (is_occupied and booking.ahead == [section]))
     if booking.held.has(section) or is_onward {
       booking.is_green = false
       booking.ends_at = none
       booking.is_faulty = not booking.fits(section, is_occupied, @now)
-    } else if is_occupied and section == booking.last_freed and not is_explained {
+    } else if is_occupied and section == booking.last_freed and holder is none {
       booking.is_faulty = not booking.is_settling
     }
   }
