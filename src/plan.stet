@@ -18,6 +18,51 @@ pub type Plan {
   pub readonly signals: Map<Text, Signal>,
   signal_names: Map<Signal, Text>,
 }
+  claim tracks_fit(@neighbors)
+  claim switches_fit(@neighbors, @switches)
+  claim signals_fit(@neighbors, @signals)
+  claim is_index_of(@signal_names, @signals)
+
+  // The track never forks without a switch.
+  claim every section, joined in @neighbors { joined.size < 3 or @switches.has(section) }
+
+pub spec fn joins(neighbors: Map<Text, List<Text>>, from: Text, to: Text) -> Bool {
+  neighbors.get(from) is some(joined) and joined.has(to)
+}
+
+// A section joins at most three others, and each of those joins it.
+spec fn tracks_fit(neighbors: Map<Text, List<Text>>) -> Bool {
+  every section, joined in neighbors {
+    joined.size <= 3
+      and every other in joined { other != section and joins(neighbors, other, section) }
+  }
+}
+
+// A switch leads to three different sections, which all join its own.
+spec fn switches_fit(neighbors: Map<Text, List<Text>>, switches: Map<Text, Switch>) -> Bool {
+  every section, switch in switches {
+    joins(neighbors, section, switch.toe)
+      and joins(neighbors, section, switch.normal)
+      and joins(neighbors, section, switch.reverse)
+      and switch.toe != switch.normal
+      and switch.toe != switch.reverse
+      and switch.normal != switch.reverse
+  }
+}
+
+// A signal stands at a joint, or at the end of a track.
+spec fn signals_fit(neighbors: Map<Text, List<Text>>, signals: Map<Text, Signal>) -> Bool {
+  every _, signal in signals {
+    neighbors.get(signal.from) is some(joined)
+      and if signal.to is some(to) { joined.has(to) } else { joined.size <= 1 }
+  }
+}
+
+// Each signal can be found by its place, so no two stand in the same one.
+spec fn is_index_of(names: Map<Signal, Text>, signals: Map<Text, Signal>) -> Bool {
+  (every name, signal in signals { names.get(signal) == name })
+    and every signal, name in names { signals.get(name) == signal }
+}
 
 // `line` is none for something that the whole plan lacks.
 pub data PlanError { line: Int?, message: Text }
@@ -42,8 +87,12 @@ pub fn Plan.parse(text: Str) -> Plan fails PlanError {
   var draft = Draft {}
 
   // The tracks are read first, so that the lines can come in any order.
-  for is_track_pass in [true, false] {
+  for pass, is_track_pass in [true, false] {
+    invariant pass > 0 or draft.signals.is_empty()
+
     for index, line in lines {
+      invariant not is_track_pass or draft.signals.is_empty()
+
       words = words_of(line)
       if words.is_empty() or (words[0] == "track") != is_track_pass { continue }
       draft.add(words) catch e { fail PlanError { line: index + 1, message: e.message } }
@@ -61,10 +110,20 @@ type Draft {
   signals: Map<Text, Signal> = Map(),
   signal_names: Map<Signal, Text> = Map(),
 }
+  claim tracks_fit(@neighbors)
+  claim switches_fit(@neighbors, @switches)
+  claim signals_fit(@neighbors, @signals)
+  claim is_index_of(@signal_names, @signals)
 
 fn mistake(take message: Text) -> PlanError { PlanError { line: none, message } }
 
 fn Draft.add(edit self, words: [Str]) {
+  spec is_track = words.size > 0 and words[0] == "track"
+
+  // A track that came later could run on past a signal that was put at its end.
+  proved require not is_track or @signals.is_empty()
+  claim not is_track or @signals.is_empty()
+
   match words {
     ["delay", length] => @set_delay(length)
     ["track", _, ..] => @add_track(words[1..])
@@ -93,23 +152,28 @@ fn Draft.set_delay(edit self, length: Str) {
 }
 
 fn Draft.add_track(edit self, sections: [Str]) {
+  proved require @signals.is_empty()
+
   for section in sections { _ = @neighbors.get_or_insert(section, []) }
-  for at in 1..sections.size {
-    (left, right) = (sections[at - 1], sections[at])
-    if left == right { fail mistake("{left} can't join itself") }
-    @add_neighbor(left, right)
-    @add_neighbor(right, left)
-  }
+  for at in 1..sections.size { @join(sections[at - 1], sections[at]) }
 }
 
-fn Draft.add_neighbor(edit self, section: Str, neighbor: Str) {
-  edit neighbors = @neighbors[section]
+fn Draft.join(edit self, left: Str, right: Str) {
+  proved require @signals.is_empty()
+
+  if left == right { fail mistake("{left} can't join itself") }
+  @check_room(left, right)
+  @check_room(right, left)
+  @neighbors[left].push(right)
+  @neighbors[right].push(left)
+}
+
+fn Draft.check_room(self, section: Str, neighbor: Str) {
+  neighbors = @neighbors[section]
   if neighbors.has(neighbor) { fail mistake("{section} already joins {neighbor}") }
   if neighbors.size == 3 {
     fail mistake("{section} joins more than three sections: give each switch its own section")
   }
-
-  neighbors.push(neighbor)
 }
 
 fn Draft.neighbors_of(self, section: Str) -> [Text] {
