@@ -3,6 +3,7 @@ import ./event { Event, Refusal }
 import ./lock { Detection, Elapsed, Lock, may_free }
 import ./plan { Delay, Plan }
 import ./route { Position, Route, RouteName, Step }
+import ./route_rules { fits }
 
 pub type Interlocking {
   pub readonly plan: Plan,
@@ -11,6 +12,9 @@ pub type Interlocking {
   reversed: Set<Text> = Set(),  // The sections whose switches lie reverse.
 }
   claim every lock in @locks { lock.phase is not :released }
+
+  // Every route that's set follows the track from its entry signal to its exit signal.
+  claim every lock in @locks { fits(lock.route, @plan) }
 
   // Two routes never hold the same section.
   claim every i, a in @locks {
@@ -86,16 +90,23 @@ pub fn Interlocking.position_in(self, section: Str) -> Position {
   if @reversed.has(section) { :reverse } else { :normal }
 }
 
-// A driver who sees green has a whole route ahead that's held, empty and lined up.
+// A driver who sees green has a whole route ahead that's held and empty, and the switches, as they
+// really lie, steer the train along it to the next signal.
 pub proof fn green_is_safe(tower: Interlocking, signal: Text) {
   require tower.is_green(signal)
 
   claim any lock in tower.locks {
-    lock.route.name.entry == signal and every step in lock.route.steps {
-      tower.holder(step.section) == lock.route.name
-        and not tower.occupied.has(step.section)
-        and (step.setting is none or step.setting?.position == tower.position_in(step.section))
-    }
+    lock.route.name.entry == signal
+      and fits(lock.route, tower.plan)
+      and every step in lock.route.steps {
+        tower.holder(step.section) == lock.route.name
+          and not tower.occupied.has(step.section)
+          and if tower.plan.switches.has(step.section) {
+            step.setting?.position == tower.position_in(step.section)
+          } else {
+            step.setting is none
+          }
+      }
   }
 }
 

@@ -1,5 +1,8 @@
 // Finds the route from one signal to the next, so that nobody has to write a table of routes.
-import ./plan { Plan }
+part route_proofs
+
+import ./plan { Plan, joins }
+import ./route_rules { admits, fits, is_run, is_unsignaled, steers }
 
 pub type Position = normal | reverse
 
@@ -39,7 +42,7 @@ pub spec fn are_distinct(steps: [Step]) -> Bool {
 // train. Of several, it takes the one with the fewest sections, and then the one that goes normal
 // where they first part.
 pub fn Route.find(plan: Plan, name: RouteName) -> Route fails NoRoute {
-  claim if succeeds { result.name == name }
+  claim if succeeds { result.name == name and fits(result, plan) }
 
   entry = plan.signals.get(name.entry) else fail :unknown_signal(name.entry)
   exit = plan.signals.get(name.exit) else fail :unknown_signal(name.exit)
@@ -69,6 +72,11 @@ data Way { step: Step, to: Text? }
 
 // Returns the ways on for a train that enters `section` from `from`, with the normal one first.
 fn ways_through(plan: Plan, from: Str, section: Str) -> List<Way> {
+  proved require joins(plan.neighbors, from, section)
+  claim every way in result {
+    way.step.section == section and steers(plan, from, way.step, way.to)
+  }
+
   switch = plan.switches.get(section) else {
     other = plan.neighbors[section].first_where(neighbor => neighbor != from)
     return [Way { step: Step { section }, to: other }]
@@ -85,6 +93,9 @@ fn ways_through(plan: Plan, from: Str, section: Str) -> List<Way> {
 
 // A train can enter a switch at its toe whichever way it lies, so that needs no setting.
 fn step_into(plan: Plan, from: Str, section: Str) -> Step {
+  proved require joins(plan.neighbors, from, section)
+  claim result.section == section and admits(plan, from, result)
+
   if ways_through(plan, from, section) is [only] { only.step } else { Step { section } }
 }
 
@@ -93,14 +104,28 @@ type Visit { from: Text, section: Text, before: (Size, Step)? }
 
 // Searches breadth first, so a plan with very many paths takes no longer than it takes to read.
 fn shortest_path(plan: Plan, approach: Str, first: Str, exit: Str) -> List<Step>? {
-  claim if result is some(steps) { steps.size > 0 }
+  proved require joins(plan.neighbors, approach, first)
+  claim if result is some(steps) {
+    steps.size > 0
+      and steps[0].section == first
+      and plan.signals.get(exit) is some(end)
+      and end.from == steps[steps.size - 1].section
+      and is_run(plan, approach, steps, end.to)
+  }
 
   var visits: List<Visit> = [Visit { from: approach, section: first, before: none }]
   var crossed = Set<(Text, Text)>(), at: Size = 0
   while at < visits.size {
+    invariant are_sound(plan, approach, first, visits)
+
+    spec current = visits[at]
     for way in ways_through(plan, visits[at].from, visits[at].section) {
+      invariant are_sound(plan, approach, first, visits)
+      invariant at < visits.size and visits[at] == current
+
       section = way.step.section
       if plan.signal_between(section, way.to) is some(signal) {
+        proof trail_is_run(plan, approach, first, visits, at, way.step, way.to)
         if signal == exit { return steps_before(visits, at) + [way.step] }
       } else if way.to is some(next) and not crossed.has((section, next)) {
         crossed.add((section, next))
@@ -115,8 +140,13 @@ fn shortest_path(plan: Plan, approach: Str, first: Str, exit: Str) -> List<Step>
 }
 
 fn steps_before(visits: [Visit], last: Size) -> List<Step> {
+  proved require every i, visit in visits { visit.before is not some(link) or link.0 < i }
+  claim result == trail(visits, last)
+
   var steps = List<Step>(), at = last
   while visits[at].before is some((earlier, step)) {
+    invariant trail(visits, at) + steps.reversed() == trail(visits, last)
+
     steps.push(step)
     at = earlier
   }
