@@ -2,7 +2,7 @@
 part route_proofs
 
 import ./plan { Plan, joins }
-import ./route_rules { admits, fits, is_run, is_unsignaled, steers }
+import ./route_rules { admits, fits, is_path, is_run, is_unsignaled, steers }
 
 pub type Position = normal | reverse
 
@@ -44,6 +44,21 @@ pub spec fn are_distinct(steps: [Step]) -> Bool {
 pub fn Route.find(plan: Plan, name: RouteName) -> Route fails NoRoute {
   claim if succeeds { result.name == name and fits(result, plan) }
 
+  // No path is missed, and none is shorter than the one that's taken.
+  claim every other: List<Step> {
+    if is_path(plan, name, other) {
+      fails :doubles_back or (succeeds and result.steps.size <= other.size)
+    }
+  }
+
+  claim if fails :doubles_back {
+    any path: List<Step> {
+      is_path(plan, name, path)
+        and not are_distinct(path)
+        and every other: List<Step> { not is_path(plan, name, other) or path.size <= other.size }
+    }
+  }
+
   entry = plan.signals.get(name.entry) else fail :unknown_signal(name.entry)
   exit = plan.signals.get(name.exit) else fail :unknown_signal(name.exit)
   first = entry.to else fail :not_next
@@ -56,10 +71,14 @@ pub fn Route.find(plan: Plan, name: RouteName) -> Route fails NoRoute {
 }
 
 fn has_repeat(steps: [Step]) -> Bool {
-  claim result or are_distinct(steps)
+  claim result == not are_distinct(steps)
 
   var seen = Set<Text>()
-  for step in steps {
+  for at, step in steps {
+    invariant every section in seen {
+      any i in 0..at { steps[i].section == section }
+    }
+
     if seen.has(step.section) { return true }
     seen.add(step.section)
   }
@@ -73,9 +92,7 @@ data Way { step: Step, to: Text? }
 // Returns the ways on for a train that enters `section` from `from`, with the normal one first.
 fn ways_through(plan: Plan, from: Str, section: Str) -> List<Way> {
   proved require joins(plan.neighbors, from, section)
-  claim every way in result {
-    way.step.section == section and steers(plan, from, way.step, way.to)
-  }
+  claim every way: Way { result.has(way) == is_way(plan, from, section, way) }
 
   switch = plan.switches.get(section) else {
     other = plan.neighbors[section].first_where(neighbor => neighbor != from)
@@ -104,38 +121,46 @@ type Visit { from: Text, section: Text, before: (Size, Step)? }
 
 // Searches breadth first, so a plan with very many paths takes no longer than it takes to read.
 fn shortest_path(plan: Plan, approach: Str, first: Str, exit: Str) -> List<Step>? {
+  spec goal = Goal { plan, approach, first, exit }
+
   proved require joins(plan.neighbors, approach, first)
-  claim if result is some(steps) {
-    steps.size > 0
-      and steps[0].section == first
-      and plan.signals.get(exit) is some(end)
-      and end.from == steps[steps.size - 1].section
-      and is_run(plan, approach, steps, end.to)
+  claim if result is some(steps) { goal.is_met_by(steps) }
+  claim every other: List<Step> {
+    if goal.is_met_by(other) { result is some(steps) and steps.size <= other.size }
   }
 
   var visits: List<Visit> = [Visit { from: approach, section: first, before: none }]
   var crossed = Set<(Text, Text)>(), at: Size = 0
+  spec var depths: [Int] = [0]
   while at < visits.size {
-    invariant are_sound(plan, approach, first, visits)
+    invariant goal.are_sound(visits) and goal.are_nearest_first(visits, depths, at)
+    invariant are_visited(crossed, visits) and goal.are_explored(visits, depths, at)
 
     spec current = visits[at]
-    for way in ways_through(plan, visits[at].from, visits[at].section) {
-      invariant are_sound(plan, approach, first, visits)
+    ways = ways_through(plan, visits[at].from, visits[at].section)
+    for tried, way in ways {
       invariant at < visits.size and visits[at] == current
+      invariant goal.are_sound(visits) and goal.are_nearest_first(visits, depths, at)
+      invariant are_visited(crossed, visits) and goal.are_explored(visits, depths, at)
+      invariant every i in 0..tried { goal.is_tried(visits, depths, depths[at], ways[i]) }
 
       section = way.step.section
       if plan.signal_between(section, way.to) is some(signal) {
-        proof trail_is_run(plan, approach, first, visits, at, way.step, way.to)
+        proof trail_is_run(goal, visits, at, way.step, way.to)
+        proof none_is_shorter(goal, visits, depths, at)
+        proof trail_has_depth(goal, visits, depths, at, at)
         if signal == exit { return steps_before(visits, at) + [way.step] }
       } else if way.to is some(next) and not crossed.has((section, next)) {
         crossed.add((section, next))
         visits.push(Visit { from: section, section: next, before: (at, way.step) })
+        spec depths = depths + [depths[at] + 1]
       }
     }
 
     at += 1
   }
 
+  proof none_is_shorter(goal, visits, depths, at)
   none
 }
 
