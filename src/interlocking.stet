@@ -1,6 +1,6 @@
 // The interlocking: it takes commands and detector changes, and returns what each one caused.
 import ./event { Event, Refusal }
-import ./lock { Detection, Elapsed, Lock, may_free }
+import ./lock { Detection, Elapsed, Lock, Phase, may_free }
 import ./plan { Delay, Plan }
 import ./route { Position, Route, RouteName, Step }
 import ./route_rules { fits }
@@ -41,6 +41,11 @@ pub type Interlocking {
   // The plan never changes, and only a detector changes where the trains are.
   claim every method { identical(@plan, old @plan) }
   claim every method except [detect] { identical(@occupied, old @occupied) }
+
+  // Only a request takes hold of a section.
+  claim every method except [request] {
+    every section: Text { not @is_held(section) or (old self).is_held(section) }
+  }
 
   // Only a request turns a signal green.
   claim every method except [request] {
@@ -247,15 +252,23 @@ fn once_told(take lock: Lock, detection: Detection, delay: Delay) -> Lock {
 pub fn Interlocking.cancel(edit self, name: RouteName) -> List<Event> fails Refusal {
   claim if fails { identical(self, old self) }
 
-  // It touches only a green route of that name, and holds all of it if a train has approached.
+  // A green route can always be canceled, and its signal is then at stop.
+  claim succeeds == any lock in old @locks { lock.route.name == name and lock.is_green() }
+  claim if succeeds { not @is_green(name.entry) }
+
+  // It touches only a green route of that name. It holds all of it if a train has approached, and
+  // otherwise frees all of it.
   claim every lock in old @locks {
-    @locks.has(lock)
-      or (lock.route.name == name and lock.phase == :green(false))
-      or (lock.route.name == name and lock.phase == :green(true) and any after in @locks {
-        after.route == lock.route and after.phase == :canceled(@plan.delay)
-      })
+    if lock.route.name != name or not lock.is_green() {
+      @locks.has(lock)
+    } else if lock.phase == :green(true) {
+      @keeps(lock, :canceled(@plan.delay))
+    } else {
+      @has_released(lock)
+    }
   }
 
+  proof routes_differ(self)
   at = @find_lock(name)
   var events = List<Event>()
   @locks[at].cancel(@plan.delay, edit events)
@@ -267,16 +280,21 @@ pub fn Interlocking.cancel(edit self, name: RouteName) -> List<Event> fails Refu
 pub fn Interlocking.reset(edit self, name: RouteName) -> List<Event> fails Refusal {
   claim if fails { identical(self, old self) }
 
-  // It touches only a faulty route of that name, and frees nothing yet.
-  claim every lock in old @locks {
-    @locks.has(lock)
-      or (lock.route.name == name and lock.phase is :faulty and any after in @locks {
-        after.route == lock.route
-          and after.freed == lock.freed
-          and after.phase == :settling(@plan.delay)
-      })
+  // A faulty route can always be reset, unless a train is part of the way along it.
+  claim succeeds == any lock in old @locks {
+    lock.route.name == name and lock.phase is :faulty and lock.is_clear_up_to_last(old @occupied)
   }
 
+  // It touches only the route of that name. It starts the delay, and frees nothing yet.
+  claim every lock in old @locks {
+    if succeeds and lock.route.name == name {
+      lock.phase is :faulty and @keeps(lock, :settling(@plan.delay))
+    } else {
+      @locks.has(lock)
+    }
+  }
+
+  proof routes_differ(self)
   at = @find_lock(name)
   var events = List<Event>()
   @locks[at].reset(@occupied, @plan.delay, edit events)
@@ -285,16 +303,14 @@ pub fn Interlocking.reset(edit self, name: RouteName) -> List<Event> fails Refus
 
 // Lets time pass. The interlocking has no clock of its own.
 pub fn Interlocking.wait(edit self, elapsed: Elapsed) -> List<Event> {
-  // A route is left as it was unless its delay is running, and is held until all of that has
-  // passed.
+  // A route is left as it was unless its delay is running, and is released exactly when all of that
+  // has passed.
   claim every lock in old @locks {
-    match lock.time_left() {
-      none => @locks.has(lock)
-      some(left) => left <= elapsed or any after in @locks {
-        after.route == lock.route
-          and after.freed == lock.freed
-          and after.time_left() == left - elapsed
-      }
+    match lock.phase {
+      :canceled(left) if left > elapsed => @keeps(lock, :canceled(left - elapsed))
+      :settling(left) if left > elapsed => @keeps(lock, :settling(left - elapsed))
+      :canceled(_) | :settling(_) => @has_released(lock)
+      else => @locks.has(lock)
     }
   }
 
@@ -304,7 +320,34 @@ pub fn Interlocking.wait(edit self, elapsed: Elapsed) -> List<Event> {
   events
 }
 
-// A route holds its last section to the end, so no two routes that are set have the same name.
+// The route holds all that it held earlier, and is now in this phase.
+spec fn Interlocking.keeps(self, earlier: Lock, phase: Phase) -> Bool {
+  any lock in @locks {
+    lock.route == earlier.route and lock.freed == earlier.freed and lock.phase == phase
+  }
+}
+
+// Nothing that the route held earlier is held any more.
+spec fn Interlocking.has_released(self, earlier: Lock) -> Bool {
+  every i in earlier.freed..earlier.route.steps.size {
+    not @is_held(earlier.route.steps[i].section)
+  }
+}
+
+// A route holds its last section to the end, so no two that are set have the same exit. A green one
+// holds its first, so no two of those have the same entry.
+proof fn routes_differ(tower: Interlocking) {
+  claim every i, a in tower.locks {
+    every j, b in tower.locks { i == j or a.route.name.exit != b.route.name.exit }
+  }
+
+  claim every i, a in tower.locks {
+    every j, b in tower.locks {
+      if i != j and a.is_green() and b.is_green() { a.route.name.entry != b.route.name.entry }
+    }
+  }
+}
+
 fn Interlocking.find_lock(self, name: RouteName) -> Size fails Refusal {
   if not @plan.signals.has(name.entry) { fail :unknown_signal(name.entry) }
   if not @plan.signals.has(name.exit) { fail :unknown_signal(name.exit) }

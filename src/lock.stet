@@ -282,6 +282,8 @@ pub fn Lock.wait(edit self, elapsed: Elapsed, edit events: List<Event>) {
     some(_) => @phase is :released
   }
 
+  claim if @time_left() is not none { (@phase is :canceled(_)) == (old @phase is :canceled(_)) }
+
   left = @time_left() else return
   if left > elapsed {
     @phase = if @phase is :canceled(_) {
