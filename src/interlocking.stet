@@ -27,6 +27,7 @@ pub type Interlocking {
   // A signal is green only while its route is empty, and a route that's following a train has the
   // same idea of where it is as the detectors do.
   claim every lock in @locks { lock.matches(@occupied) }
+  claim every lock in @locks { lock.matches_beyond(@occupied) }
 
   // When a delay ends, no train is part of the way along the route that's released.
   claim every lock in @locks {
@@ -208,6 +209,31 @@ pub fn Interlocking.detect(edit self, section: Str, is_occupied: Bool) -> List<E
     }
   }
 
+  // A flicker past the exit signal, once the train was seen there, leaves the locks on.
+  claim every lock in old @locks {
+    if succeeds
+        and not is_occupied
+        and lock.route.beyond?.section == section
+        and lock.reached() > lock.route.steps.size {
+      @keeps(lock, :faulty)
+    }
+  }
+
+  // So does a section that shows occupied again just behind a train, unless another route has taken
+  // it or the train could have come around to it.
+  claim every lock in old @locks {
+    if succeeds and is_occupied and (old self).is_free(section) and lock.has_just_left(section) {
+      @keeps(lock, :faulty)
+    }
+  }
+
+  // A train that's oncoming, or on a switch's other leg, is never taken for the one in a route.
+  claim every lock in old @locks {
+    if is_occupied and lock.reached() > 0 and (old self).is_for_another_train(section, lock) {
+      @locks.has(lock)
+    }
+  }
+
   // Every route is told of every change, so the claims of `Lock.detect` hold for all of them.
   claim if succeeds and old @occupied.has(section) != is_occupied {
     every lock in old @locks {
@@ -223,6 +249,16 @@ pub fn Interlocking.detect(edit self, section: Str, is_occupied: Bool) -> List<E
   if @occupied.has(section) == is_occupied { return events }
 
   detection = @detection(section, is_occupied)
+  prove every lock in @locks {
+    if is_occupied
+        and lock.reached() > 0
+        and @is_for_another_train(section, lock)
+        and once_told(lock, detection, @plan.delay) returns told {
+      told == lock
+    }
+  } by {
+    holder_tells_trains_apart(self, section, lock)
+  }
 
   set_member(edit @occupied, section, is_occupied)
   spec earlier = @locks
@@ -235,6 +271,28 @@ pub fn Interlocking.detect(edit self, section: Str, is_occupied: Bool) -> List<E
   prove every i in 0..earlier.size { @locks[i] == once_told(earlier[i], detection, @plan.delay) }
   @locks.retain(lock => lock.phase is not :released)
   events
+}
+
+// Some other route holds this section, and it either runs toward the lock's last section or has the
+// switch here set against it.
+spec fn Interlocking.is_for_another_train(self, section: Text, lock: Lock) -> Bool {
+  not lock.holds(section) and any other in @locks {
+    other.holds(section)
+      and ((other.route.steps.last()?.section == section
+          and other.route.beyond?.section == lock.route.steps.last()?.section)
+        or (lock.route.beyond is some(beyond) and not lies_right(beyond, @reversed)))
+  }
+}
+
+// A train can't turn around in a section, so an oncoming route never starts at the lock's exit.
+proof fn holder_tells_trains_apart(tower: Interlocking, section: Text, lock: Lock) {
+  require fits(lock.route, tower.plan), tower.is_for_another_train(section, lock)
+
+  claim tower.holder(section) is some(holder)
+    and (holder.entry != lock.route.name.exit
+      or lock.route.beyond is not some(beyond)
+      or beyond.section != section
+      or not lies_right(beyond, tower.reversed))
 }
 
 fn Interlocking.detection(self, section: Str, is_occupied: Bool) -> Detection {

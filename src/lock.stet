@@ -23,6 +23,11 @@ pub type Lock { pub readonly route: Route, pub readonly freed: Size, pub readonl
     @freed < reached <= @route.steps.size + if @route.beyond is none { 0 } else { 1 }
   }
 
+  // On a ring, the section beyond may be one of the route's own, and counts only once it's freed.
+  claim if @phase is :following(reached) and reached > @route.steps.size {
+    every i in @freed..@route.steps.size { @route.beyond?.section != @route.steps[i].section }
+  }
+
   // A route never takes a section back, and its signal never turns green again.
   claim every method {
     @route == old @route and @freed >= old @freed and (not @is_green() or (old self).is_green())
@@ -38,6 +43,12 @@ pub spec fn Lock.matches(self, occupied: Set<Text>) -> Bool {
   not @is_watching() or every i in @freed..@route.steps.size {
     occupied.has(@route.steps[i].section) == (i < @reached())
   }
+}
+
+// If the route takes the train to have passed its exit signal, the section there is occupied.
+pub spec fn Lock.matches_beyond(self, occupied: Set<Text>) -> Bool {
+  @reached() <= @route.steps.size
+    or (@route.beyond is some(beyond) and occupied.has(beyond.section))
 }
 
 // Whether every detection so far has fitted a train that runs along the route.
@@ -56,13 +67,29 @@ spec fn is_place(route: Route, at: Int, section: Text) -> Bool {
   }
 }
 
-// The section number `at` is the rearmost under a train that has been followed into the next one.
+// The section number `at` is the rearmost under a train that has been followed into the next one,
+// and is still seen there.
 pub spec fn may_free(lock: Lock, at: Int, occupied: Set<Text>) -> Bool {
   at == lock.freed < lock.route.steps.size
     and lock.phase is :following(reached)
     and reached > at + 1
     and occupied.has(lock.route.steps[at].section)
-    and (at + 1 == lock.route.steps.size or occupied.has(lock.route.steps[at + 1].section))
+    and (lock.route.steps.get(at + 1) else lock.route.beyond) is some(next)
+    and occupied.has(next.section)
+}
+
+// Whether what's detected past the exit signal could be this route's train.
+spec fn could_run_on(lock: Lock, detection: Detection) -> Bool {
+  not lock.holds(detection.section)
+    and (lock.route.beyond?.setting is not some(setting) or setting.position == detection.position)
+    and (detection.holder is not some(other) or other.entry == lock.route.name.exit)
+}
+
+// The section was the last to be freed behind the train, and isn't also the next in front of it.
+pub spec fn Lock.has_just_left(self, section: Text) -> Bool {
+  @is_watching()
+    and is_place(@route, @freed - 1, section)
+    and not is_place(@route, @reached(), section)
 }
 
 pub fn Lock.new(take route: Route, is_approached: Bool) -> Lock {
@@ -97,28 +124,47 @@ fn Lock.place_of(self, section: Str) -> Int? {
 
 pub fn Lock.detect(edit self, detection: Detection, delay: Delay) -> List<Event> {
   spec was = old self
-  spec front_moves = detection.is_occupied and is_place(was.route, was.reached(), detection.section)
+  spec size = was.route.steps.size
+  spec front_moves = detection.is_occupied
+    and was.is_watching()
+    and is_place(was.route, was.reached(), detection.section)
+    and (was.reached() < size or could_run_on(was, detection))
   spec rear_moves = not detection.is_occupied
     and is_place(was.route, was.freed, detection.section)
     and was.reached() > was.freed + 1
-  spec leaves_track_end =
-    not detection.is_occupied and was.holds(detection.section) and was.is_at_track_end()
+  spec leaves_track_end = not detection.is_occupied
+    and was.holds(detection.section)
+    and was.route.beyond is none
+    and was.reached() == size == was.freed + 1
+  spec is_out_of_turn =
+    was.holds(detection.section) and not (front_moves or rear_moves or leaves_track_end)
+  spec beyond_drops_out = not detection.is_occupied
+    and was.reached() > size
+    and is_place(was.route, size, detection.section)
+  spec rear_comes_back = detection.is_occupied
+    and was.is_watching()
+    and is_place(was.route, was.freed - 1, detection.section)
+    and detection.holder is none
+    and not front_moves
 
   // The train is counted into sections only one at a time, in order, as each becomes occupied.
   claim if @is_watching() {
-    was.is_watching()
-      and (@reached() == was.reached() or (@reached() == was.reached() + 1 and front_moves))
+    was.is_watching() and @reached() == was.reached() + if front_moves { 1 } else { 0 }
   }
 
   // A section is freed exactly when it empties behind a train that was counted into the next.
   claim @freed == was.freed + if rear_moves { 1 } else { 0 }
 
-  // Any other change in a section that the route holds is a fault, and no detection clears that.
-  claim if was.holds(detection.section) and not (front_moves or rear_moves or leaves_track_end) {
-    @phase is :faulty
-  }
+  // These three glitches are faults, nothing else is, and no detection clears one.
+  claim (@phase is :faulty)
+    == (was.phase is :faulty or is_out_of_turn or beyond_drops_out or rear_comes_back)
 
-  claim if was.phase is :faulty { @phase is :faulty }
+  // A detection that's none of the route's business leaves it as it was.
+  claim self == was
+    or was.holds(detection.section)
+    or front_moves
+    or @phase is :faulty
+    or (@is_green() and detection.section == @route.approach)
 
   // An approaching train is noticed and never forgotten, and no detection shortens a delay.
   claim if @phase is :green(is_approached) {
@@ -166,11 +212,11 @@ pub fn Lock.detect(edit self, detection: Detection, delay: Delay) -> List<Event>
       } else {
         @follow(reached, at, detection, edit events)
       }
-    } else if reached >= @route.steps.size and @leads_to(detection) {
+    } else if detection.is_occupied and reached == @route.steps.size and @leads_to(detection) {
+      @follow(reached, reached, detection, edit events)
+    } else if not detection.is_occupied and @route.beyond?.section == detection.section {
       // Until the train is seen there, the section beyond can only empty behind an earlier train.
-      if detection.is_occupied or reached > @route.steps.size {
-        @follow(reached, @route.steps.size, detection, edit events)
-      }
+      if reached > @route.steps.size { @fault(:emptied_ahead(detection.section), edit events) }
     } else if @is_just_behind(detection) {
       @fault(:occupied_again(detection.section), edit events)
     }
@@ -210,7 +256,8 @@ fn Lock.is_just_behind(self, detection: Detection) -> Bool {
 fn Lock.follow(edit self, reached: Int, at: Int, detection: Detection, edit events: List<Event>) {
   proved require @phase == :following(reached)
     or (@phase is :green(_) | :canceled(_) and reached == 0)
-  proved require at < @route.steps.size or (at == @route.steps.size and @route.beyond is not none)
+  proved require at < @route.steps.size
+    or (at == @route.steps.size and @route.beyond is some(beyond) and not @holds(beyond.section))
 
   if detection.is_occupied {
     if at != reached {
