@@ -79,7 +79,12 @@ spec fn lies_right(step: Step, reversed: Set<Text>) -> Bool {
 }
 
 // At the start every section is empty, every switch lies normal and every signal is at stop.
-pub fn Interlocking.new(take plan: Plan) -> Interlocking { Interlocking { plan } }
+pub fn Interlocking.new(take plan: Plan) -> Interlocking {
+  claim identical(result.plan, old plan) and result.locks.is_empty() and result.occupied.is_empty()
+  claim every section: Text { result.position_in(section) == :normal }
+
+  Interlocking { plan }
+}
 
 pub fn Interlocking.is_green(self, signal: Str) -> Bool {
   @locks.any(lock => lock.is_green() and lock.route.name.entry == signal)
@@ -124,6 +129,17 @@ pub fn Interlocking.request(edit self, name: RouteName) -> List<Event> fails Ref
   // A route is set exactly when all of its sections are free and empty.
   claim if Route.find(old @plan, name) returns route {
     succeeds == (old self).is_available(route) and (fails or @locks.last()?.route == route)
+  }
+
+  claim if Route.find(old @plan, name) fails { fails }
+
+  // The new route counts as approached only if a train is there, and moves only its own switches.
+  claim if succeeds {
+    @locks.last() is some(lock)
+      and lock.phase == :green(@occupied.has(lock.route.approach))
+      and every section: Text {
+        lock.holds(section) or @position_in(section) == (old self).position_in(section)
+      }
   }
 
   // The routes that were already set stay as they were.
@@ -199,11 +215,12 @@ pub fn Interlocking.detect(edit self, section: Str, is_occupied: Bool) -> List<E
     other == section or @occupied.has(other) == old @occupied.has(other)
   }
 
-  // A detection frees no section but its own, and that only behind a train.
+  // A detection frees no section but its own, and frees that exactly when it's behind a train.
   claim every lock in old @locks {
     every i in lock.freed..lock.route.steps.size {
       @is_held(lock.route.steps[i].section)
-        or (may_free(lock, i, old @occupied)
+        != (succeeds
+          and may_free(lock, i, old @occupied)
           and lock.route.steps[i].section == section
           and not is_occupied)
     }
