@@ -5,6 +5,12 @@
   signal. A plan that needs a longer warning has to make that section longer.
 - **Should a route protect more than its own sections?** Real interlockings also lock an overlap past
   the exit signal, and switches on the flanks. The spec names neither, so we lock neither.
+- **Should a flicker be a fault even where it looks exactly like a train?** We take it for the train,
+  since the real move would otherwise always need a reset. Besides a rear section that drops out once
+  the next is occupied, there are two such cases:
+  - The section past the exit signal comes on while a train is in the route's last section. That
+    counts as running on, even if it's an earlier train's flicker, or a ring's first section.
+  - A route's only section ends the track, and comes on and goes off. It's freed after the delay.
 
 ## Rules that must always hold
 1. Two routes never hold the same section.
@@ -16,6 +22,8 @@
    signaler resets the route.
 6. A route that's canceled in front of an approaching train stays held for the whole delay.
 7. A command that's refused changes nothing.
+8. A route follows the track from its entry signal to its exit signal, passes no other signal that
+   faces the train, and sets each switch on the way to steer the train along it.
 
 ## Other rules that a user would notice
 - At the start, every section is empty, every switch lies normal and every signal is at stop.
@@ -32,7 +40,8 @@
 - A report that repeats a detector's state is ignored.
 - A section that was just freed and shows occupied again, with no other route holding it, is a fault
   for the rest of the route. The section itself isn't taken back, since its dropout looked exactly
-  like the train leaving, but it can't be used while it's occupied.
+  like the train leaving, but it can't be used while it's occupied. It's no fault once the route's
+  delay is running, or if it counts as the section past the exit signal, as it can on a ring.
 - The section past the exit signal counts as a route's next only if it becomes occupied after the
   last section did, its switch, if it has one, lies so that the train can get there, and no oncoming
   route holds it. If it then empties before the last section does, that's a fault.

@@ -1,6 +1,6 @@
 import ./event { Change, Fault }
 import ./route { Setting }
-import ./samples { back_to_back_text, station }
+import ./samples { back_to_back_text, balloon_text, ring_text, station, stub_text }
 
 const to_main = RouteName { entry: "Home", exit: "MainEast" }
 const to_loop = RouteName { entry: "Home", exit: "LoopEast" }
@@ -274,4 +274,45 @@ test "a flicker at the end of a track is a fault" {
   expect tower.play(each("+J2 +J3 -J2 +Bay -J3 -Bay +Bay", "+J2 +J3 -J2 +Bay -Bay")).last()
     is some(:fault(_))
   expect tower.wait(1h) == [] and tower.is_held("Bay")
+}
+
+test "on a ring, a train runs on into the section that it freed first" {
+  var tower = tower_with(Plan.parse(ring_text), [named("S", "S")])
+  expect tower.play("+A +B -A +C -B +A").last() == :ran_on("A") and tower.held() == "C"
+  expect tower.play("-C").last() == :released
+}
+
+test "on a ring, a freed section that comes back before the train could get there is a fault" {
+  var tower = tower_with(Plan.parse(ring_text), [named("S", "S")])
+  expect tower.play("+A +B -A +A").last() == :fault(:occupied_again("A")) and tower.held() == "B C"
+}
+
+test "a train leaves a reversing loop only once its switch has moved" {
+  var tower = tower_with(Plan.parse(balloon_text), [named("In", "Turn")])
+  _ = tower.play("+J +A -J +B -A")
+  if each(true, false) {
+    _ = tower.request(named("Turn", "Out"))
+    expect tower.play("+J -B +W -J").last() == :released and tower.held() == ""
+  } else {
+    expect tower.play("+J -B") == [:fault(:emptied_early("B"))] and tower.held() == "B"
+  }
+}
+
+test "a flicker of a route's only section, or of the one beyond, leaves it held" {
+  var tower = tower_with(Plan.parse(back_to_back_text), [named("S", "T")])
+  expect tower.play(each("+B -B", "+B +C -C -B")).last() is some(:fault(_))
+  expect tower.wait(1h) == [] and tower.held() == "B" and not tower.is_green("S")
+}
+
+test "if a route's only section ends the track, a blip there holds it for the delay" {
+  var tower = tower_with(Plan.parse(stub_text), [named("S", "End")])
+  expect tower.play("+B -B") == [:signal_stop, :entered("B"), :held_at_track_end("B", 2m)]
+  expect tower.wait(119s) == [] and tower.held() == "B"
+  expect changes(tower.wait(1s)).last() == :released and not tower.is_green("S")
+}
+
+test "a freed section that comes back during a delay isn't a fault" {
+  var tower = station_with([to_bay])
+  _ = tower.play("+J2 +J3 -J2 +Bay -J3 -Bay")
+  expect tower.play("+J3") == [] and changes(tower.wait(2m)).last() == :released
 }
