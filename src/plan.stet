@@ -87,9 +87,7 @@ pub fn Plan.parse(text: Str) -> Plan fails PlanError {
   var draft = Draft {}
 
   // The tracks are read first, so that the lines can come in any order.
-  for pass, is_track_pass in [true, false] {
-    invariant pass > 0 or draft.signals.is_empty()
-
+  for is_track_pass in [true, false] {
     for index, line in lines {
       invariant not is_track_pass or draft.signals.is_empty()
 

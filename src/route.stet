@@ -133,6 +133,7 @@ fn shortest_path(plan: Plan, approach: Str, first: Str, exit: Str) -> List<Step>
   var crossed = Set<(Text, Text)>(), at: Size = 0
   spec var depths: [Int] = [0]
   while at < visits.size {
+    // Every visit lies on a proper path from the start, and they're queued in order of depth.
     invariant goal.are_sound(visits) and goal.are_nearest_first(visits, depths, at)
     invariant are_visited(crossed, visits) and goal.are_explored(visits, depths, at)
 

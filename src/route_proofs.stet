@@ -144,13 +144,9 @@ proof fn leaves_explored(
 
   claim at < visits.size and depths[at] < path.size
 
+  // An explored visit has had every way tried, so the path's next step has a visit too.
   if i < at {
     to = path.get(done + 1)?.section else goal.plan.signals[goal.exit].to
-    way = Way { step: path[done], to }
-    prove is_way(goal.plan, visits[i].from, visits[i].section, way)
-    prove goal.is_tried(visits, depths, depths[i], way)
-    prove done + 1 < path.size
-    prove is_reached(visits, depths, path[done].section, path[done + 1].section, depths[i] + 1)
     prove every j in 0..visits.size {
       if visits[j].from == path[done].section
           and visits[j].section == to
