@@ -68,27 +68,53 @@ fn main() {
 ```
 
 ## What's proved
-For every plan and every sequence of calls to the library:
+For every plan that's accepted:
+- Its joints go both ways, every fork has a switch that matches it, and each signal stands alone at a
+  joint or at the end of a track.
+- A route's sections join up from its entry signal to its exit signal, it passes no other signal that
+  faces the train, and each switch on it has a setting that steers the train along it. Its approach
+  and the section beyond are the ones at its two signals. src/route_rules.stet has the exact rules.
+- If any path joins two signals, a shortest one is found. It's refused only if it uses a section
+  twice, which is checked on every request.
+
+For every sequence of calls to the library:
 - Two routes never hold the same section.
 - A switch never moves while its section is held or occupied.
-- A signal is green only while its whole route is held and empty, with each switch lying as the route
-  says. Only a request turns a signal green, and a route that was found is set exactly when all of it
-  is free and empty.
-- A detection frees a section only if that section became occupied, the next then did, and it has
-  now emptied.
-- Any other change in a held section is a fault, apart from a train entering the sections in order or
-  leaving the end of a track. After a fault, no detection, cancellation or wait frees any of the
-  route until it's reset.
-- A route that's canceled after its approach section was occupied stays held for the whole delay,
-  unless a train enters it and frees it as above. A reset takes the whole delay too.
+- A signal is green only while its whole route is held and empty, and the switches, as they lie, steer
+  the train along it. Only a request turns a signal green or takes a section, and a route that was
+  found is set exactly when all of it is free and empty.
+- A detection frees a section exactly when that section became occupied, the next then did and still
+  is, and it has now emptied, all in order and with no fault. That includes a route's last section,
+  whose next is the one past the exit signal.
+- If that section is held by an oncoming route, or by one over its switch's other leg, a train there
+  is never taken for this route's.
+- Exactly three things are faults:
+  - Any other change in a held section, apart from a train entering the sections in order or leaving
+    the end of a track.
+  - The section past the exit signal emptying, once the train was seen there.
+  - The section that was just freed showing occupied again, unless another route holds it, the route's
+    delay is running, or it counts as the section past the exit signal.
+- After a fault, no detection, cancellation or wait frees any of the route until it's reset.
+- A cancel succeeds exactly when the route is green, and puts its signal to stop. If the approach was
+  occupied at any time while it was green, that starts the delay. Otherwise the route is freed at once.
+- A reset succeeds exactly when the route has a fault and all that it holds is empty, apart from its
+  last section. That starts the delay.
+- A route stays held for its whole delay, and is freed as soon as that's over. A change in one of its
+  sections ends the delay and frees nothing: it's a train entering a canceled route, or else a fault.
 - A command that's refused changes nothing.
 
+The proofs start from the plan as it was read and from what the detectors report, and stop at the
+interlocking's state. A flicker that looks exactly like a train is taken for one, and NOTES.md lists
+those.
+
 ## What's only tested
-- Reading a plan, and finding a route's sections, switch positions and neighbors in it. The proofs
-  take the route as it was found. That it uses no section twice is checked on every request.
-- The faults that come from sections outside a route, and telling a waiting train from one that
-  passes on a switch's other leg.
-- That a cancel or a reset reaches its route whenever it's allowed, and that the events match what
-  happened. Random sessions compare these with a separate model.
+- That the plan which is read is the one in the text, and that a valid plan is accepted.
+- Which of two equally short paths is taken. The search is compared with a walk of every path.
+- That the events match what happened, and that a refusal gives the right reason. Random sessions
+  compare the state, and the events for holds, signals, switches and faults, with a separate model.
+  They run on the sample station, a ring, a reversing loop, routes of one section, signals back to
+  back, and random plans.
+- That every call ends, and doesn't panic. An index or a lookup that isn't proved safe is checked at
+  run time.
 - The wording, the script format and the command. A plan with 2,000 routes set at once plays its
   10,000 commands in under a second. Each command takes longer as more sections are held.
