@@ -89,8 +89,8 @@ For every sequence of calls to the library:
 - If that section is held by an oncoming route, or by one over its switch's other leg, a train there
   is never taken for this route's.
 - Exactly three things are faults:
-  - Any other change in a held section, apart from a train entering the sections in order or leaving
-    the end of a track.
+  - Any change in a held section, apart from a train entering the sections in order, freeing one as
+    above, or leaving the end of a track.
   - The section past the exit signal emptying, once the train was seen there.
   - The section that was just freed showing occupied again, unless another route holds it, the route's
     delay is running, or it counts as the section past the exit signal.

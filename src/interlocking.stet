@@ -304,6 +304,14 @@ spec fn Interlocking.is_for_another_train(self, section: Text, lock: Lock) -> Bo
 }
 
 fn Interlocking.detection(self, section: Str, is_occupied: Bool) -> Detection {
+  // What the routes are told is true.
+  claim result.section == section and result.is_occupied == is_occupied
+  claim (result.position == :reverse) == @reversed.has(section)
+  claim match result.holder {
+    none => not @is_held(section)
+    some(name) => any lock in @locks { lock.route.name == name and lock.holds(section) }
+  }
+
   Detection { section, is_occupied, position: @position_in(section), holder: @holder(section) }
 }
 

@@ -103,7 +103,11 @@ pub fn Lock.time_left(self) -> Delay? {
   if @phase is :canceled(left) | :settling(left) { left } else { none }
 }
 
-pub fn Lock.holds(self, section: Str) -> Bool { @place_of(section) is not none }
+pub fn Lock.holds(self, section: Str) -> Bool {
+  claim result == any i in @freed..@route.steps.size { @route.steps[i].section == section }
+
+  @place_of(section) is not none
+}
 
 // Returns where a section comes in the route, if the route still holds it.
 fn Lock.place_of(self, section: Str) -> Int? {
