@@ -157,6 +157,29 @@ test "a train runs on into its next route, past a signal that faces the other wa
   expect tower.play("+B +C -B").last() == :released and tower.held() == "C D"
 }
 
+test "a dropout under the middle of a train that spans two routes leaves both held" {
+  var tower = station_with([to_main, leaving])
+  _ = tower.play("+J1 +Main -J1 +J2 +J3")
+  expect tower.play("-J2") == [:fault(:emptied_ahead("J2")), :fault(:emptied_ahead("J2"))]
+  expect tower.held() == "Main J2 J3 East"
+}
+
+test "such a dropout at the end of a track doesn't start the delay" {
+  plan = Plan.parse(stub_text + "\ntrack Z A\nsignal R from Z to A\n")
+  var tower = tower_with(plan, [named("R", "S"), named("S", "End")])
+  _ = tower.play("+A +B -B")
+  expect tower.wait(1h) == [] and tower.held() == "A B"
+}
+
+test "an earlier train's flicker that its route has noticed isn't taken for the waiting train" {
+  var tower = station_with([leaving])
+  _ = tower.play(each("+J2", "+J2 +J3"))
+  _ = tower.request(to_main)
+  _ = tower.play("+J1 +Main -J1 -J2")
+  expect not tower.play("+J2").has(:ran_on("J2"))
+  expect tower.play("-Main") == [:fault(:emptied_early("Main"))] and tower.is_held("Main")
+}
+
 test "with no train near, canceling releases the route at once" {
   var tower = station_with([to_loop])
   expect changes(tower.cancel(to_loop)) is [:signal_stop, :freed(_), :freed(_), :released]
