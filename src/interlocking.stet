@@ -253,6 +253,16 @@ pub fn Interlocking.detect(edit self, section: Str, is_occupied: Bool) -> List<E
     }
   }
 
+  // A change that's a fault for one route, or is in a section of a route that has one, gets no
+  // route any further: nothing is freed, no train is moved on and no delay starts.
+  claim if any lock in old @locks {
+    @keeps(lock, :faulty) and (lock.phase is not :faulty or lock.holds(section))
+  } {
+    every lock in old @locks {
+      @locks.has(lock) or @keeps(lock, :faulty) or (lock.is_green() and @keeps(lock, :green(true)))
+    }
+  }
+
   // Every route is told of every change, so the claims of `Lock.detect` hold for all of them.
   claim if succeeds and old @occupied.has(section) != is_occupied {
     every lock in old @locks {
