@@ -44,7 +44,10 @@
   delay is running, or if it counts as the section past the exit signal, as it can on a ring.
 - The section past the exit signal counts as a route's next only if it becomes occupied after the
   last section did, its switch, if it has one, lies so that the train can get there, and no oncoming
-  route holds it. If it then empties before the last section does, that's a fault.
+  route holds it. If it then empties before the last section does, that's a fault, for the route that
+  holds it too.
+- A change that's a fault for one route, or is in a section of a route that has one, is no train to
+  any other. So a train that really runs on into a faulty route leaves its own needing a reset.
 - A train that backs out of a route looks like a flicker, so the route needs a reset. That includes
   one that reverses in the last section, unless the track ends there.
 - Any change in a route's sections during the delay of a reset, or of a track's end, is a new fault.

@@ -217,14 +217,16 @@ pub fn Interlocking.detect(edit self, section: Str, is_occupied: Bool) -> List<E
     other == section or @occupied.has(other) == old @occupied.has(other)
   }
 
-  // A detection frees no section but its own, and frees that exactly when it's behind a train.
+  // A detection frees no section but its own, and frees that exactly when it's behind a train, with
+  // none of the train known to be behind it.
   claim every lock in old @locks {
     every i in lock.freed..lock.route.steps.size {
       @is_held(lock.route.steps[i].section)
         != (succeeds
           and may_free(lock, i, old @occupied)
           and lock.route.steps[i].section == section
-          and not is_occupied)
+          and not is_occupied
+          and not (old self).has_tail_behind(section))
     }
   }
 
@@ -265,8 +267,9 @@ pub fn Interlocking.detect(edit self, section: Str, is_occupied: Bool) -> List<E
 
   // Every route is told of every change, so the claims of `Lock.detect` hold for all of them.
   claim if succeeds and old @occupied.has(section) != is_occupied {
+    reported = (old self).detection(section, is_occupied)
     every lock in old @locks {
-      told = once_told(lock, (old self).detection(section, is_occupied), @plan.delay)
+      told = once_told(lock, reported, (old self).doubts(reported), @plan.delay)
       told.phase is :released or @locks.has(told)
     }
   }
@@ -278,11 +281,12 @@ pub fn Interlocking.detect(edit self, section: Str, is_occupied: Bool) -> List<E
   if @occupied.has(section) == is_occupied { return events }
 
   detection = @detection(section, is_occupied)
+  is_doubted = @doubts(detection)
   prove every lock in @locks {
     if is_occupied
         and lock.reached() > 0
         and @is_for_another_train(section, lock)
-        and once_told(lock, detection, @plan.delay) returns told {
+        and once_told(lock, detection, is_doubted, @plan.delay) returns told {
       told == lock
     }
   } by {
@@ -292,14 +296,31 @@ pub fn Interlocking.detect(edit self, section: Str, is_occupied: Bool) -> List<E
   set_member(edit @occupied, section, is_occupied)
   spec earlier = @locks
   for at, edit lock in @locks {
-    invariant every i in 0..at { @locks[i] == once_told(earlier[i], detection, @plan.delay) }
+    invariant every i in 0..at {
+      @locks[i] == once_told(earlier[i], detection, is_doubted, @plan.delay)
+    }
 
-    events += lock.detect(detection, @plan.delay)
+    events += lock.detect(detection, is_doubted, @plan.delay)
   }
 
-  prove every i in 0..earlier.size { @locks[i] == once_told(earlier[i], detection, @plan.delay) }
+  prove every i in 0..earlier.size {
+    @locks[i] == once_told(earlier[i], detection, is_doubted, @plan.delay)
+  }
+
   @locks.retain(lock => lock.phase is not :released)
   events
+}
+
+// Two routes can watch one section, and what either takes for a glitch is no train to the other.
+fn Interlocking.doubts(self, detection: Detection) -> Bool {
+  @locks.any(lock => lock.doubts(detection))
+}
+
+// A route has followed its train past its exit signal into this section, and not yet seen it go.
+spec fn Interlocking.has_tail_behind(self, section: Text) -> Bool {
+  any lock in @locks {
+    lock.route.beyond?.section == section and lock.reached() > lock.route.steps.size
+  }
 }
 
 // Some other route holds this section, and it either runs toward the lock's last section or has the
@@ -326,8 +347,8 @@ fn Interlocking.detection(self, section: Str, is_occupied: Bool) -> Detection {
 }
 
 // A claim can't make a call that edits, so this makes it on a copy.
-fn once_told(take lock: Lock, detection: Detection, delay: Delay) -> Lock {
-  _ = lock.detect(detection, delay)
+fn once_told(take lock: Lock, detection: Detection, is_doubted: Bool, delay: Delay) -> Lock {
+  _ = lock.detect(detection, is_doubted, delay)
   lock
 }
 

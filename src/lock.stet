@@ -126,17 +126,21 @@ fn Lock.place_of(self, section: Str) -> Int? {
   none
 }
 
-pub fn Lock.detect(edit self, detection: Detection, delay: Delay) -> List<Event> {
+// `is_doubted` says that some route doubts the change, so that it can't count as a train moving.
+pub fn Lock.detect(edit self, detection: Detection, is_doubted: Bool, delay: Delay) -> List<Event> {
   spec was = old self
   spec size = was.route.steps.size
-  spec front_moves = detection.is_occupied
+  spec is_next_ahead = detection.is_occupied
     and was.is_watching()
     and is_place(was.route, was.reached(), detection.section)
     and (was.reached() < size or could_run_on(was, detection))
+  spec front_moves = is_next_ahead and not is_doubted
   spec rear_moves = not detection.is_occupied
+    and not is_doubted
     and is_place(was.route, was.freed, detection.section)
     and was.reached() > was.freed + 1
   spec leaves_track_end = not detection.is_occupied
+    and not is_doubted
     and was.holds(detection.section)
     and was.route.beyond is none
     and was.reached() == size == was.freed + 1
@@ -149,7 +153,7 @@ pub fn Lock.detect(edit self, detection: Detection, delay: Delay) -> List<Event>
     and was.is_watching()
     and is_place(was.route, was.freed - 1, detection.section)
     and detection.holder is none
-    and not front_moves
+    and not is_next_ahead
 
   // The train is counted into sections only one at a time, in order, as each becomes occupied.
   claim if @is_watching() {
@@ -162,6 +166,13 @@ pub fn Lock.detect(edit self, detection: Detection, delay: Delay) -> List<Event>
   // These three glitches are faults, nothing else is, and no detection clears one.
   claim (@phase is :faulty)
     == (was.phase is :faulty or is_out_of_turn or beyond_drops_out or rear_comes_back)
+
+  // The route doubts every change that's a fault of its own finding, and a doubted one is no move.
+  claim is_doubted or (@phase is :faulty) == (was.phase is :faulty or was.doubts(detection))
+  claim if is_doubted {
+    @freed == was.freed
+      and (self == was or @phase is :faulty or (was.is_green() and @phase == :green(true)))
+  }
 
   // A detection that's none of the route's business leaves it as it was.
   claim self == was
@@ -196,41 +207,61 @@ pub fn Lock.detect(edit self, detection: Detection, delay: Delay) -> List<Event>
   }
 
   var events = List<Event>()
-  match @phase {
-    :green(is_approached) => if @place_of(detection.section) is some(at) {
-      @report(:signal_stop, edit events)
-      @follow(0, at, detection, edit events)
-    } else if not is_approached and detection.is_occupied and detection.section == @route.approach {
-      @phase = :green(true)
-      @report(:approach_locked(detection.section), edit events)
+  section = detection.section
+  place = @place_of(section)
+  if place is not none and @is_green() { @report(:signal_stop, edit events) }
+  if @fault_in(detection) is some(fault) {
+    @fault(fault, edit events)
+  } else if place is some(at) and @phase is not :faulty {
+    if is_doubted {
+      // This looks like the train's rear moving on, but the route behind still has its tail.
+      @fault(:emptied_ahead(section), edit events)
+    } else {
+      @follow(at, detection.is_occupied, delay, edit events)
     }
-    // A train that couldn't stop ends the delay, and the route is freed behind it instead.
-    :canceled(_) => if @place_of(detection.section) is some(at) {
-      @follow(0, at, detection, edit events)
-    }
-    :following(reached) => if @place_of(detection.section) is some(at) {
-      if @is_at_track_end() and not detection.is_occupied {
-        // No next section can confirm that the train has gone, so the delay rules out a flicker.
-        @phase = :settling(delay)
-        @report(:held_at_track_end(detection.section, delay), edit events)
-      } else {
-        @follow(reached, at, detection, edit events)
-      }
-    } else if detection.is_occupied and reached == @route.steps.size and @leads_to(detection) {
-      @follow(reached, reached, detection, edit events)
-    } else if not detection.is_occupied and @route.beyond?.section == detection.section {
-      // Until the train is seen there, the section beyond can only empty behind an earlier train.
-      if reached > @route.steps.size { @fault(:emptied_ahead(detection.section), edit events) }
-    } else if @is_just_behind(detection) {
-      @fault(:occupied_again(detection.section), edit events)
-    }
-    :settling(_) => if @holds(detection.section) {
-      @fault(:unsettled(detection.section), edit events)
-    }
-    :faulty | :released => {}
+  } else if @runs_on(detection) and not is_doubted {
+    @phase = :following(@route.steps.size + 1)
+    @report(:ran_on(section), edit events)
+  } else if @phase == :green(false) and detection.is_occupied and section == @route.approach {
+    @phase = :green(true)
+    @report(:approach_locked(section), edit events)
   }
 
   events
+}
+
+// Whether the change is a glitch as far as this route can tell, or comes from a detector that it
+// has stopped trusting.
+pub fn Lock.doubts(self, detection: Detection) -> Bool {
+  if @phase is :faulty { @holds(detection.section) } else { @fault_in(detection) is not none }
+}
+
+// Only two changes fit a moving train: its front enters the next section, or its rear leaves one.
+// Returns what's wrong with any other that concerns this route.
+fn Lock.fault_in(self, detection: Detection) -> Fault? {
+  section = detection.section
+  reached = match @phase {
+    :green(_) | :canceled(_) => 0
+    :following(reached) => reached
+    :settling(_) => return if @holds(section) { :unsettled(section) } else { none }
+    :faulty | :released => return none
+  }
+
+  if @place_of(section) is some(at) {
+    if detection.is_occupied {
+      return if at == reached { none } else { :occupied_early(section) }
+    }
+
+    if at != @freed { return :emptied_ahead(section) }
+    if reached <= at + 1 and not @is_at_track_end() { return :emptied_early(section) }
+  } else if @is_just_behind(detection) and not @runs_on(detection) {
+    return :occupied_again(section)
+  } else if not detection.is_occupied and @route.beyond?.section == section {
+    // Until the train is seen there, the section beyond can only empty behind an earlier train.
+    if reached > @route.steps.size { return :emptied_ahead(section) }
+  }
+
+  none
 }
 
 // Whether the whole train is in the route's last section, and the track ends there.
@@ -238,12 +269,14 @@ fn Lock.is_at_track_end(self) -> Bool {
   @route.beyond is none and @phase is :following(_) and @freed == @route.steps.size - 1
 }
 
-// Whether a train could run on from the last section into this one. If the switch there lies the
+// Whether this could be the train running on from the last section. If the switch there lies the
 // other way, or the section is held for an oncoming train, then what's detected is some other
 // train.
-fn Lock.leads_to(self, detection: Detection) -> Bool {
+fn Lock.runs_on(self, detection: Detection) -> Bool {
   beyond = @route.beyond else return false
-  beyond.section == detection.section
+  detection.is_occupied
+    and @phase == :following(@route.steps.size)
+    and beyond.section == detection.section
     and (beyond.setting is none or beyond.setting?.position == detection.position)
     and (detection.holder is none or detection.holder?.entry == @route.name.exit)
 }
@@ -256,25 +289,20 @@ fn Lock.is_just_behind(self, detection: Detection) -> Bool {
     and @route.steps[@freed - 1].section == detection.section
 }
 
-// Only two changes fit a moving train: its front enters the next section, or its rear leaves one.
-fn Lock.follow(edit self, reached: Int, at: Int, detection: Detection, edit events: List<Event>) {
-  proved require @phase == :following(reached)
-    or (@phase is :green(_) | :canceled(_) and reached == 0)
-  proved require at < @route.steps.size
-    or (at == @route.steps.size and @route.beyond is some(beyond) and not @holds(beyond.section))
+// The train has entered or left the section number `at`, in the proper order.
+fn Lock.follow(edit self, at: Int, is_occupied: Bool, delay: Delay, edit events: List<Event>) {
+  proved require @is_watching() and @freed <= at < @route.steps.size
+  proved require is_occupied or (at == @freed and (@reached() > at + 1 or @is_at_track_end()))
 
-  if detection.is_occupied {
-    if at != reached {
-      return @fault(:occupied_early(detection.section), edit events)
-    }
-
-    @phase = :following(reached + 1)
-    section = detection.section
-    @report(if at < @route.steps.size { :entered(section) } else { :ran_on(section) }, edit events)
-  } else if at != @freed {
-    @fault(:emptied_ahead(detection.section), edit events)
-  } else if reached <= at + 1 {
-    @fault(:emptied_early(detection.section), edit events)
+  section = @route.steps[at].section
+  if is_occupied {
+    // If the route was canceled, that ends its delay, and it's freed behind the train instead.
+    @phase = :following(at + 1)
+    @report(:entered(section), edit events)
+  } else if @is_at_track_end() {
+    // No next section can confirm that the train has gone, so the delay rules out a flicker.
+    @phase = :settling(delay)
+    @report(:held_at_track_end(section, delay), edit events)
   } else {
     @free_up_to(at + 1, edit events)
   }

@@ -80,9 +80,30 @@ fn Model.wait(edit self, seconds: Int) {
 fn Model.toggle(edit self, section: Str) {
   is_occupied = not @occupied.has(section)
   if is_occupied { @occupied.add(section) } else { _ = @occupied.swap_remove(section) }
-  holder = @bookings.first_where(each => each.held.has(section))?.line
   for edit booking in @bookings {
     if is_occupied and section == booking.line.approach { booking.is_approached = true }
+  }
+
+  before = @bookings
+  @judge(section, is_occupied)
+
+  // If that was a glitch to any route, it's taken back from those that took it for a train.
+  var is_glitch = false
+  for at, was in before {
+    if @bookings[at].is_faulty and (not was.is_faulty or was.held.has(section)) { is_glitch = true }
+  }
+
+  if not is_glitch { return }
+  for at, edit booking in @bookings {
+    if booking.is_faulty { continue }
+    booking = Booking { ..before[at], is_faulty: before[at].held.has(section) }
+  }
+}
+
+// Each route judges the change by itself.
+fn Model.judge(edit self, section: Str, is_occupied: Bool) {
+  holder = @bookings.first_where(each => each.held.has(section))?.line
+  for edit booking in @bookings {
     if booking.is_faulty { continue }
 
     needs_reverse = @survey.needs_reverse(section, booking.last_section())
