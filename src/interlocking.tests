@@ -334,8 +334,40 @@ test "if a route's only section ends the track, a blip there holds it for the de
   expect changes(tower.wait(1s)).last() == :released and not tower.is_green("S")
 }
 
-test "a freed section that comes back during a delay isn't a fault" {
+test "a section that flickers behind a train isn't used again until the route is released" {
+  var tower = station_with([to_main])
+  _ = tower.play(each("+J1 +Main -J1 +J1 -J1", "+J1 +Main -J1 -Main +J1 -J1"))
+  expect tower.request(to_loop) fails _
+  _ = tower.reset(to_main)
+  _ = tower.wait(119s)
+  expect tower.request(to_loop) fails _
+  expect tower.position_in("J1") == :normal and not tower.is_green("Home")
+  _ = tower.wait(1s)
+  _ = tower.request(to_loop)
+}
+
+test "nor is one that drops out under a train that has passed the exit signal" {
+  var tower = station_with([to_main])
+  _ = tower.play("+J1 +Main -J1 +J2 -J2")
+  expect tower.request(named("LoopEast", "Away")) fails _
+  expect tower.position_in("J2") == :normal
+}
+
+test "a route isn't reset in front of a train that's back in the section just freed" {
+  var tower = station_with([leaving])
+  _ = tower.play("+J2 +J3 -J2 +J2 -J3")
+  expect tower.reset(leaving) fails :occupied("J2")
+}
+
+test "a section that's still flickering stops the delay of a reset" {
+  var tower = station_with([to_main])
+  _ = tower.play("+J1 +Main -J1 +J2 -J2")
+  _ = tower.reset(to_main)
+  expect tower.play("+J2") == [:fault(:unsettled("J2"))] and tower.wait(1h) == []
+}
+
+test "a freed section that comes back during a delay is a fault" {
   var tower = station_with([to_bay])
   _ = tower.play("+J2 +J3 -J2 +Bay -J3 -Bay")
-  expect tower.play("+J3") == [] and changes(tower.wait(2m)).last() == :released
+  expect tower.play("+J3") == [:fault(:occupied_again("J3"))] and tower.wait(1h) == []
 }
