@@ -1,7 +1,7 @@
 // Plays random sessions on the interlocking and on a plain model of SPEC.md and NOTES.md. The model
 // takes its routes from a survey of the plan's text, and calls nothing of the library's.
 import random
-import ./event { Change, Event }
+import ./event { Change, Event, Fault }
 import ./interlocking { Interlocking }
 import ./plan { Plan }
 import ./route { RouteName }
@@ -148,13 +148,18 @@ data Panel {
   holders: Map<Text, RouteName> = Map(),
   green: Set<Text> = Set(),
   faulty: Set<RouteName> = Set(),
-  locked: Set<Text> = Set(),  // These two have the names of switches.
+  blamed: List<(Text, RouteName)> = [],  // The sections named by each unreleased route's faults.
+  locked: Set<Text> = Set(),             // These two have the names of switches.
   reversed: Set<Text> = Set(),
 }
 
 fn Panel.read(edit self, event: Event) {
   match event.change {
-    :reserved(reserved) => for section in reserved { @holders[section] = event.route }
+    :reserved(reserved) => for section in reserved {
+      // Whatever the rules for faults are, no train is sent over a detector that caused one.
+      expect @blamed.all(blame => blame.0 != section)
+      @holders[section] = event.route
+    }
     :freed(step) => {
       expect @holders.swap_remove(step.section) == event.route
       if step.setting is some(setting) { expect @locked.swap_remove(setting.switch) }
@@ -163,7 +168,11 @@ fn Panel.read(edit self, event: Event) {
       expect @reversed.has(setting.switch) == (setting.position == :reverse)
       @locked.add(setting.switch)
     }
-    :fault(_) => @faulty.add(event.route)
+    :fault(cause) => {
+      @faulty.add(event.route)
+      @blamed.push((section_of(cause), event.route))
+    }
+    :released => @blamed.retain(blame => blame.1 != event.route)
     :reset(_) => expect @faulty.swap_remove(event.route)
     :signal_green => @green.add(event.route.entry)
     :signal_stop => expect @green.swap_remove(event.route.entry)
@@ -177,6 +186,13 @@ fn Panel.read(edit self, event: Event) {
       }
     }
     else => {}
+  }
+}
+
+fn section_of(cause: Fault) -> Text {
+  match cause {
+    :occupied_early(section) | :occupied_again(section) | :unsettled(section) => section
+    :emptied_early(section) | :emptied_ahead(section) => section
   }
 }
 
@@ -235,11 +251,17 @@ fn Session.act(edit self, action: Action) {
     else => true
   }
 
+  was_occupied = @model.occupied
   events = @send(action) catch _ { none }
   expect (events is not none) == is_accepted
   for event in events else [] {
     @panel.read(event)
     @seen.push(event.change)
+  }
+
+  // No route recovers while a detector that gave it a fault is still changing.
+  for (section, route) in @panel.blamed {
+    expect was_occupied.has(section) == @model.occupied.has(section) or @panel.faulty.has(route)
   }
 
   @model.bookings.retain(booking => not booking.held.is_empty())
