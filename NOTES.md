@@ -19,7 +19,8 @@
 4. A section is freed behind a train only after it was occupied, the next became occupied, and it
    then emptied. At the end of a track, which has no next, it has to stay empty for the delay.
 5. A flickering or out-of-order detection leaves the locks on and the signal at stop, until the
-   signaler resets the route.
+   signaler resets the route. What one route takes for a glitch frees nothing of another's, and no
+   route is set over the section that caused it, nor its switch moved.
 6. A route that's canceled in front of an approaching train stays held for the whole delay.
 7. A command that's refused changes nothing.
 8. A route follows the track from its entry signal to its exit signal, passes no other signal that
@@ -39,9 +40,9 @@
 - A train may appear in a route's first section without having been seen in the approach.
 - A report that repeats a detector's state is ignored.
 - A section that was just freed and shows occupied again, with no other route holding it, is a fault
-  for the rest of the route. The section itself isn't taken back, since its dropout looked exactly
-  like the train leaving, but it can't be used while it's occupied. It's no fault once the route's
-  delay is running, or if it counts as the section past the exit signal, as it can on a ring.
+  for the rest of the route, unless it counts as the section past the exit signal, as it can on a ring.
+- A section that gives a route a fault without being held by it is a *suspect*. No route is set over
+  it until the faulty one is released. If it's behind the train, it has to be empty for the reset.
 - The section past the exit signal counts as a route's next only if it becomes occupied after the
   last section did, its switch, if it has one, lies so that the train can get there, and no oncoming
   route holds it. If it then empties before the last section does, that's a fault, for the route that
@@ -50,4 +51,5 @@
   any other. So a train that really runs on into a faulty route leaves its own needing a reset.
 - A train that backs out of a route looks like a flicker, so the route needs a reset. That includes
   one that reverses in the last section, unless the track ends there.
-- Any change in a route's sections during the delay of a reset, or of a track's end, is a new fault.
+- Any change in a route's sections or suspects during the delay of a reset, or of a track's end, is a
+  new fault.

@@ -35,6 +35,7 @@ pub type Refusal =
   | doubles_back
   | held(section: Text, by: RouteName)
   | occupied(section: Text)
+  | suspect(section: Text, by: RouteName)  // Its detector gave that route a fault.
   | not_set
   | already_ending(left: Duration)  // The route's delay is running.
   | train_in_route

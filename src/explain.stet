@@ -53,6 +53,8 @@ pub fn refusal(reason: Refusal) -> Text {
     :doubles_back => "the path would run through one section twice"
     :held(section, by) => "{section} is held by route {by}"
     :occupied(section) => "{section} is occupied"
+    :suspect(section, by) =>
+      "{section} gave route {by} a fault, and is out of use until that's released"
     :not_set => "that route isn't set"
     :already_ending(left) => "that route is already due to be released in {length(left)}"
     :train_in_route => "a train has entered that route, and will free it as it goes"
@@ -72,7 +74,13 @@ pub fn state(tower: Interlocking) -> List<Text> {
   plan = tower.plan
   var lines = tower.locks.map(lock => {
     held = lock.route.steps[lock.freed..].map(step => step.section)
-    "{lock.route.name}: holds {held.join(", ")}; {phase(lock.phase)}"
+    suspects = if lock.suspects.is_empty() {
+      ""
+    } else {
+      "; keeps {listed(lock.suspects)} out of use"
+    }
+
+    "{lock.route.name}: holds {held.join(", ")}{suspects}; {phase(lock.phase)}"
   })
 
   switches = plan.switches.map((section, switch) => {

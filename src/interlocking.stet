@@ -23,6 +23,13 @@ pub type Interlocking {
     every j, b in @locks { i == j or are_apart(a, b) }
   }
 
+  // No route that's green, or is following a train, holds a section whose detector is suspect.
+  claim every a in @locks {
+    every b in @locks {
+      not a.is_watching() or every section in b.suspects { not a.holds(section) }
+    }
+  }
+
   // Every switch that a route holds lies the way that the route needs.
   claim every lock in @locks { is_lined_up(lock, @reversed) }
 
@@ -55,10 +62,10 @@ pub type Interlocking {
     every signal: Text { not @is_green(signal) or (old self).is_green(signal) }
   }
 
-  // A switch never moves while a route holds it or a train is on it.
+  // A switch never moves while a route holds it, a train is on it or its detector is suspect.
   claim every method {
     every section: Text {
-      if old @occupied.has(section) or (old self).is_held(section) {
+      if not (old self).is_free(section) {
         @position_in(section) == (old self).position_in(section)
       }
     }
@@ -98,6 +105,15 @@ pub fn Interlocking.holder(self, section: Str) -> RouteName? {
   @locks.first_where(lock => lock.holds(section))?.route.name
 }
 
+// Returns a route that keeps this section out of use, since its detector gave the route a fault.
+pub fn Interlocking.suspected_by(self, section: Str) -> RouteName? {
+  @locks.first_where(lock => lock.suspects.has(section))?.route.name
+}
+
+spec fn Interlocking.is_suspect(self, section: Text) -> Bool {
+  any lock in @locks { lock.suspects.has(section) }
+}
+
 // Returns how the switch in this section lies. A section without one counts as normal.
 pub fn Interlocking.position_in(self, section: Str) -> Position {
   if @reversed.has(section) { :reverse } else { :normal }
@@ -114,6 +130,7 @@ pub proof fn green_is_safe(tower: Interlocking, signal: Text) {
       and every step in lock.route.steps {
         tower.holder(step.section) == lock.route.name
           and not tower.occupied.has(step.section)
+          and not tower.is_suspect(step.section)
           and if tower.plan.switches.has(step.section) {
             step.setting?.position == tower.position_in(step.section)
           } else {
@@ -128,7 +145,7 @@ pub fn Interlocking.request(edit self, name: RouteName) -> List<Event> fails Ref
   claim if fails { identical(self, old self) }
   claim if succeeds { @is_green(name.entry) }
 
-  // A route is set exactly when all of its sections are free and empty.
+  // A route is set exactly when all of its sections are free, empty and trusted.
   claim if Route.find(old @plan, name) returns route {
     succeeds == (old self).is_available(route) and (fails or @locks.last()?.route == route)
   }
@@ -153,6 +170,7 @@ pub fn Interlocking.request(edit self, name: RouteName) -> List<Event> fails Ref
 
     if @holder(step.section) is some(other) { fail :held(step.section, other) }
     if @occupied.has(step.section) { fail :occupied(step.section) }
+    if @suspected_by(step.section) is some(other) { fail :suspect(step.section, other) }
   }
 
   var events: List<Event> = [
@@ -170,7 +188,7 @@ pub fn Interlocking.request(edit self, name: RouteName) -> List<Event> fails Ref
 }
 
 spec fn Interlocking.is_free(self, section: Text) -> Bool {
-  not @occupied.has(section) and not @is_held(section)
+  not @occupied.has(section) and not @is_held(section) and not @is_suspect(section)
 }
 
 spec fn Interlocking.is_available(self, route: Route) -> Bool {
@@ -243,7 +261,11 @@ pub fn Interlocking.detect(edit self, section: Str, is_occupied: Bool) -> List<E
   // So does a section that shows occupied again just behind a train, unless another route has taken
   // it or the train could have come around to it.
   claim every lock in old @locks {
-    if succeeds and is_occupied and (old self).is_free(section) and lock.has_just_left(section) {
+    if succeeds
+        and is_occupied
+        and not old @occupied.has(section)
+        and not (old self).is_held(section)
+        and lock.has_just_left(section) {
       @keeps(lock, :faulty)
     }
   }
@@ -425,10 +447,13 @@ pub fn Interlocking.wait(edit self, elapsed: Elapsed) -> List<Event> {
   events
 }
 
-// The route holds all that it held earlier, and is now in this phase.
+// The route holds and suspects all that it did earlier, and is now in this phase.
 spec fn Interlocking.keeps(self, earlier: Lock, phase: Phase) -> Bool {
   any lock in @locks {
-    lock.route == earlier.route and lock.freed == earlier.freed and lock.phase == phase
+    lock.route == earlier.route
+      and lock.freed == earlier.freed
+      and earlier.suspects.is_prefix_of(lock.suspects)
+      and lock.phase == phase
   }
 }
 

@@ -124,7 +124,15 @@ test "after a glitch, even a perfect run frees nothing" {
   glitch = each(Glitch.all)
   var tower = station_with([leaving])
   expect tower.play(glitch.detections).last() == :fault(glitch.fault)
-  expect tower.play("-J2 -J3 -East -Beyond +J2 +J3 -J2 +East -J3 +Beyond -East") == []
+
+  // The run brings back the section that was freed last, which is a fault of its own.
+  later: List<Change> = match glitch {
+    :last_flickers | :beyond_first => [:fault(:occupied_again("J3"))]
+    :beyond_flickers => [:fault(:occupied_again("J2"))]
+    else => []
+  }
+
+  expect tower.play("-J2 -J3 -East -Beyond +J2 +J3 -J2 +East -J3 +Beyond -East") == later
   expect tower.held() == glitch.still_held and not tower.is_green("MainEast")
 }
 
@@ -337,10 +345,10 @@ test "if a route's only section ends the track, a blip there holds it for the de
 test "a section that flickers behind a train isn't used again until the route is released" {
   var tower = station_with([to_main])
   _ = tower.play(each("+J1 +Main -J1 +J1 -J1", "+J1 +Main -J1 -Main +J1 -J1"))
-  expect tower.request(to_loop) fails _
+  expect tower.request(to_loop) fails :suspect("J1", _)
   _ = tower.reset(to_main)
   _ = tower.wait(119s)
-  expect tower.request(to_loop) fails _
+  expect tower.request(to_loop) fails :suspect("J1", _)
   expect tower.position_in("J1") == :normal and not tower.is_green("Home")
   _ = tower.wait(1s)
   _ = tower.request(to_loop)
@@ -349,7 +357,7 @@ test "a section that flickers behind a train isn't used again until the route is
 test "nor is one that drops out under a train that has passed the exit signal" {
   var tower = station_with([to_main])
   _ = tower.play("+J1 +Main -J1 +J2 -J2")
-  expect tower.request(named("LoopEast", "Away")) fails _
+  expect tower.request(named("LoopEast", "Away")) fails :suspect("J2", _)
   expect tower.position_in("J2") == :normal
 }
 

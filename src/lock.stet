@@ -14,11 +14,18 @@ pub type Phase =
   | settling(left: Delay)  // The route is released if none of its detectors changes for this long.
   | released
 
-// The route holds its sections from number `freed` on.
-pub type Lock { pub readonly route: Route, pub readonly freed: Size, pub readonly phase: Phase }
+pub type Lock {
+  pub readonly route: Route,
+  pub readonly freed: Size,  // The route holds its sections from this number on.
+  pub readonly phase: Phase,
+  // The sections that gave the route a fault though it doesn't hold them. A train may be on one
+  // whatever its detector says, so they're kept out of use until the route is released.
+  pub readonly suspects: List<Text> = [],
+}
   claim @freed <= @route.steps.size
   claim (@freed == @route.steps.size) == (@phase is :released)
   claim if @phase is :green(_) | :canceled(_) { @freed == 0 }
+  claim not @is_watching() or @suspects.is_empty()
   claim if @phase is :following(reached) {
     @freed < reached <= @route.steps.size + if @route.beyond is none { 0 } else { 1 }
   }
@@ -32,6 +39,9 @@ pub type Lock { pub readonly route: Route, pub readonly freed: Size, pub readonl
   claim every method {
     @route == old @route and @freed >= old @freed and (not @is_green() or (old self).is_green())
   }
+
+  // Nor does it forget a suspect.
+  claim every method { (old @suspects).is_prefix_of(@suspects) }
 
 pub type Elapsed = Duration where it >= 0s
 
@@ -87,9 +97,8 @@ spec fn could_run_on(lock: Lock, detection: Detection) -> Bool {
 
 // The section was the last to be freed behind the train, and isn't also the next in front of it.
 pub spec fn Lock.has_just_left(self, section: Text) -> Bool {
-  @is_watching()
-    and is_place(@route, @freed - 1, section)
-    and not is_place(@route, @reached(), section)
+  is_place(@route, @freed - 1, section)
+    and not (@is_watching() and is_place(@route, @reached(), section))
 }
 
 pub fn Lock.new(take route: Route, is_approached: Bool) -> Lock {
@@ -108,6 +117,9 @@ pub fn Lock.holds(self, section: Str) -> Bool {
 
   @place_of(section) is not none
 }
+
+// Whether the route keeps other routes off this section.
+pub fn Lock.guards(self, section: Str) -> Bool { @holds(section) or @suspects.has(section) }
 
 // Returns where a section comes in the route, if the route still holds it.
 fn Lock.place_of(self, section: Str) -> Int? {
@@ -145,12 +157,12 @@ pub fn Lock.detect(edit self, detection: Detection, is_doubted: Bool, delay: Del
     and was.route.beyond is none
     and was.reached() == size == was.freed + 1
   spec is_out_of_turn =
-    was.holds(detection.section) and not (front_moves or rear_moves or leaves_track_end)
+    was.guards(detection.section) and not (front_moves or rear_moves or leaves_track_end)
   spec beyond_drops_out = not detection.is_occupied
     and was.reached() > size
     and is_place(was.route, size, detection.section)
   spec rear_comes_back = detection.is_occupied
-    and was.is_watching()
+    and was.phase is not :released
     and is_place(was.route, was.freed - 1, detection.section)
     and detection.holder is none
     and not is_next_ahead
@@ -166,6 +178,11 @@ pub fn Lock.detect(edit self, detection: Detection, is_doubted: Bool, delay: Del
   // These three glitches are faults, nothing else is, and no detection clears one.
   claim (@phase is :faulty)
     == (was.phase is :faulty or is_out_of_turn or beyond_drops_out or rear_comes_back)
+
+  // The section that causes a fault is kept out of use, and no other becomes a suspect.
+  claim if is_out_of_turn or beyond_drops_out or rear_comes_back { @guards(detection.section) }
+  claim @suspects == was.suspects
+    or (@suspects == was.suspects + [detection.section] and (beyond_drops_out or rear_comes_back))
 
   // The route doubts every change that's a fault of its own finding, and a doubted one is no move.
   claim is_doubted or (@phase is :faulty) == (was.phase is :faulty or was.doubts(detection))
@@ -191,7 +208,7 @@ pub fn Lock.detect(edit self, detection: Detection, is_doubted: Bool, delay: Del
   claim if leaves_track_end {
     @phase == :settling(delay)
   } else {
-    @time_left() is none or (self == was and not @holds(detection.section))
+    @time_left() is none or (self == was and not @guards(detection.section))
   }
 
   // While it's watching, the route keeps up with the detectors.
@@ -211,11 +228,11 @@ pub fn Lock.detect(edit self, detection: Detection, is_doubted: Bool, delay: Del
   place = @place_of(section)
   if place is not none and @is_green() { @report(:signal_stop, edit events) }
   if @fault_in(detection) is some(fault) {
-    @fault(fault, edit events)
+    @fault(section, fault, edit events)
   } else if place is some(at) and @phase is not :faulty {
     if is_doubted {
       // This looks like the train's rear moving on, but the route behind still has its tail.
-      @fault(:emptied_ahead(section), edit events)
+      @fault(section, :emptied_ahead(section), edit events)
     } else {
       @follow(at, detection.is_occupied, delay, edit events)
     }
@@ -233,7 +250,7 @@ pub fn Lock.detect(edit self, detection: Detection, is_doubted: Bool, delay: Del
 // Whether the change is a glitch as far as this route can tell, or comes from a detector that it
 // has stopped trusting.
 pub fn Lock.doubts(self, detection: Detection) -> Bool {
-  if @phase is :faulty { @holds(detection.section) } else { @fault_in(detection) is not none }
+  @fault_in(detection) is not none or (@phase is :faulty and @guards(detection.section))
 }
 
 // Only two changes fit a moving train: its front enters the next section, or its rear leaves one.
@@ -243,8 +260,10 @@ fn Lock.fault_in(self, detection: Detection) -> Fault? {
   reached = match @phase {
     :green(_) | :canceled(_) => 0
     :following(reached) => reached
-    :settling(_) => return if @holds(section) { :unsettled(section) } else { none }
-    :faulty | :released => return none
+    :settling(_) if @guards(section) => return :unsettled(section)
+    :settling(_) | :faulty if not @guards(section) and @is_just_behind(detection) =>
+      return :occupied_again(section)
+    :settling(_) | :faulty | :released => return none
   }
 
   if @place_of(section) is some(at) {
@@ -340,9 +359,11 @@ pub fn Lock.reset(edit self, occupied: Set<Text>, delay: Delay, edit events: Lis
   if @phase is not :faulty { fail :no_fault }
 
   // A train may stand in the last section, since there's nothing of the route ahead of it.
-  for at in @freed..@route.steps.size - 1 {
+  for at in 0..@route.steps.size - 1 {
     section = @route.steps[at].section
-    if occupied.has(section) { fail :occupied(section) }
+    if occupied.has(section) and (at >= @freed or @suspects.has(section)) {
+      fail :occupied(section)
+    }
   }
 
   @phase = :settling(delay)
@@ -350,7 +371,10 @@ pub fn Lock.reset(edit self, occupied: Set<Text>, delay: Delay, edit events: Lis
 }
 
 pub spec fn Lock.is_clear_up_to_last(self, occupied: Set<Text>) -> Bool {
-  every i in @freed..@route.steps.size - 1 { not occupied.has(@route.steps[i].section) }
+  every i in 0..@route.steps.size - 1 {
+    section = @route.steps[i].section
+    not occupied.has(section) or (i < @freed and not @suspects.has(section))
+  }
 }
 
 pub fn Lock.wait(edit self, elapsed: Elapsed, edit events: List<Event>) {
@@ -389,10 +413,11 @@ fn Lock.free_up_to(edit self, end: Size, edit events: List<Event>) {
   }
 }
 
-fn Lock.fault(edit self, take fault: Fault, edit events: List<Event>) {
+fn Lock.fault(edit self, section: Str, take fault: Fault, edit events: List<Event>) {
   proved require @phase is not :released
 
   @phase = :faulty
+  if not @guards(section) { @suspects.push(section) }
   @report(:fault(fault), edit events)
 }
 

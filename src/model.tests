@@ -27,6 +27,7 @@ data Booking {
   ahead: List<Text>,       // What the train has still to enter.
   under: List<Text> = [],  // What it's in, rearmost first.
   last_freed: Text = "",
+  suspects: Set<Text> = Set(),
   is_green: Bool = true,
   is_approached: Bool,
   is_faulty: Bool = false,
@@ -47,6 +48,7 @@ fn Model.is_held(self, section: Str) -> Bool { @bookings.any(each => each.held.h
 fn Model.request(edit self, line: Line) -> Bool {
   path = line.path
   if path.any(section => @occupied.has(section) or @is_held(section)) { return false }
+  if @bookings.any(each => each.suspects.has_any(Set.of(path))) { return false }
   @reversed = @reversed.difference(Set.of(path)).union(Set.of(@survey.reversed_for(line)))
   is_approached = @occupied.has(line.approach)
   ahead = (path + [line.beyond]).filter(section => section != "")
@@ -65,7 +67,8 @@ fn Model.cancel(edit self, line: Line) -> Bool {
 fn Model.reset(edit self, line: Line) -> Bool {
   edit booking =
     @bookings.first_where(each => each.line == line and each.is_faulty) else return false
-  if booking.held[..booking.held.size - 1].any(section => @occupied.has(section)) { return false }
+  rear = booking.line.path[..booking.line.path.size - 1]
+  if rear.any(section => @occupied.has(section) and booking.guards(section)) { return false }
   booking.is_faulty = false
   booking.is_settling = true
   booking.ends_at = @now + delay_seconds
@@ -88,12 +91,7 @@ fn Model.toggle(edit self, section: Str) {
   @judge(section, is_occupied)
 
   // If that was a glitch to any route, it's taken back from those that took it for a train.
-  var is_glitch = false
-  for at, was in before {
-    if @bookings[at].is_faulty and (not was.is_faulty or was.held.has(section)) { is_glitch = true }
-  }
-
-  if not is_glitch { return }
+  if not @bookings.any(each => each.is_faulty and each.guards(section)) { return }
   for at, edit booking in @bookings {
     if booking.is_faulty { continue }
     booking = Booking { ..before[at], is_faulty: before[at].held.has(section) }
@@ -104,25 +102,28 @@ fn Model.toggle(edit self, section: Str) {
 fn Model.judge(edit self, section: Str, is_occupied: Bool) {
   holder = @bookings.first_where(each => each.held.has(section))?.line
   for edit booking in @bookings {
-    if booking.is_faulty { continue }
-
     needs_reverse = @survey.needs_reverse(section, booking.last_section())
     is_in_line = needs_reverse is none or needs_reverse == @reversed.has(section)
     is_oncoming = holder?.path.last() == section and holder?.beyond == booking.last_section()
     is_onward = section == booking.line.beyond
       and is_in_line
       and not is_oncoming
+      and not booking.is_faulty
       and not booking.is_settling
       and (booking.under.has(section) or (is_occupied and booking.ahead == [section]))
-    if booking.held.has(section) or is_onward {
-      booking.is_green = false
-      booking.ends_at = none
-      booking.is_faulty = not booking.fits(section, is_occupied, @now)
-    } else if is_occupied and section == booking.last_freed and holder is none {
-      booking.is_faulty = not booking.is_settling
-    }
+    comes_back = is_occupied and section == booking.last_freed and holder is none
+    if not (booking.guards(section) or is_onward or comes_back) { continue }
+
+    booking.is_green = false
+    booking.ends_at = none
+    booking.is_faulty = booking.is_faulty
+      or not (booking.held.has(section) or is_onward)
+      or not booking.fits(section, is_occupied, @now)
+    if booking.is_faulty and not booking.held.has(section) { booking.suspects.add(section) }
   }
 }
+
+fn Booking.guards(self, section: Str) -> Bool { @held.has(section) or @suspects.has(section) }
 
 fn Booking.last_section(self) -> Text { @line.path[@line.path.size - 1] }
 

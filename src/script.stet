@@ -59,6 +59,8 @@ fn detect(edit tower: Interlocking, section: Str, is_occupied: Bool) -> List<Tex
   // The only route that ignores a change in a section of its own is one with a fault.
   if tower.holder(section) is some(name) {
     ["{section} is {state}, and stays held, since route {name} has a fault"]
+  } else if tower.suspected_by(section) is some(name) {
+    ["{section} is {state}, and stays out of use, since route {name} has a fault"]
   } else {
     ["{section} is {state}; no route holds it"]
   }

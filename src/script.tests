@@ -44,6 +44,16 @@ test "a command that changes no route is explained too" {
     == "Home-MainEast: still held, 20s to go"
 }
 
+test "a section that's out of use says why" {
+  flicker = "{set}; occupy J1; occupy Main; clear J1; occupy J1; clear J1"
+  expect response(flicker)
+    == "J1 is empty, and stays out of use, since route Home-MainEast has a fault"
+  expect response("{flicker}; request Home LoopEast")
+    == "refused: J1 gave route Home-MainEast a fault, and is out of use until that's released"
+  expect response("{flicker}; show").lines()[0]
+    == "Home-MainEast: holds Main; keeps J1 out of use; FAULT, needs a reset"
+}
+
 test "show lists the routes, trains, switches and signals" {
   expect response("request Home LoopEast; request MainEast Away; occupy J2; show") == """
     Home-LoopEast: holds J1, Loop; waiting for a train
