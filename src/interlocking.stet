@@ -57,6 +57,11 @@ pub type Interlocking {
     every section: Text { not @is_held(section) or (old self).is_held(section) }
   }
 
+  // Only a detection makes a section suspect.
+  claim every method except [detect] {
+    every section: Text { not @is_suspect(section) or (old self).is_suspect(section) }
+  }
+
   // Only a request turns a signal green.
   claim every method except [request] {
     every signal: Text { not @is_green(signal) or (old self).is_green(signal) }
@@ -277,14 +282,19 @@ pub fn Interlocking.detect(edit self, section: Str, is_occupied: Bool) -> List<E
     }
   }
 
-  // A change that's a fault for one route, or is in a section of a route that has one, gets no
+  // A change that's a fault for one route, or is in a section that a faulty route guards, gets no
   // route any further: nothing is freed, no train is moved on and no delay starts.
   claim if any lock in old @locks {
-    @keeps(lock, :faulty) and (lock.phase is not :faulty or lock.holds(section))
+    @keeps(lock, :faulty) and (lock.phase is not :faulty or lock.guards(section))
   } {
     every lock in old @locks {
       @locks.has(lock) or @keeps(lock, :faulty) or (lock.is_green() and @keeps(lock, :green(true)))
     }
+  }
+
+  // Whatever section gives a route a fault is kept from every other route.
+  claim if any lock in old @locks { lock.phase is not :faulty and @keeps(lock, :faulty) } {
+    @is_held(section) or @is_suspect(section)
   }
 
   // Every route is told of every change, so the claims of `Lock.detect` hold for all of them.
@@ -315,6 +325,7 @@ pub fn Interlocking.detect(edit self, section: Str, is_occupied: Bool) -> List<E
     holder_tells_trains_apart(self, section, lock)
   }
 
+  spec before = self
   set_member(edit @occupied, section, is_occupied)
   spec earlier = @locks
   for at, edit lock in @locks {
@@ -329,7 +340,17 @@ pub fn Interlocking.detect(edit self, section: Str, is_occupied: Bool) -> List<E
     @locks[i] == once_told(earlier[i], detection, is_doubted, @plan.delay)
   }
 
+  prove every i in 0..earlier.size { takes_in(earlier[i], @locks[i], detection, is_doubted) }
+  prove every lock in @locks {
+    lock.time_left() is none or lock.is_clear_up_to_last(@occupied)
+  } by {
+    delays_stay_clear(before, detection, @locks, @occupied)
+  }
+
+  spec told_locks = @locks
   @locks.retain(lock => lock.phase is not :released)
+  proof glitch_is_contained(before, detection, told_locks, @locks)
+  proof only_a_tail_casts_doubt(before, detection)
   events
 }
 
@@ -449,7 +470,11 @@ pub fn Interlocking.wait(edit self, elapsed: Elapsed) -> List<Event> {
 
 // The route holds and suspects all that it did earlier, and is now in this phase.
 spec fn Interlocking.keeps(self, earlier: Lock, phase: Phase) -> Bool {
-  any lock in @locks {
+  are_kept(@locks, earlier, phase)
+}
+
+spec fn are_kept(locks: [Lock], earlier: Lock, phase: Phase) -> Bool {
+  any lock in locks {
     lock.route == earlier.route
       and lock.freed == earlier.freed
       and earlier.suspects.is_prefix_of(lock.suspects)

@@ -25,3 +25,101 @@ proof fn routes_differ(tower: Interlocking) {
     }
   }
 }
+
+// If a section empties in turn for the route that holds it, only a route behind can object.
+proof fn only_a_tail_casts_doubt(tower: Interlocking, detection: Detection) {
+  claim every lock in tower.locks {
+    if not detection.is_occupied
+        and may_free(lock, lock.freed, tower.occupied)
+        and lock.route.steps[lock.freed].section == detection.section {
+      tower.doubts(detection) == tower.has_tail_behind(detection.section)
+    }
+  }
+}
+
+// What the lemmas below need to know of how a change takes a route from `was` to `now`.
+spec fn takes_in(was: Lock, now: Lock, detection: Detection, is_doubted: Bool) -> Bool {
+  opaque
+
+  section = detection.section
+  is_new_fault = now.phase is :faulty and was.phase is not :faulty
+  now.route == was.route
+    and now.freed >= was.freed
+    and (was.is_watching() or not now.is_watching())
+    and (not is_new_fault or now.guards(section))
+    and (now.time_left() is none
+      or (now == was and not now.guards(section))
+      or (now.suspects.is_empty() and now.freed == now.route.steps.size - 1))
+    and if is_doubted {
+      now.freed == was.freed
+        and (now == was or now.phase is :faulty or (was.is_green() and now.phase == :green(true)))
+        and (now.phase is :faulty or not now.holds(section))
+        and (now.suspects == was.suspects or now.suspects == was.suspects + [section])
+    } else {
+      now.suspects == was.suspects
+        and not is_new_fault
+        and (was.phase is not :faulty or not was.guards(section))
+    }
+}
+
+spec fn are_told(tower: Interlocking, detection: Detection, told: [Lock]) -> Bool {
+  told.size == tower.locks.size and every i in 0..told.size {
+    takes_in(tower.locks[i], told[i], detection, tower.doubts(detection))
+  }
+}
+
+// A delay that goes on running wasn't told of any section that it needs to be empty.
+proof fn delays_stay_clear(
+  tower: Interlocking,
+  detection: Detection,
+  told: [Lock],
+  occupied: Set<Text>,
+) {
+  require are_told(tower, detection, told)
+  require every other: Text {
+    other == detection.section or occupied.has(other) == tower.occupied.has(other)
+  }
+
+  claim every lock in told {
+    lock.time_left() is none or lock.is_clear_up_to_last(occupied)
+  }
+}
+
+// Only a doubted change gives a route a fault or a suspect, and then the section's holder has a
+// fault too. `left` has the routes that weren't released.
+proof fn glitch_is_contained(
+  tower: Interlocking,
+  detection: Detection,
+  told: [Lock],
+  left: [Lock],
+) {
+  require are_told(tower, detection, told)
+  require every lock in left { told.has(lock) }
+  require every lock in told { lock.phase is :released or left.has(lock) }
+
+  claim every section: Text {
+    not left.any(lock => lock.holds(section)) or tower.is_held(section)
+  }
+
+  claim every a in left {
+    every b in left {
+      not a.is_watching() or every section in b.suspects { not a.holds(section) }
+    }
+  }
+
+  claim if any lock in tower.locks {
+    are_kept(left, lock, :faulty) and (lock.phase is not :faulty or lock.guards(detection.section))
+  } {
+    every lock in tower.locks {
+      left.has(lock)
+        or are_kept(left, lock, :faulty)
+        or (lock.is_green() and are_kept(left, lock, :green(true)))
+    }
+  }
+
+  claim if any lock in tower.locks { lock.phase is not :faulty and are_kept(left, lock, :faulty) } {
+    any lock in left { lock.guards(detection.section) }
+  }
+
+  routes_differ(tower)
+}

@@ -156,8 +156,9 @@ pub fn Lock.detect(edit self, detection: Detection, is_doubted: Bool, delay: Del
     and was.holds(detection.section)
     and was.route.beyond is none
     and was.reached() == size == was.freed + 1
-  spec is_out_of_turn =
-    was.guards(detection.section) and not (front_moves or rear_moves or leaves_track_end)
+  spec is_out_of_turn = was.phase is not :released
+    and was.guards(detection.section)
+    and not (front_moves or rear_moves or leaves_track_end)
   spec beyond_drops_out = not detection.is_occupied
     and was.reached() > size
     and is_place(was.route, size, detection.section)
