@@ -89,6 +89,22 @@ test "a route can't come back through its own switch" {
   expect path(Plan.parse(balloon), "In", "Out") fails :doubles_back
 }
 
+test "a shorter way around a reversing loop doesn't hide the route" {
+  wye = """
+    delay 1s
+    track W A C1 C2 C3 C4 C5 C6 C7 B E
+    track A Y K L1 L2 K
+    track B Y
+    switch PA in A toe W normal C1 reverse Y
+    switch PB in B toe E normal C7 reverse Y
+    switch PY in Y toe K normal A reverse B
+    switch PK in K toe Y normal L1 reverse L2
+    signal In from W to A
+    signal Out from B to E
+    """
+  expect path(Plan.parse(wye), "In", "Out") == "A:PA:normal C1 C2 C3 C4 C5 C6 C7 B:PB:normal"
+}
+
 test "the search ends on a ring, with a signal or without" {
   ring = """
     delay 1s
