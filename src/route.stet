@@ -51,6 +51,11 @@ pub fn Route.find(plan: Plan, name: RouteName) -> Route fails NoRoute {
     }
   }
 
+  // A route is never refused if there's a path that it could take.
+  claim every other: List<Step> {
+    if is_path(plan, name, other) and are_distinct(other) { succeeds }
+  }
+
   claim if fails :doubles_back {
     any path: List<Step> {
       is_path(plan, name, path)

@@ -152,3 +152,8 @@ test "on any plan, the search agrees with a walk of every path" (seed: u32) {
   var rng = random.new(seed)
   for _ in 0..10 { compare_with_survey(random_plan_text(edit rng)) }
 }
+
+test "so it does on larger plans with few signals, where many paths double back" {
+  var rng = random.new(1)
+  for _ in 0..1000 { compare_with_survey(random_plan_text(edit rng, extra: 7)) }
+}

@@ -51,9 +51,10 @@ pub const sample_texts: List<Text> = [
   balloon_text,
 ]
 
-// Returns a valid plan of up to nine sections, which are joined and signaled at random.
-pub fn random_plan_text(edit rng: random.Rng) -> Text {
-  count = 2 + rng.below(8)
+// Returns a valid plan of up to nine sections, which are joined and signaled at random. `extra`
+// adds that many sections, and makes signals rarer.
+pub fn random_plan_text(edit rng: random.Rng, extra: Int = 0) -> Text {
+  count = 2 + rng.below(8) + extra
   var text = "delay 2m\n", neighbors = List.filled(count, List<Int>())
   for _ in 0..count + rng.below(3 * count) {
     (a, b) = (rng.below(count), rng.below(count))
@@ -66,7 +67,7 @@ pub fn random_plan_text(edit rng: random.Rng) -> Text {
     text.add("track T{a} T{b}\n")
   }
 
-  signal_odds = 2 + rng.below(4)
+  signal_odds = 2 + rng.below(4) + extra
   for a, edit joined in neighbors {
     text.add("track T{a}\n")
     rng.shuffle(edit joined)

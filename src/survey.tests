@@ -74,12 +74,15 @@ fn Survey.walks(self, walk: List<Text>) -> List<List<Text>> {
   onward.flat_map(next => @walks(walk + [next]))
 }
 
-// Returns the first of the shortest paths between two signals, even if it doubles back.
+// Returns the first of the shortest paths between two signals. It only doubles back if all do.
 pub fn Survey.line(self, entry: Post, exit: Post) -> Line? {
   walks = @walks([entry.from, entry.to]).filter(each => each.last_items(2) == [exit.from, exit.to])
-  walk = try walks.min_by(each => each.size)
-  path = copy walk[1..walk.size - 1]
-  Line { entry: entry.name, exit: exit.name, approach: entry.from, path, beyond: exit.to }
+  lines = walks.map(walk => {
+    path = copy walk[1..walk.size - 1]
+    Line { entry: entry.name, exit: exit.name, approach: entry.from, path, beyond: exit.to }
+  })
+
+  lines.min_by(line => (line.doubles_back(), line.path.size))
 }
 
 pub fn Line.doubles_back(self) -> Bool { Set.of(@path).size < @path.size }
