@@ -31,8 +31,8 @@
 - Switches move at once, and stay where they are when they're unlocked.
 - A refused request isn't queued, and a route that still holds anything can't be requested again.
 - If several paths join two signals, the route is the one with the fewest sections, and then the one
-  that goes normal where they first part. The others aren't tried when it's blocked. If it would use
-  a section twice, as around a reversing loop with no signal, the request is refused.
+  that goes normal where they first part. The others aren't tried when it's blocked. A path that
+  uses a section twice, as around a reversing loop with no signal, is never a route.
 - A train counts as approaching if the section in front of the signal was occupied at any time while
   the signal was green, so a flicker there can't skip the delay.
 - A train that enters a canceled route ends its delay, and frees it in the usual way.

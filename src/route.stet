@@ -39,56 +39,105 @@ pub spec fn are_distinct(steps: [Step]) -> Bool {
 }
 
 // Returns the way from the entry signal to the exit signal that passes no other signal facing the
-// train. Of several, it takes the one with the fewest sections, and then the one that goes normal
-// where they first part.
+// train, and uses no section twice. Of several, it takes the one with the fewest sections, and then
+// the one that goes normal where they first part.
 pub fn Route.find(plan: Plan, name: RouteName) -> Route fails NoRoute {
   claim if succeeds { result.name == name and fits(result, plan) }
 
-  // No path is missed, and none is shorter than the one that's taken.
+  // A route is never refused if there's a path that it could take, and none of those is shorter.
   claim every other: List<Step> {
-    if is_path(plan, name, other) {
-      fails :doubles_back or (succeeds and result.steps.size <= other.size)
+    if is_path(plan, name, other) and are_distinct(other) {
+      succeeds and result.steps.size <= other.size
     }
   }
 
-  // A route is never refused if there's a path that it could take.
   claim every other: List<Step> {
-    if is_path(plan, name, other) and are_distinct(other) { succeeds }
+    if is_path(plan, name, other) { succeeds or fails :doubles_back }
   }
 
   claim if fails :doubles_back {
-    any path: List<Step> {
-      is_path(plan, name, path)
-        and not are_distinct(path)
-        and every other: List<Step> { not is_path(plan, name, other) or path.size <= other.size }
-    }
+    any path: List<Step> { is_path(plan, name, path) and not are_distinct(path) }
   }
 
   entry = plan.signals.get(name.entry) else fail :unknown_signal(name.entry)
   exit = plan.signals.get(name.exit) else fail :unknown_signal(name.exit)
   first = entry.to else fail :not_next
-  steps = shortest_path(plan, entry.from, first, name.exit) else fail :not_next
+  steps = shortest_without_repeat(plan, entry.from, first, name.exit, Set()) else {
+    if shortest_path(plan, entry.from, first, name.exit, Set()) is none { fail :not_next }
+    fail :doubles_back
+  }
 
-  // Around a reversing loop, a route would need the same switch to lie both ways.
-  if has_repeat(steps) { fail :doubles_back }
   beyond = exit.to.map(section => step_into(plan, exit.from, section))
   Route { name, approach: entry.from, steps, beyond }
 }
 
-fn has_repeat(steps: [Step]) -> Bool {
-  claim result == not are_distinct(steps)
+// A section, and the one that a train leaves it for.
+type Departure = (Text, Text?)
 
-  var seen = Set<Text>()
-  for at, step in steps {
-    invariant every section in seen {
-      any i in 0..at { steps[i].section == section }
+// Around a reversing loop, a path comes back through its own switch, which can't lie both ways. A
+// route leaves that section only once, so the search is tried again without each way out of it.
+// That doubles the work for each such shortcut along one route.
+fn shortest_without_repeat(
+  plan: Plan,
+  approach: Str,
+  first: Str,
+  exit: Str,
+  barred: Set<Departure>,
+) -> List<Step>? {
+  spec goal = Goal { plan, approach, first, exit, barred }
+
+  proved require joins(plan.neighbors, approach, first)
+  claim if result is some(steps) { goal.is_met_by(steps) and are_distinct(steps) }
+  claim every other: List<Step> {
+    if goal.is_met_by(other) and goal.allows(other) and are_distinct(other) {
+      result is some(steps) and steps.size <= other.size
     }
-
-    if seen.has(step.section) { return true }
-    seen.add(step.section)
   }
 
-  false
+  steps = try shortest_path(plan, approach, first, exit, barred)
+  (early, late) = first_repeat(steps) else return steps
+  section = steps[early].section
+  out: Text? = steps[early + 1].section
+  back = steps.get(late + 1)?.section else plan.signals[exit].to
+  if out == back {
+    panic("a shortest path never leaves a section the same way twice")
+  }
+
+  without_out = barred.union(Set.of([(section, out)]))
+  without_back = barred.union(Set.of([(section, back)]))
+  one = shortest_without_repeat(plan, approach, first, exit, without_out)
+  other = shortest_without_repeat(plan, approach, first, exit, without_back)
+  if one is some(a) and other is some(b) and rank(b) < rank(a) { other } else { one else other }
+}
+
+// Orders paths by their length, and then puts normal before reverse.
+fn rank(steps: [Step]) -> (Size, List<Bool>) {
+  (steps.size, steps.map(step => step.setting?.position == :reverse))
+}
+
+// Returns the first step whose section is used again, and the last that uses it. Starting from the
+// first rules out all of a detour at once, however many paths it has.
+fn first_repeat(steps: [Step]) -> (Size, Size)? {
+  claim (result is none) == are_distinct(steps)
+  claim if result is some((early, late)) {
+    early < late < steps.size and steps[early].section == steps[late].section
+  }
+
+  var last_uses = Map<Text, Size>()
+  for at, step in steps {
+    invariant every section, last in last_uses { last < at and steps[last].section == section }
+    invariant every i in 0..at { last_uses.get(steps[i].section) is some(last) and last >= i }
+
+    last_uses[step.section] = at
+  }
+
+  for at, step in steps {
+    invariant every i in 0..at { last_uses.get(steps[i].section) == i }
+
+    if last_uses[step.section] != at { return (at, last_uses[step.section]) }
+  }
+
+  none
 }
 
 // One way through a section. `to` is none at the end of a track.
@@ -125,13 +174,21 @@ fn step_into(plan: Plan, from: Str, section: Str) -> Step {
 type Visit { from: Text, section: Text, before: (Size, Step)? }
 
 // Searches breadth first, so a plan with very many paths takes no longer than it takes to read.
-fn shortest_path(plan: Plan, approach: Str, first: Str, exit: Str) -> List<Step>? {
-  spec goal = Goal { plan, approach, first, exit }
+fn shortest_path(
+  plan: Plan,
+  approach: Str,
+  first: Str,
+  exit: Str,
+  barred: Set<Departure>,
+) -> List<Step>? {
+  spec goal = Goal { plan, approach, first, exit, barred }
 
   proved require joins(plan.neighbors, approach, first)
   claim if result is some(steps) { goal.is_met_by(steps) }
   claim every other: List<Step> {
-    if goal.is_met_by(other) { result is some(steps) and steps.size <= other.size }
+    if goal.is_met_by(other) and goal.allows(other) {
+      result is some(steps) and steps.size <= other.size
+    }
   }
 
   var visits: List<Visit> = [Visit { from: approach, section: first, before: none }]
@@ -151,6 +208,7 @@ fn shortest_path(plan: Plan, approach: Str, first: Str, exit: Str) -> List<Step>
       invariant every i in 0..tried { goal.is_tried(visits, depths, depths[at], ways[i]) }
 
       section = way.step.section
+      if barred.has((section, way.to)) { continue }
       if plan.signal_between(section, way.to) is some(signal) {
         proof trail_is_run(goal, visits, at, way.step, way.to)
         proof none_is_shorter(goal, visits, depths, at)

@@ -58,7 +58,12 @@ test "an unknown signal is named" {
 
 // A line of loops with no signals between them, which has 2 to the power of `count` paths.
 fn loops(count: Int, normal_side: Str) -> Plan {
-  var text = "delay 1s\ntrack W T0\nsignal In from W to T0\nsignal Out ends T{count}\n"
+  ends = "delay 1s\ntrack W T0\nsignal In from W to T0\nsignal Out ends T{count}\n"
+  Plan.parse(ends + loop_lines(count, normal_side))
+}
+
+fn loop_lines(count: Int, normal_side: Str) -> Text {
+  var text = ""
   for n in 0..count {
     text.add("track T{n} A{n} N{n} {normal_side} B{n} T{n + 1}\ntrack A{n} R{n} B{n}\n")
     last = if normal_side.is_empty() { "N{n}" } else { "{normal_side}" }
@@ -66,7 +71,7 @@ fn loops(count: Int, normal_side: Str) -> Plan {
     text.add("switch PB{n} in B{n} toe T{n + 1} normal {last} reverse R{n}\n")
   }
 
-  Plan.parse(text)
+  text
 }
 
 test "of two paths it takes the shorter, and then the normal one" {
@@ -87,6 +92,13 @@ test "a route can't come back through its own switch" {
     signal Out from J to W
     """
   expect path(Plan.parse(balloon), "In", "Out") fails :doubles_back
+}
+
+test "very many paths that all double back are refused at once" {
+  var text = "delay 1s\ntrack W T0\nsignal In from W to T0\nsignal Out from T0 to W\n"
+  text.add(loop_lines(100, ""))
+  text.add("track T100 K L1 L2 K\nswitch PK in K toe T100 normal L1 reverse L2\n")
+  expect path(Plan.parse(text), "In", "Out") fails :doubles_back
 }
 
 test "a shorter way around a reversing loop doesn't hide the route" {

@@ -3,7 +3,7 @@
 part of route
 
 // What the search is looking for.
-spec data Goal { plan: Plan, approach: Text, first: Text, exit: Text }
+spec data Goal { plan: Plan, approach: Text, first: Text, exit: Text, barred: Set<Departure> }
 
 spec fn Goal.is_met_by(self, steps: [Step]) -> Bool {
   steps.size > 0
@@ -11,6 +11,14 @@ spec fn Goal.is_met_by(self, steps: [Step]) -> Bool {
     and @plan.signals.get(@exit) is some(end)
     and end.from == steps[steps.size - 1].section
     and is_run(@plan, @approach, steps, end.to)
+}
+
+// No step of the path leaves its section by a way that's barred.
+spec fn Goal.allows(self, steps: [Step]) -> Bool {
+  every i in 0..steps.size {
+    to = steps.get(i + 1)?.section else @plan.signals.get(@exit)?.to
+    not @barred.has((steps[i].section, to))
+  }
 }
 
 spec fn is_way(plan: Plan, from: Text, section: Text, way: Way) -> Bool {
@@ -61,9 +69,11 @@ spec fn is_reached(visits: [Visit], depths: [Int], from: Text, section: Text, de
   }
 }
 
-// The way doesn't end at the exit, and if it leads on with no signal, the search has followed it.
+// Unless it's barred, the way doesn't end at the exit, and if it leads on with no signal, the
+// search has followed it.
 spec fn Goal.is_tried(self, visits: [Visit], depths: [Int], depth: Int, way: Way) -> Bool {
   section = way.step.section
+  if @barred.has((section, way.to)) { return true }
   (@plan.signals.get(@exit) is not some(end) or end.from != section or end.to != way.to)
     and (way.to is not some(next)
       or not is_unsignaled(@plan, section, next)
@@ -120,7 +130,7 @@ proof fn none_is_shorter(goal: Goal, visits: [Visit], depths: [Int], at: Int) {
   require goal.are_nearest_first(visits, depths, at), goal.are_explored(visits, depths, at)
 
   claim every path: List<Step> {
-    if goal.is_met_by(path) { at < visits.size and depths[at] < path.size }
+    if goal.is_met_by(path) and goal.allows(path) { at < visits.size and depths[at] < path.size }
   } by {
     leaves_explored(goal, visits, depths, at, path, 0, 0)
   }
@@ -137,7 +147,7 @@ proof fn leaves_explored(
   i: Int,
 ) {
   require goal.are_nearest_first(visits, depths, at), goal.are_explored(visits, depths, at)
-  require goal.is_met_by(path), 0 <= done < path.size, 0 <= i < visits.size
+  require goal.is_met_by(path), goal.allows(path), 0 <= done < path.size, 0 <= i < visits.size
   require visits[i].from == if done == 0 { goal.approach } else { path[done - 1].section }
   require visits[i].section == path[done].section, depths[i] <= done
   decreases path.size - done

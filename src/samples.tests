@@ -77,7 +77,7 @@ pub fn random_plan_text(edit rng: random.Rng, extra: Int = 0) -> Text {
 
     if joined.size <= 1 and rng.below(4) > 0 { text.add("signal E{a} ends T{a}\n") }
     for b in joined {
-      if rng.below(signal_odds) == 0 { text.add("signal S{a}{b} from T{a} to T{b}\n") }
+      if rng.below(signal_odds) == 0 { text.add("signal S{a}_{b} from T{a} to T{b}\n") }
     }
   }
 
