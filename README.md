@@ -49,13 +49,11 @@ NOTES.md has the finer rules.
 ## The library
 Each command is a method of `Interlocking`, in src/interlocking.stet. It returns the events that it
 caused, or fails with a `Refusal`. src/event.stet lists both, and src/explain.stet words them. The
-library reads no files and no clock. Here it's used from another file in src/:
+library reads no files and no clock. Add it to your own project with `stet add DIR rail/interlock`,
+where DIR is this folder. interlock.stet lists what you can import.
 
 ```stet
-import ./explain
-import ./interlocking { Interlocking }
-import ./plan { Plan }
-import ./route { RouteName }
+import rail/interlock { Interlocking, Plan, RouteName, explain_event }
 
 fn main() {
   plan = Plan.parse("delay 1m\ntrack A B C\nsignal S from A to B\nsignal T from B to C")
@@ -63,7 +61,7 @@ fn main() {
   name = RouteName { entry: "S", exit: "T" }
   _ = tower.request(name)
   _ = tower.detect("A", is_occupied: true)
-  for event in tower.cancel(name) + tower.wait(1m) { Console.print(explain.event(event)) }
+  for event in tower.cancel(name) + tower.wait(1m) { Console.print(explain_event(event)) }
 }
 ```
 
