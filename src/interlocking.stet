@@ -341,22 +341,27 @@ pub fn Interlocking.detect(edit self, section: Str, is_occupied: Bool) -> List<E
   }
 
   prove every i in 0..earlier.size { takes_in(earlier[i], @locks[i], detection, is_doubted) }
-  prove every lock in @locks {
-    lock.time_left() is none or lock.is_clear_up_to_last(@occupied)
-  } by {
-    delays_stay_clear(before, detection, @locks, @occupied)
-  }
-
+  proof routes_keep_up(before, detection, @locks, @occupied)
   spec told_locks = @locks
   @locks.retain(lock => lock.phase is not :released)
   proof glitch_is_contained(before, detection, told_locks, @locks)
-  proof only_a_tail_casts_doubt(before, detection)
+  proof frees_when_due(before, detection, told_locks, @locks)
   events
 }
 
 // Two routes can watch one section, and what either takes for a glitch is no train to the other.
 fn Interlocking.doubts(self, detection: Detection) -> Bool {
+  claim result == any lock in @locks { lock.doubts(detection) }
+
   @locks.any(lock => lock.doubts(detection))
+}
+
+// A train that enters its route's next section is never doubted, whatever faults other routes have.
+pub proof fn entering_is_believed(tower: Interlocking, lock: Lock, section: Text) {
+  require tower.locks.has(lock), lock.is_watching()
+  require lock.route.steps.get(lock.reached())?.section == section
+
+  claim not tower.doubts(tower.detection(section, true))
 }
 
 // A route has followed its train past its exit signal into this section, and not yet seen it go.

@@ -43,16 +43,28 @@ spec fn takes_in(was: Lock, now: Lock, detection: Detection, is_doubted: Bool) -
 
   section = detection.section
   is_new_fault = now.phase is :faulty and was.phase is not :faulty
+  rear_moves = not detection.is_occupied
+    and not is_doubted
+    and was.route.steps.get(was.freed)?.section == section
+    and was.reached() > was.freed + 1
   now.route == was.route
-    and now.freed >= was.freed
+    and now.freed == was.freed + (if rear_moves { 1 } else { 0 })
     and (was.is_watching() or not now.is_watching())
+    and (was.is_green() or not now.is_green())
+    and (not now.is_watching() or every i in now.freed..now.route.steps.size {
+      (i < now.reached())
+        == if now.route.steps[i].section == section {
+          detection.is_occupied
+        } else {
+          i < was.reached()
+        }
+    })
     and (not is_new_fault or now.guards(section))
     and (now.time_left() is none
       or (now == was and not now.guards(section))
       or (now.suspects.is_empty() and now.freed == now.route.steps.size - 1))
     and if is_doubted {
-      now.freed == was.freed
-        and (now == was or now.phase is :faulty or (was.is_green() and now.phase == :green(true)))
+      (now == was or now.phase is :faulty or (was.is_green() and now.phase == :green(true)))
         and (now.phase is :faulty or not now.holds(section))
         and (now.suspects == was.suspects or now.suspects == was.suspects + [section])
     } else {
@@ -68,37 +80,66 @@ spec fn are_told(tower: Interlocking, detection: Detection, told: [Lock]) -> Boo
   }
 }
 
-// A delay that goes on running wasn't told of any section that it needs to be empty.
-proof fn delays_stay_clear(
+// Each route keeps up with the detectors, and a delay that goes on running wasn't told of any
+// section that it needs to be empty.
+proof fn routes_keep_up(
   tower: Interlocking,
   detection: Detection,
   told: [Lock],
   occupied: Set<Text>,
 ) {
   require are_told(tower, detection, told)
+  require occupied.has(detection.section) == detection.is_occupied
   require every other: Text {
     other == detection.section or occupied.has(other) == tower.occupied.has(other)
   }
 
+  claim every lock in told { lock.matches(occupied) }
   claim every lock in told {
     lock.time_left() is none or lock.is_clear_up_to_last(occupied)
   }
 }
 
+// `left` has the routes that weren't released by the change.
+spec fn are_left(tower: Interlocking, detection: Detection, told: [Lock], left: [Lock]) -> Bool {
+  are_told(tower, detection, told)
+    and (every lock in left { told.has(lock) })
+    and every lock in told { lock.phase is :released or left.has(lock) }
+}
+
+proof fn frees_when_due(tower: Interlocking, detection: Detection, told: [Lock], left: [Lock]) {
+  require are_left(tower, detection, told, left)
+
+  claim every lock in tower.locks {
+    every i in lock.freed..lock.route.steps.size {
+      left.any(each => each.holds(lock.route.steps[i].section))
+        != (may_free(lock, i, tower.occupied)
+          and lock.route.steps[i].section == detection.section
+          and not detection.is_occupied
+          and not tower.has_tail_behind(detection.section))
+    }
+  }
+
+  only_a_tail_casts_doubt(tower, detection)
+}
+
 // Only a doubted change gives a route a fault or a suspect, and then the section's holder has a
-// fault too. `left` has the routes that weren't released.
+// fault too.
 proof fn glitch_is_contained(
   tower: Interlocking,
   detection: Detection,
   told: [Lock],
   left: [Lock],
 ) {
-  require are_told(tower, detection, told)
-  require every lock in left { told.has(lock) }
-  require every lock in told { lock.phase is :released or left.has(lock) }
+  require are_left(tower, detection, told, left)
 
   claim every section: Text {
     not left.any(lock => lock.holds(section)) or tower.is_held(section)
+  }
+
+  claim every signal: Text {
+    not left.any(lock => lock.is_green() and lock.route.name.entry == signal)
+      or tower.is_green(signal)
   }
 
   claim every a in left {

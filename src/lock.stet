@@ -251,6 +251,16 @@ pub fn Lock.detect(edit self, detection: Detection, is_doubted: Bool, delay: Del
 // Whether the change is a glitch as far as this route can tell, or comes from a detector that it
 // has stopped trusting.
 pub fn Lock.doubts(self, detection: Detection) -> Bool {
+  // The claims of `detect` say what it doubts in every other phase.
+  claim if @phase is :faulty {
+    result
+      == (@holds(detection.section)
+        or @suspects.has(detection.section)
+        or (detection.is_occupied
+          and detection.holder is none
+          and @has_just_left(detection.section)))
+  }
+
   @fault_in(detection) is not none or (@phase is :faulty and @guards(detection.section))
 }
 
