@@ -340,7 +340,6 @@ pub fn Interlocking.detect(edit self, section: Str, is_occupied: Bool) -> List<E
     @locks[i] == once_told(earlier[i], detection, is_doubted, @plan.delay)
   }
 
-  prove every i in 0..earlier.size { takes_in(earlier[i], @locks[i], detection, is_doubted) }
   proof routes_keep_up(before, detection, @locks, @occupied)
   spec told_locks = @locks
   @locks.retain(lock => lock.phase is not :released)

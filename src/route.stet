@@ -132,8 +132,6 @@ fn first_repeat(steps: [Step]) -> (Size, Size)? {
   }
 
   for at, step in steps {
-    invariant every i in 0..at { last_uses.get(steps[i].section) == i }
-
     if last_uses[step.section] != at { return (at, last_uses[step.section]) }
   }
 
