@@ -2,15 +2,25 @@
 
 ## Open questions
 - **How far out is a train "approaching"?** We take it to be the one section in front of the route's
-  signal. A plan that needs a longer warning has to make that section longer.
+  signal. So a route is canceled at once even if a train is already running toward it, two sections
+  back. A plan that needs a longer warning has to make that section longer.
 - **Should a route protect more than its own sections?** Real interlockings also lock an overlap past
   the exit signal, and switches on the flanks. The spec names neither, so we lock neither.
-- **Should a flicker be a fault even where it looks exactly like a train?** We take it for the train,
-  since the real move would otherwise always need a reset. Besides a rear section that drops out once
-  the next is occupied, there are two such cases:
-  - The section past the exit signal comes on while a train is in the route's last section. That
-    counts as running on, even if it's an earlier train's flicker, or a ring's first section.
-  - A route's only section ends the track, and comes on and goes off. It's freed after the delay.
+- **Should a train need a reset after passing a signal at stop?** If no route holds the section past
+  the exit signal, a detection there counts as the train in the last section running on. It may be a
+  flicker, or a ring's first section coming back, and one dropout then frees the last section under
+  the train. Requiring an onward route would stop that, but not at the plan's edge, where none exists.
+- **Should a train that vanishes at the end of a track need a reset?** We free the section once it has
+  been empty for the delay, even if no train was seen backing out. So a long dropout, or a blip on a
+  route of that one section, needs no reset. The alternative is a fault, but then a trainee couldn't
+  simply take a train off the plan there.
+- **Should a route's first section be freed while its approach is still occupied?** We free it, as the
+  spec's three steps say, unless the route behind is following the same train. It may be a dropout
+  under a long train, but it may also be wagons left behind, or a second train.
+- **How long should a freed section be watched?** A rear section that drops out once the next is
+  occupied looks exactly like the train leaving, and is freed. We notice it coming back only until the
+  route frees another or is released, so never for a route's last section. Watching for the delay
+  would notice more, but would keep a route after its train has gone.
 
 ## Rules that must always hold
 1. Two routes never hold the same section.
@@ -50,6 +60,6 @@
 - A change that's a fault for one route, or is in a section of a route that has one, is no train to
   any other. So a train that really runs on into a faulty route leaves its own needing a reset.
 - A train that backs out of a route looks like a flicker, so the route needs a reset. That includes
-  one that reverses in the last section, unless the track ends there.
+  one that reverses in the last section, unless the track ends there and a route is set for it.
 - Any change in a route's sections or suspects during the delay of a reset, or of a track's end, is a
   new fault.

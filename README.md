@@ -35,7 +35,7 @@ since they're found from the track. examples/station.plan is a whole plan.
 ## Scripts
 | Command | Meaning |
 |-|-|
-| `request Home LoopEast` | Sets the route from one signal to the next, if it's all free and empty. |
+| `request Home LoopEast` | Sets the route from one signal to the next, if it's all free and empty, and no fault keeps part of it out of use. |
 | `cancel Home LoopEast` | Puts the signal to stop, and releases the route. If a train has approached, that takes the delay. |
 | `occupy J1`, `clear J1` | A detector changes. |
 | `wait 90s` | Time passes. Nothing else takes any. |
@@ -44,7 +44,8 @@ since they're found from the track. examples/station.plan is a whole plan.
 
 A route's last section is freed like the others, with the section past the exit signal as its next.
 At the end of a track there's none, so it's freed once the train has left it empty for the delay.
-NOTES.md has the finer rules.
+A flicker just behind a train, or past its exit signal, is a fault too. That section becomes a
+*suspect*, and is out of use until the route is reset and released. NOTES.md has the finer rules.
 
 ## The library
 Each command is a method of `Interlocking`, in src/interlocking.stet. It returns the events that it
@@ -72,38 +73,42 @@ For every plan that's accepted:
 - A route's sections join up from its entry signal to its exit signal, it passes no other signal that
   faces the train, and each switch on it has a setting that steers the train along it. Its approach
   and the section beyond are the ones at its two signals. src/route_rules.stet has the exact rules.
-- If any path joins two signals, a shortest one is found. It's refused only if it uses a section
-  twice, which is checked on every request.
+- If any path joins two signals without using a section twice, a shortest one is found.
 
 For every sequence of calls to the library:
 - Two routes never hold the same section.
-- A switch never moves while its section is held or occupied.
-- A signal is green only while its whole route is held and empty, and the switches, as they lie, steer
-  the train along it. Only a request turns a signal green or takes a section, and a route that was
-  found is set exactly when all of it is free and empty.
+- A switch never moves while its section is held, occupied or suspect.
+- A signal is green only while its whole route is held and empty with no suspect in it, and the
+  switches, as they lie, steer the train along it. Only a request turns a signal green or takes a
+  section, and a route that was found is set exactly when none of it is held, occupied or suspect.
 - A detection frees a section exactly when that section became occupied, the next then did and still
-  is, and it has now emptied, all in order and with no fault. That includes a route's last section,
-  whose next is the one past the exit signal.
-- If that section is held by an oncoming route, or by one over its switch's other leg, a train there
-  is never taken for this route's.
+  is, and it has now emptied, all in order and with no fault, and the route behind isn't still
+  following the train into it. That includes a route's last section, whose next is the one past the
+  exit signal.
+- If the section past the exit signal is held by an oncoming route, or by one over its switch's other
+  leg, a train there is never taken for this route's.
 - Exactly three things are faults:
-  - Any change in a held section, apart from a train entering the sections in order, freeing one as
-    above, or leaving the end of a track.
+  - Any change in a held or suspect section, apart from a train entering the sections in order, freeing
+    one as above, or leaving the end of a track while no route behind is following it there.
   - The section past the exit signal emptying, once the train was seen there.
-  - The section that was just freed showing occupied again, unless another route holds it, the route's
-    delay is running, or it counts as the section past the exit signal.
+  - The section that was just freed showing occupied again, unless another route holds it, or it
+    counts as the section past the exit signal.
+- A change that's a fault for one route, or is in a section that a faulty route holds or suspects,
+  frees nothing, moves no train on and starts no delay, in any route.
+- A section that gives a route a fault stays held or suspect until that route is released.
 - After a fault, no detection, cancellation or wait frees any of the route until it's reset.
 - A cancel succeeds exactly when the route is green, and puts its signal to stop. If the approach was
   occupied at any time while it was green, that starts the delay. Otherwise the route is freed at once.
-- A reset succeeds exactly when the route has a fault and all that it holds is empty, apart from its
-  last section. That starts the delay.
+- A reset succeeds exactly when the route has a fault and all of its own sections that it holds or
+  suspects are empty, apart from the last. That starts the delay.
 - A route stays held for its whole delay, and is freed as soon as that's over. A change in one of its
-  sections ends the delay and frees nothing: it's a train entering a canceled route, or else a fault.
+  sections or suspects ends the delay and frees nothing: it's a train entering a canceled route, or
+  else a fault.
 - A command that's refused changes nothing.
 
 The proofs start from the plan as it was read and from what the detectors report, and stop at the
-interlocking's state. A flicker that looks exactly like a train is taken for one, and NOTES.md lists
-those.
+interlocking's state. Some flickers are taken for a train, and NOTES.md lists those among its open
+questions.
 
 ## What's only tested
 - That the plan which is read is the one in the text, and that a valid plan is accepted.
@@ -116,3 +121,6 @@ those.
   run time.
 - The wording, the script format and the command. A plan with 2,000 routes set at once plays its
   10,000 commands in under a second. Each command takes longer as more sections are held.
+- The search's speed. Each reversing loop that has no signal, and is a shortcut for the route being
+  requested, doubles its time. Timed by hand, ten along one route take 0.1 s, and fifteen take 5 s.
+- That another project can add the library and run the example above.
