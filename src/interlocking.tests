@@ -379,3 +379,59 @@ test "a freed section that comes back during a delay is a fault" {
   _ = tower.play("+J2 +J3 -J2 +Bay -J3 -Bay")
   expect tower.play("+J3") == [:fault(:occupied_again("J3"))] and tower.wait(1h) == []
 }
+
+test "the first section can't empty before the approach, however far the train's front has got" {
+  var tower = station_with([to_main])
+  _ = tower.play("+West +J1 {each("", "+Main", "+Main +J2")}")
+  expect tower.play("-J1") == [:fault(:emptied_ahead("J1"))] and tower.held() == "J1 Main"
+}
+
+test "that fault is reset as usual, whatever the approach shows" {
+  var tower = station_with([to_main])
+  _ = tower.play("+West +J1 +Main -J1")
+  expect changes(tower.reset(to_main)) == [:reset(2m)]
+  expect tower.wait(119s) == [] and tower.held() == "J1 Main"
+  expect tower.play(each("-West", "")) == []
+  expect changes(tower.wait(1s)) is [:delay_ended, :freed(_), :freed(_), :released]
+  expect tower.held() == ""
+}
+
+test "a second train that draws up to the signal isn't the first one's tail" {
+  var tower = station_with([to_main])
+  _ = tower.play(
+    each("+West +J1 -West +Main +West", "+J1 +West +Main", "+West -West +J1 +West +Main")
+  )
+  expect tower.play("-J1") is [:freed(Step { section: "J1", setting: some(_) })]
+  expect tower.held() == "Main"
+}
+
+test "a train that overruns a canceled route has a tail too" {
+  var tower = station_with([])
+  _ = tower.play("+Main")
+  _ = tower.request(leaving)
+  _ = tower.cancel(leaving)
+  expect tower.play("+J2 +J3 -J2").last() == :fault(:emptied_ahead("J2"))
+  expect tower.wait(2m) == [] and tower.held() == "J2 J3 East"
+}
+
+test "a route of one section stays held under a long train, even at the end of a track" {
+  (text, exit, run) = each((stub_text, "End", "+A +B"), (back_to_back_text, "T", "+A +B +C"))
+  var tower = tower_with(Plan.parse(text), [named("S", exit)])
+  _ = tower.play(run)
+  expect tower.play("-B") == [:fault(:emptied_ahead("B"))]
+  expect tower.wait(tower.plan.delay) == [] and tower.held() == "B"
+}
+
+test "a flicker of the approach that the route behind has noticed isn't the tail leaving" {
+  var tower = station_with([to_main, leaving])
+  _ = tower.play("+J1 +Main +J2 +J3 {each("-Main +Main", "-Main +Main -Main +Main")}")
+  expect tower.play("-J2") == [:fault(:emptied_ahead("J2"))]
+  expect tower.held() == "J1 Main J2 J3 East"
+}
+
+test "a train that leaves a faulty route behind frees its next one as usual" {
+  var tower = station_with([to_main, leaving])
+  _ = tower.play("+West +J1 +Main -J1 -West")
+  expect tower.play("+J2 -Main +J3 -J2 +East -J3 +Beyond -East").last() == :released
+  expect tower.held() == "J1 Main"
+}

@@ -75,3 +75,19 @@ test "a mistake in the script is an error, and not a refusal" {
   expect problem("{each("request", "cancel", "reset")} Home X") == "the plan has no signal X"
   expect problem("clear X") == "the plan has no section X"
 }
+
+const long_train_drops_out = "{set}; occupy West; occupy J1; occupy Main; clear J1"
+
+test "a dropout under a train that's still in front of the signal leaves the switch locked" {
+  expect response(long_train_drops_out)
+    == "Home-MainEast: FAULT: J1 emptied while the train was still behind it; "
+      + "the locks stay on until the route is reset"
+  expect response("{long_train_drops_out}; request Home LoopEast")
+    == "refused: J1 is held by route Home-MainEast"
+  expect response("{long_train_drops_out}; show") == """
+    Home-MainEast: holds J1, Main; FAULT, needs a reset
+    occupied: West, Main
+    switches: P1 normal (locked), P2 normal, P3 normal
+    green signals: none
+    """
+}
