@@ -11,13 +11,15 @@ import ./survey { Line, Survey }
 const delay_seconds = 120
 
 // A number picks a line or a section of whatever plan is in use. `front` and `rear` move a train
-// properly, so that sessions get to the ends of routes.
+// properly, so that sessions get to the ends of routes. `approach` toggles the section in front of
+// a line's signal.
 type Action =
   | request(line: u8)
   | cancel(line: u8)
   | reset(line: u8)
   | front(line: u8)
   | rear(line: u8)
+  | approach(line: u8)
   | toggle(section: u8)
   | wait(seconds: u8)
 
@@ -203,6 +205,7 @@ type Session {
   lines: List<Line>,
   panel: Panel = Panel {},
   seen: List<Change> = [],
+  straddled: List<Line> = [],  // A train has lain across each one's signal ever since it entered.
 }
 
 fn Session.new(text: Str) -> Session {
@@ -236,6 +239,7 @@ fn Session.send(edit self, action: Action) -> List<Event>? {
     :reset(line) => @tower.reset(name_of(@line(line)))
     :front(line) => @toggle(@booking(line)?.ahead.first())
     :rear(line) => @toggle(@booking(line)?.under.first())
+    :approach(line) => @toggle(@line(line).approach)
     :toggle(number) => @toggle(@model.survey.sections[Int(number) % @model.survey.sections.size])
     :wait(seconds) => {
       @model.wait(seconds)
@@ -260,6 +264,8 @@ fn Session.act(edit self, action: Action) {
     @seen.push(event.change)
   }
 
+  @check_tails(events else [])
+
   // No route recovers while a detector that gave it a fault is still changing.
   for (section, route) in @panel.blamed {
     expect was_occupied.has(section) == @model.occupied.has(section) or @panel.faulty.has(route)
@@ -267,6 +273,22 @@ fn Session.act(edit self, action: Action) {
 
   @model.bookings.retain(booking => not booking.held.is_empty())
   @compare()
+}
+
+// Whatever the rules for faults are, only a reset frees any of a route while its train is still in
+// front of the signal.
+fn Session.check_tails(edit self, events: [Event]) {
+  for event in events {
+    line = @lines.first_where(each => name_of(each) == event.route) else panic("no such route")
+    match event.change {
+      :entered(section) if section == line.path[0] => @straddled.push(line)
+      :reset(_) => @straddled.retain(each => each != line)
+      :freed(_) | :held_at_track_end(_, _) => expect not @straddled.has(line)
+      else => {}
+    }
+  }
+
+  @straddled.retain(line => @model.occupied.has(line.approach))
 }
 
 fn Session.compare(self) {
@@ -307,7 +329,7 @@ fn Session.busy_action(self, edit rng: random.Rng) -> Action {
   line = u8(rng.choice(@model.bookings.filter_map(each => @lines.find(each.line))) else any_line)
   sections = @model.survey.sections
   number = u8(rng.below(sections.size))
-  match rng.below(20) {
+  match rng.below(22) {
     0..=2 => :request(any_line)
     3 => :cancel(line)
     4..=5 => :reset(line)
@@ -315,6 +337,7 @@ fn Session.busy_action(self, edit rng: random.Rng) -> Action {
     11..=13 => :rear(line)
     14 => :toggle(number)
     15..=17 if @model.occupied.has(sections[number]) => :toggle(number)
+    18..=19 if not @line(line).path.has(@line(line).approach) => :approach(line)
     else => :wait(u8(rng.below(5) * 30))
   }
 }
