@@ -1,6 +1,13 @@
 # Notes
 
 ## Open questions
+- **Has a train's tail left if the approach empties by a known glitch?** Take an emptying that's a
+  fault for another route, or is in a section that a faulty route holds or suspects. Forgetting the
+  tail then would let that glitch free a switch under the train, against rule 5. So the tail counts
+  again if the approach shows occupied before the first section is freed, even if that's really a
+  second train. While the approach stays empty we take the tail to have gone, so two dropouts at once
+  still free the first section. Keeping it held then too would fault every onward route of a train
+  that leaves a faulty one.
 - **How far out is a train "approaching"?** We take it to be the one section in front of the route's
   signal. So a route is canceled at once even if a train is already running toward it, two sections
   back. A plan that needs a longer warning has to make that section longer.
@@ -14,9 +21,6 @@
   been empty for the delay, even if no train was seen backing out. So a long dropout, or a blip on a
   route of that one section, needs no reset. The alternative is a fault, but then a trainee couldn't
   simply take a train off the plan there.
-- **Should a route's first section be freed while its approach is still occupied?** We free it, as the
-  spec's three steps say, unless the route behind is following the same train. It may be a dropout
-  under a long train, but it may also be wagons left behind, or a second train.
 - **How long should a freed section be watched?** A rear section that drops out once the next is
   occupied looks exactly like the train leaving, and is freed. We notice it coming back only until the
   route frees another or is released, so never for a route's last section. Watching for the delay
@@ -35,6 +39,8 @@
 7. A command that's refused changes nothing.
 8. A route follows the track from its entry signal to its exit signal, passes no other signal that
    faces the train, and sets each switch on the way to steer the train along it.
+9. A route frees nothing behind a train whose tail hasn't yet left the section in front of its signal.
+   Only a reset releases it then.
 
 ## Other rules that a user would notice
 - At the start, every section is empty, every switch lies normal and every signal is at stop.

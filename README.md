@@ -47,6 +47,17 @@ At the end of a track there's none, so it's freed once the train has left it emp
 A flicker just behind a train, or past its exit signal, is a fault too. That section becomes a
 *suspect*, and is out of use until the route is reset and released. NOTES.md has the finer rules.
 
+A route's *approach* is the section in front of its signal. If it's occupied when a train enters the
+route, the train's *tail* is there until it first empties. Until then, the route's first section
+emptying is a fault. The approach doesn't become a suspect, and needn't be empty for the reset.
+Whatever comes into the approach later isn't that tail, so a second train can draw up to the signal.
+
+## Limits
+- Wagons left behind in the approach look just like a dropout under a long train, so they need a
+  reset too.
+- If the approach emptying is a fault for another route, or a faulty route holds or suspects it, then
+  whatever shows there again before the first section is freed still counts as the tail.
+
 ## The library
 Each command is a method of `Interlocking`, in src/interlocking.stet. It returns the events that it
 caused, or fails with a `Refusal`. src/event.stet lists both, and src/explain.stet words them. The
@@ -82,14 +93,18 @@ For every sequence of calls to the library:
   switches, as they lie, steer the train along it. Only a request turns a signal green or takes a
   section, and a route that was found is set exactly when none of it is held, occupied or suspect.
 - A detection frees a section exactly when that section became occupied, the next then did and still
-  is, and it has now emptied, all in order and with no fault, and the route behind isn't still
-  following the train into it. That includes a route's last section, whose next is the one past the
-  exit signal.
+  is, and it has now emptied, all in order and with no fault, with no tail showing in the approach and
+  no route behind still following the train into it. That includes a route's last section, whose next
+  is the one past the exit signal.
+- A train has a tail exactly when the approach was occupied as it entered, even if the route was
+  canceled. Until the approach empties, no detection frees any of the route or starts its delay. That
+  emptying ends the tail for good, apart from the case under Limits.
 - If the section past the exit signal is held by an oncoming route, or by one over its switch's other
   leg, a train there is never taken for this route's.
 - Exactly three things are faults:
   - Any change in a held or suspect section, apart from a train entering the sections in order, freeing
-    one as above, or leaving the end of a track while no route behind is following it there.
+    one as above, or leaving the end of a track with no tail showing and no route behind following it
+    there.
   - The section past the exit signal emptying, once the train was seen there.
   - The section that was just freed showing occupied again, unless another route holds it, or it
     counts as the section past the exit signal.

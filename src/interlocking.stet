@@ -301,7 +301,7 @@ pub fn Interlocking.detect(edit self, section: Str, is_occupied: Bool) -> List<E
   claim if succeeds and old @occupied.has(section) != is_occupied {
     reported = (old self).detection(section, is_occupied)
     every lock in old @locks {
-      told = once_told(lock, reported, (old self).doubts(reported), @plan.delay)
+      told = once_told(lock, reported, old @occupied, (old self).doubts(reported), @plan.delay)
       told.phase is :released or @locks.has(told)
     }
   }
@@ -318,7 +318,7 @@ pub fn Interlocking.detect(edit self, section: Str, is_occupied: Bool) -> List<E
     if is_occupied
         and lock.reached() > 0
         and @is_for_another_train(section, lock)
-        and once_told(lock, detection, is_doubted, @plan.delay) returns told {
+        and once_told(lock, detection, @occupied, is_doubted, @plan.delay) returns told {
       told == lock
     }
   } by {
@@ -326,21 +326,22 @@ pub fn Interlocking.detect(edit self, section: Str, is_occupied: Bool) -> List<E
   }
 
   spec before = self
-  set_member(edit @occupied, section, is_occupied)
   spec earlier = @locks
   for at, edit lock in @locks {
     invariant every i in 0..at {
-      @locks[i] == once_told(earlier[i], detection, is_doubted, @plan.delay)
+      @locks[i] == once_told(earlier[i], detection, @occupied, is_doubted, @plan.delay)
     }
 
-    events += lock.detect(detection, is_doubted, @plan.delay)
+    events += lock.detect(detection, @occupied, is_doubted, @plan.delay)
   }
 
   prove every i in 0..earlier.size {
-    @locks[i] == once_told(earlier[i], detection, is_doubted, @plan.delay)
+    @locks[i] == once_told(earlier[i], detection, @occupied, is_doubted, @plan.delay)
   }
 
+  set_member(edit @occupied, section, is_occupied)
   proof routes_keep_up(before, detection, @locks, @occupied)
+  proof routes_stay_apart(before, detection, @locks)
   spec told_locks = @locks
   @locks.retain(lock => lock.phase is not :released)
   proof glitch_is_contained(before, detection, told_locks, @locks)
@@ -350,9 +351,9 @@ pub fn Interlocking.detect(edit self, section: Str, is_occupied: Bool) -> List<E
 
 // Two routes can watch one section, and what either takes for a glitch is no train to the other.
 fn Interlocking.doubts(self, detection: Detection) -> Bool {
-  claim result == any lock in @locks { lock.doubts(detection) }
+  claim result == any lock in @locks { lock.doubts(detection, @occupied) }
 
-  @locks.any(lock => lock.doubts(detection))
+  @locks.any(lock => lock.doubts(detection, @occupied))
 }
 
 // A train that enters its route's next section is never doubted, whatever faults other routes have.
@@ -394,8 +395,14 @@ fn Interlocking.detection(self, section: Str, is_occupied: Bool) -> Detection {
 }
 
 // A claim can't make a call that edits, so this makes it on a copy.
-fn once_told(take lock: Lock, detection: Detection, is_doubted: Bool, delay: Delay) -> Lock {
-  _ = lock.detect(detection, is_doubted, delay)
+fn once_told(
+  take lock: Lock,
+  detection: Detection,
+  occupied: Set<Text>,
+  is_doubted: Bool,
+  delay: Delay,
+) -> Lock {
+  _ = lock.detect(detection, occupied, is_doubted, delay)
   lock
 }
 

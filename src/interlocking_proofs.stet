@@ -38,19 +38,29 @@ proof fn only_a_tail_casts_doubt(tower: Interlocking, detection: Detection) {
 }
 
 // What the lemmas below need to know of how a change takes a route from `was` to `now`.
-spec fn takes_in(was: Lock, now: Lock, detection: Detection, is_doubted: Bool) -> Bool {
+spec fn takes_in(
+  was: Lock,
+  now: Lock,
+  detection: Detection,
+  occupied: Set<Text>,
+  is_doubted: Bool,
+) -> Bool {
   opaque
 
   section = detection.section
   is_new_fault = now.phase is :faulty and was.phase is not :faulty
   rear_moves = not detection.is_occupied
     and not is_doubted
+    and not (was.has_tail and occupied.has(was.route.approach))
     and was.route.steps.get(was.freed)?.section == section
     and was.reached() > was.freed + 1
   now.route == was.route
     and now.freed == was.freed + (if rear_moves { 1 } else { 0 })
     and (was.is_watching() or not now.is_watching())
     and (was.is_green() or not now.is_green())
+    and (now.phase != :green(false)
+      or (was.phase == :green(false)
+        and not (detection.is_occupied and section == was.route.approach)))
     and (not now.is_watching() or every i in now.freed..now.route.steps.size {
       (i < now.reached())
         == if now.route.steps[i].section == section {
@@ -76,7 +86,7 @@ spec fn takes_in(was: Lock, now: Lock, detection: Detection, is_doubted: Bool) -
 
 spec fn are_told(tower: Interlocking, detection: Detection, told: [Lock]) -> Bool {
   told.size == tower.locks.size and every i in 0..told.size {
-    takes_in(tower.locks[i], told[i], detection, tower.doubts(detection))
+    takes_in(tower.locks[i], told[i], detection, tower.occupied, tower.doubts(detection))
   }
 }
 
@@ -96,7 +106,20 @@ proof fn routes_keep_up(
 
   claim every lock in told { lock.matches(occupied) }
   claim every lock in told {
+    if lock.is_green() and occupied.has(lock.route.approach) { lock.phase == :green(true) }
+  }
+
+  claim every lock in told {
     lock.time_left() is none or lock.is_clear_up_to_last(occupied)
+  }
+}
+
+// No route takes a section, so they stay apart.
+proof fn routes_stay_apart(tower: Interlocking, detection: Detection, told: [Lock]) {
+  require are_told(tower, detection, told)
+
+  claim every i, a in told {
+    every j, b in told { i == j or are_apart(a, b) }
   }
 }
 

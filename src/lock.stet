@@ -21,11 +21,14 @@ pub type Lock {
   // The sections that gave the route a fault though it doesn't hold them. A train may be on one
   // whatever its detector says, so they're kept out of use until the route is released.
   pub readonly suspects: List<Text> = [],
+  // The approach was occupied when the train entered, and the train hasn't been seen to leave it.
+  pub readonly has_tail: Bool = false,
 }
   claim @freed <= @route.steps.size
   claim (@freed == @route.steps.size) == (@phase is :released)
   claim if @phase is :green(_) | :canceled(_) { @freed == 0 }
   claim not @is_watching() or @suspects.is_empty()
+  claim if @has_tail { @phase is :following(_) and @freed == 0 }
   claim if @phase is :following(reached) {
     @freed < reached <= @route.steps.size + if @route.beyond is none { 0 } else { 1 }
   }
@@ -78,7 +81,7 @@ spec fn is_place(route: Route, at: Int, section: Text) -> Bool {
 }
 
 // The section number `at` is the rearmost under a train that has been followed into the next one,
-// and is still seen there.
+// and is still seen there. No tail of that train is seen in the approach.
 pub spec fn may_free(lock: Lock, at: Int, occupied: Set<Text>) -> Bool {
   at == lock.freed < lock.route.steps.size
     and lock.phase is :following(reached)
@@ -86,6 +89,7 @@ pub spec fn may_free(lock: Lock, at: Int, occupied: Set<Text>) -> Bool {
     and occupied.has(lock.route.steps[at].section)
     and (lock.route.steps.get(at + 1) else lock.route.beyond) is some(next)
     and occupied.has(next.section)
+    and not (lock.has_tail and occupied.has(lock.route.approach))
 }
 
 // Whether what's detected past the exit signal could be this route's train.
@@ -139,7 +143,14 @@ fn Lock.place_of(self, section: Str) -> Int? {
 }
 
 // `is_doubted` says that some route doubts the change, so that it can't count as a train moving.
-pub fn Lock.detect(edit self, detection: Detection, is_doubted: Bool, delay: Delay) -> List<Event> {
+// `occupied` has the sections that were occupied before it.
+pub fn Lock.detect(
+  edit self,
+  detection: Detection,
+  occupied: Set<Text>,
+  is_doubted: Bool,
+  delay: Delay,
+) -> List<Event> {
   spec was = old self
   spec size = was.route.steps.size
   spec is_next_ahead = detection.is_occupied
@@ -147,15 +158,22 @@ pub fn Lock.detect(edit self, detection: Detection, is_doubted: Bool, delay: Del
     and is_place(was.route, was.reached(), detection.section)
     and (was.reached() < size or could_run_on(was, detection))
   spec front_moves = is_next_ahead and not is_doubted
+  spec is_tail_seen = was.has_tail and occupied.has(was.route.approach)
   spec rear_moves = not detection.is_occupied
     and not is_doubted
+    and not is_tail_seen
     and is_place(was.route, was.freed, detection.section)
     and was.reached() > was.freed + 1
   spec leaves_track_end = not detection.is_occupied
     and not is_doubted
+    and not is_tail_seen
     and was.holds(detection.section)
     and was.route.beyond is none
     and was.reached() == size == was.freed + 1
+  spec tail_leaves = was.has_tail
+    and not detection.is_occupied
+    and not is_doubted
+    and detection.section == was.route.approach
   spec is_out_of_turn = was.phase is not :released
     and was.guards(detection.section)
     and not (front_moves or rear_moves or leaves_track_end)
@@ -176,6 +194,24 @@ pub fn Lock.detect(edit self, detection: Detection, is_doubted: Bool, delay: Del
   // A section is freed exactly when it empties behind a train that was counted into the next.
   claim @freed == was.freed + if rear_moves { 1 } else { 0 }
 
+  // Whatever is in the approach when the train enters is its tail, and nothing that comes later is.
+  // It's remembered until it leaves, the train's rear moves on or the route has a fault.
+  claim @has_tail
+    == if was.reached() == 0 {
+      front_moves and occupied.has(was.route.approach)
+    } else {
+      was.has_tail and not (tail_leaves or rear_moves or leaves_track_end or @phase is :faulty)
+    }
+
+  // While a train stays in front of the signal, no other detector gets any of its route freed, now
+  // or after a delay. Once the train has entered, the route either knows of its tail or has a
+  // fault.
+  claim if (was.has_tail or was.phase is :green(_) | :canceled(_))
+      and occupied.has(was.route.approach)
+      and detection.section != was.route.approach {
+    @freed == 0 and (@phase is :green(_) | :canceled(_) | :faulty or @has_tail)
+  }
+
   // These three glitches are faults, nothing else is, and no detection clears one.
   claim (@phase is :faulty)
     == (was.phase is :faulty or is_out_of_turn or beyond_drops_out or rear_comes_back)
@@ -186,7 +222,8 @@ pub fn Lock.detect(edit self, detection: Detection, is_doubted: Bool, delay: Del
     or (@suspects == was.suspects + [detection.section] and (beyond_drops_out or rear_comes_back))
 
   // The route doubts every change that's a fault of its own finding, and a doubted one is no move.
-  claim is_doubted or (@phase is :faulty) == (was.phase is :faulty or was.doubts(detection))
+  claim is_doubted
+    or (@phase is :faulty) == (was.phase is :faulty or was.doubts(detection, occupied))
   claim if is_doubted {
     @freed == was.freed
       and (self == was or @phase is :faulty or (was.is_green() and @phase == :green(true)))
@@ -196,6 +233,7 @@ pub fn Lock.detect(edit self, detection: Detection, is_doubted: Bool, delay: Del
   claim self == was
     or was.holds(detection.section)
     or front_moves
+    or (tail_leaves and @phase == was.phase)
     or @phase is :faulty
     or (@is_green() and detection.section == @route.approach)
 
@@ -228,14 +266,14 @@ pub fn Lock.detect(edit self, detection: Detection, is_doubted: Bool, delay: Del
   section = detection.section
   place = @place_of(section)
   if place is not none and @is_green() { @report(:signal_stop, edit events) }
-  if @fault_in(detection) is some(fault) {
+  if @fault_in(detection, occupied) is some(fault) {
     @fault(section, fault, edit events)
   } else if place is some(at) and @phase is not :faulty {
     if is_doubted {
       // This looks like the train's rear moving on, but the route behind still has its tail.
       @fault(section, :emptied_ahead(section), edit events)
     } else {
-      @follow(at, detection.is_occupied, delay, edit events)
+      @follow(at, detection.is_occupied, occupied, delay, edit events)
     }
   } else if @runs_on(detection) and not is_doubted {
     @phase = :following(@route.steps.size + 1)
@@ -243,6 +281,11 @@ pub fn Lock.detect(edit self, detection: Detection, is_doubted: Bool, delay: Del
   } else if @phase == :green(false) and detection.is_occupied and section == @route.approach {
     @phase = :green(true)
     @report(:approach_locked(section), edit events)
+  } else if @has_tail
+      and not detection.is_occupied
+      and section == @route.approach
+      and not is_doubted {
+    @has_tail = false
   }
 
   events
@@ -250,7 +293,7 @@ pub fn Lock.detect(edit self, detection: Detection, is_doubted: Bool, delay: Del
 
 // Whether the change is a glitch as far as this route can tell, or comes from a detector that it
 // has stopped trusting.
-pub fn Lock.doubts(self, detection: Detection) -> Bool {
+pub fn Lock.doubts(self, detection: Detection, occupied: Set<Text>) -> Bool {
   // The claims of `detect` say what it doubts in every other phase.
   claim if @phase is :faulty {
     result
@@ -261,12 +304,12 @@ pub fn Lock.doubts(self, detection: Detection) -> Bool {
           and @has_just_left(detection.section)))
   }
 
-  @fault_in(detection) is not none or (@phase is :faulty and @guards(detection.section))
+  @fault_in(detection, occupied) is not none or (@phase is :faulty and @guards(detection.section))
 }
 
 // Only two changes fit a moving train: its front enters the next section, or its rear leaves one.
 // Returns what's wrong with any other that concerns this route.
-fn Lock.fault_in(self, detection: Detection) -> Fault? {
+fn Lock.fault_in(self, detection: Detection, occupied: Set<Text>) -> Fault? {
   section = detection.section
   reached = match @phase {
     :green(_) | :canceled(_) => 0
@@ -282,7 +325,9 @@ fn Lock.fault_in(self, detection: Detection) -> Fault? {
       return if at == reached { none } else { :occupied_early(section) }
     }
 
-    if at != @freed { return :emptied_ahead(section) }
+    // A tail is remembered through an emptying that was doubted, and counts if it shows again.
+    is_tail_seen = @has_tail and occupied.has(@route.approach)
+    if at != @freed or is_tail_seen { return :emptied_ahead(section) }
     if reached <= at + 1 and not @is_at_track_end() { return :emptied_early(section) }
   } else if @is_just_behind(detection) and not @runs_on(detection) {
     return :occupied_again(section)
@@ -320,11 +365,19 @@ fn Lock.is_just_behind(self, detection: Detection) -> Bool {
 }
 
 // The train has entered or left the section number `at`, in the proper order.
-fn Lock.follow(edit self, at: Int, is_occupied: Bool, delay: Delay, edit events: List<Event>) {
+fn Lock.follow(
+  edit self,
+  at: Int,
+  is_occupied: Bool,
+  occupied: Set<Text>,
+  delay: Delay,
+  edit events: List<Event>,
+) {
   proved require @is_watching() and @freed <= at < @route.steps.size
   proved require is_occupied or (at == @freed and (@reached() > at + 1 or @is_at_track_end()))
 
   section = @route.steps[at].section
+  if at == 0 { @has_tail = is_occupied and occupied.has(@route.approach) }
   if is_occupied {
     // If the route was canceled, that ends its delay, and it's freed behind the train instead.
     @phase = :following(at + 1)
@@ -415,6 +468,7 @@ pub fn Lock.wait(edit self, elapsed: Elapsed, edit events: List<Event>) {
 fn Lock.free_up_to(edit self, end: Size, edit events: List<Event>) {
   proved require end == @route.steps.size
     or (@phase is :following(reached) and @freed <= end < reached and end < @route.steps.size)
+  proved require not @has_tail
 
   for at in @freed..end { @report(:freed(@route.steps[at]), edit events) }
   @freed = end
@@ -428,6 +482,7 @@ fn Lock.fault(edit self, section: Str, take fault: Fault, edit events: List<Even
   proved require @phase is not :released
 
   @phase = :faulty
+  @has_tail = false
   if not @guards(section) { @suspects.push(section) }
   @report(:fault(fault), edit events)
 }

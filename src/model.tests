@@ -28,6 +28,7 @@ data Booking {
   held: List<Text>,
   ahead: List<Text>,       // What the train has still to enter.
   under: List<Text> = [],  // What it's in, rearmost first.
+  tail: Text = "",         // Where its tail was as it entered, until that's known to have emptied.
   last_freed: Text = "",
   suspects: Set<Text> = Set(),
   is_green: Bool = true,
@@ -104,6 +105,11 @@ fn Model.toggle(edit self, section: Str) {
 fn Model.judge(edit self, section: Str, is_occupied: Bool) {
   holder = @bookings.first_where(each => each.held.has(section))?.line
   for edit booking in @bookings {
+    if not is_occupied and section == booking.tail { booking.tail = "" }
+    if is_occupied and section == booking.line.path[0] and booking.under.is_empty() {
+      booking.tail = if @occupied.has(booking.line.approach) { booking.line.approach } else { "" }
+    }
+
     needs_reverse = @survey.needs_reverse(section, booking.last_section())
     is_in_line = needs_reverse is none or needs_reverse == @reversed.has(section)
     is_oncoming = holder?.path.last() == section and holder?.beyond == booking.last_section()
@@ -120,6 +126,7 @@ fn Model.judge(edit self, section: Str, is_occupied: Bool) {
     booking.ends_at = none
     booking.is_faulty = booking.is_faulty
       or not (booking.held.has(section) or is_onward)
+      or (not is_occupied and section == booking.line.path[0] and @occupied.has(booking.tail))
       or not booking.fits(section, is_occupied, @now)
     if booking.is_faulty and not booking.held.has(section) { booking.suspects.add(section) }
   }
@@ -238,7 +245,10 @@ fn Session.send(edit self, action: Action) -> List<Event>? {
     :cancel(line) => @tower.cancel(name_of(@line(line)))
     :reset(line) => @tower.reset(name_of(@line(line)))
     :front(line) => @toggle(@booking(line)?.ahead.first())
-    :rear(line) => @toggle(@booking(line)?.under.first())
+    :rear(line) => {
+      booking = @booking(line) else return []
+      @toggle(if @model.occupied.has(booking.tail) { booking.tail } else { booking.under.first() })
+    }
     :approach(line) => @toggle(@line(line).approach)
     :toggle(number) => @toggle(@model.survey.sections[Int(number) % @model.survey.sections.size])
     :wait(seconds) => {
