@@ -1,5 +1,5 @@
 // These tests run the real main on a simulated machine.
-import server/scenarios { CommandResult, run_command }
+import server/scenarios { CommandResult, HostProcess, run_command, start_command }
 import ./samples { station_text }
 
 fn with_tool(scene: fn()) {
@@ -47,5 +47,59 @@ test "a name can't send control characters to the terminal" with scenarios {
     scenarios.write_file("odd", "delay 1s\ntrack A\u{1b}")
     expect run_command("odd", input: "clear A\u{1b}").stdout
       == "> clear A\u{fffd}\n  A\u{fffd} was already empty\n"
+  })
+}
+
+const typos = "request Home MainEast\nocupy J1\noccupy j1\nwait 90\nshow\n"
+
+const route_is_set = """
+  > request Home MainEast
+    Home-MainEast: reserved J1, Main
+    Home-MainEast: switch P1 locked normal
+    Home-MainEast: signal Home is green
+
+  """
+
+const first_complaint =
+  "interlock: script: line 2: expected request, cancel, reset, occupy, clear, wait or show\n"
+
+fn outcome(tool: HostProcess) -> CommandResult {
+  exit_code = tool.wait_for_exit(1m) else panic("the tool is still running")
+  CommandResult { exit_code, stdout: tool.stdout(), stderr: tool.stderr() }
+}
+
+// Types the input at a terminal, and then ends it.
+fn typed(arguments: Str, input: [u8]) -> CommandResult {
+  run_command(arguments, input, has_terminal: true)
+}
+
+test "at a terminal, each mistake gets its message and the lesson goes on" with scenarios {
+  with_tool(() => {
+    expect typed("station", typos) == CommandResult {
+      stderr: first_complaint
+        + "interlock: script: line 3: the plan has no section j1\n"
+        + "interlock: script: line 4: expected a time such as 30s or 2m\n",
+      stdout: route_is_set + """
+        > show
+          Home-MainEast: holds J1, Main; waiting for a train
+          occupied: none
+          switches: P1 normal (locked), P2 normal, P3 normal
+          green signals: Home
+
+        """,
+    }
+  })
+}
+
+test "a pipe or a file stops at its first mistake, even if it's run from a terminal"
+    with scenarios {
+  with_tool(() => {
+    stopped = CommandResult { exit_code: 1, stdout: route_is_set, stderr: first_complaint }
+    expect run_command("station", input: typos) == stopped
+    scenarios.write_file("typos", typos)
+    expect typed("station typos", "") == stopped
+    expect outcome(start_command("station", piped_input: typos.bytes, has_terminal: true))
+      == stopped
+    expect typed("broken", "show\n").exit_code == 1
   })
 }
