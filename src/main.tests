@@ -103,3 +103,44 @@ test "a pipe or a file stops at its first mistake, even if it's run from a termi
     expect typed("broken", "show\n").exit_code == 1
   })
 }
+
+const commands: List<Text> = [
+  "request Home MainEast",
+  "cancel Home MainEast",
+  "reset Home MainEast",
+  "occupy West",
+  "occupy J1",
+  "clear J1",
+  "wait 90s",
+  "show",
+]
+
+// One of the commands, in which a slip may replace a character with any bytes.
+data TypedLine { command: u8, slip: (u8, List<u8>)? }
+
+type Lesson = List<TypedLine> where it.size <= 12
+
+fn TypedLine.keys(self) -> List<u8> {
+  meant = commands[Int(@command) % commands.size].bytes
+  (place, wrong) = @slip else return copy meant
+  at = Int(place) % meant.size
+  concat([meant[..at], wrong.filter(key => key is not '\n' | '\r'), meant[at + 1..]])
+}
+
+// A line is a mistake if it would stop a script, and has to get the message that it would there.
+test "any typed lesson goes as it would have without its mistakes" (lesson: Lesson) with scenarios {
+  with_tool(() => {
+    var keys = List<u8>(), corrected = List<u8>(), messages = ""
+    for at, line in lesson {
+      alone = run_command("station", concat(["\n".repeat(at), line.keys()]))
+      messages.add(alone.stderr)
+      keys += line.keys() + ['\n']
+      if alone.exit_code == 0 { corrected += line.keys() }
+      corrected.push('\n')
+    }
+
+    expected = run_command("station", concat([corrected, "show\n"])).stdout
+    expect typed("station", concat([keys, "show\n"]))
+      == CommandResult { exit_code: 0, stdout: expected, stderr: messages }
+  })
+}

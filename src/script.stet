@@ -13,6 +13,8 @@ pub data ScriptError { message: Text }
 // Returns the command and the lines that explain its outcome, or nothing for a line without one.
 // A refusal is an outcome like any other.
 pub fn play_line(edit tower: Interlocking, line: Str) -> List<Text> fails ScriptError {
+  claim if fails { identical(tower, old tower) }
+
   words = words_of(line)
   if words.is_empty() { return [] }
 
