@@ -41,6 +41,7 @@
    faces the train, and sets each switch on the way to steer the train along it.
 9. A route frees nothing behind a train whose tail hasn't yet left the section in front of its signal.
    Only a reset releases it then.
+10. A mistyped line at a terminal changes nothing, and never ends the lesson.
 
 ## Other rules that a user would notice
 - At the start, every section is empty, every switch lies normal and every signal is at stop.

@@ -20,6 +20,10 @@ It begins like this. Without a script file, it answers the commands that you typ
 It exits with 0 when the script was played, even if commands were refused, with 1 at a mistake in the
 plan or the script, and with 2 for wrong arguments or a file that can't be read.
 
+A script from a file or a pipe stops at its first mistake. If you give no script file and type at a
+terminal, a line with a mistake gets its message and changes nothing, and the next line is read. The
+end of input then exits with 0.
+
 ## Plans
 Lines can come in any order, a name is any word, and `#` begins a comment. You don't list the routes,
 since they're found from the track. examples/station.plan is a whole plan.
@@ -119,7 +123,7 @@ For every sequence of calls to the library:
 - A route stays held for its whole delay, and is freed as soon as that's over. A change in one of its
   sections or suspects ends the delay and frees nothing: it's a train entering a canceled route, or
   else a fault.
-- A command that's refused changes nothing.
+- A command that's refused changes nothing, and nor does a script's or a typed line with a mistake.
 
 The proofs start from the plan as it was read and from what the detectors report, and stop at the
 interlocking's state. Some flickers are taken for a train, and NOTES.md lists those among its open
@@ -134,6 +138,7 @@ questions.
   back, and random plans.
 - That every call ends, and doesn't panic. An index or a lookup that isn't proved safe is checked at
   run time.
+- That a mistyped line at a terminal gets its message, and that the lesson goes on.
 - The wording, the script format and the command. A plan with 2,000 routes set at once plays its
   10,000 commands in under a second. Each command takes longer as more sections are held.
 - The search's speed. Each reversing loop that has no signal, and is a shortcut for the route being
