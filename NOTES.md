@@ -8,23 +8,6 @@
   second train. While the approach stays empty we take the tail to have gone, so two dropouts at once
   still free the first section. Keeping it held then too would fault every onward route of a train
   that leaves a faulty one.
-- **How far out is a train "approaching"?** We take it to be the one section in front of the route's
-  signal. So a route is canceled at once even if a train is already running toward it, two sections
-  back. A plan that needs a longer warning has to make that section longer.
-- **Should a route protect more than its own sections?** Real interlockings also lock an overlap past
-  the exit signal, and switches on the flanks. The spec names neither, so we lock neither.
-- **Should a train need a reset after passing a signal at stop?** If no route holds the section past
-  the exit signal, a detection there counts as the train in the last section running on. It may be a
-  flicker, or a ring's first section coming back, and one dropout then frees the last section under
-  the train. Requiring an onward route would stop that, but not at the plan's edge, where none exists.
-- **Should a train that vanishes at the end of a track need a reset?** We free the section once it has
-  been empty for the delay, even if no train was seen backing out. So a long dropout, or a blip on a
-  route of that one section, needs no reset. The alternative is a fault, but then a trainee couldn't
-  simply take a train off the plan there.
-- **How long should a freed section be watched?** A rear section that drops out once the next is
-  occupied looks exactly like the train leaving, and is freed. We notice it coming back only until the
-  route frees another or is released, so never for a route's last section. Watching for the delay
-  would notice more, but would keep a route after its train has gone.
 
 ## Rules that must always hold
 1. Two routes never hold the same section.

@@ -18,7 +18,8 @@ It begins like this. Without a script file, it answers the commands that you typ
       refused: Loop is held by route Home-LoopEast
 
 It exits with 0 when the script was played, even if commands were refused, with 1 at a mistake in the
-plan or the script, and with 2 for wrong arguments or a file that can't be read.
+plan or the script, and with 2 for wrong arguments or a file that can't be read. If its output can't
+be written, as on a full disk, it exits with 101, or quietly with 141 if a pipe's reader has gone.
 
 A script from a file or a pipe stops at its first mistake. If you give no script file and type at a
 terminal, a line with a mistake gets its message and changes nothing, and the next line is read. The
@@ -61,6 +62,17 @@ Whatever comes into the approach later isn't that tail, so a second train can dr
   reset too.
 - If the approach emptying is a fault for another route, or a faulty route holds or suspects it, then
   whatever shows there again before the first section is freed still counts as the tail.
+- With no onward route, a detection past the exit signal counts as the train running on. If that was
+  a flicker, one dropout then frees the last section under the train.
+- A train that vanishes at the end of a track frees its section after the delay, with no reset, unless
+  its tail is still in the approach. So does a long dropout there, or a blip on a route of that one
+  section.
+- A rear section that drops out once the next is occupied looks just like the train leaving, and is
+  freed. It's watched for coming back only until the route frees another or is released, so a route's
+  last section never is.
+- The approach is one section, so a route is canceled at once in front of a train that's two sections
+  back. For a longer warning, make that section longer.
+- A route locks no overlap past its exit signal, and no switches on its flanks.
 
 ## The library
 Each command is a method of `Interlocking`, in src/interlocking.stet. It returns the events that it
@@ -126,8 +138,7 @@ For every sequence of calls to the library:
 - A command that's refused changes nothing, and nor does a script's or a typed line with a mistake.
 
 The proofs start from the plan as it was read and from what the detectors report, and stop at the
-interlocking's state. Some flickers are taken for a train, and NOTES.md lists those among its open
-questions.
+interlocking's state. Some flickers are taken for a train, as Limits says.
 
 ## What's only tested
 - That the plan which is read is the one in the text, and that a valid plan is accepted.

@@ -12,3 +12,12 @@ code=0
 "$PROGRAM" missing 2> err || code=$?
 [ "$code" = 2 ]
 grep -q 'no such file or folder' err
+
+code=0
+"$PROGRAM" "$examples/station.plan" "$examples/lesson.script" > /dev/full 2> err || code=$?
+[ "$code" = 101 ]
+
+# This prints more than a pipe holds.
+yes show | head -n 20000 > shows
+{ "$PROGRAM" "$examples/station.plan" shows || echo $? > code; } | head -n 1 > out
+[ "$(cat code)" = 141 ]
