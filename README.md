@@ -61,7 +61,8 @@ Whatever comes into the approach later isn't that tail, so a second train can dr
 - Wagons left behind in the approach look just like a dropout under a long train, so they need a
   reset too.
 - If the approach emptying is a fault for another route, or a faulty route holds or suspects it, then
-  whatever shows there again before the first section is freed still counts as the tail.
+  whatever shows there again before the first section is freed still counts as the tail. While the
+  approach stays empty the tail counts as gone, so two dropouts at once can free the first section.
 - With no onward route, a detection past the exit signal counts as the train running on. If that was
   a flicker, one dropout then frees the last section under the train.
 - A train that vanishes at the end of a track frees its section after the delay, with no reset, unless
