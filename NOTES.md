@@ -1,13 +1,7 @@
 # Notes
 
 ## Open questions
-- **Has a train's tail left if the approach empties by a known glitch?** Take an emptying that's a
-  fault for another route, or is in a section that a faulty route holds or suspects. Forgetting the
-  tail then would let that glitch free a switch under the train, against rule 5. So the tail counts
-  again if the approach shows occupied before the first section is freed, even if that's really a
-  second train. While the approach stays empty we take the tail to have gone, so two dropouts at once
-  still free the first section. Keeping it held then too would fault every onward route of a train
-  that leaves a faulty one.
+None.
 
 ## Rules that must always hold
 1. Two routes never hold the same section.
@@ -25,6 +19,16 @@
 9. A route frees nothing behind a train whose tail hasn't yet left the section in front of its signal.
    Only a reset releases it then.
 10. A mistyped line at a terminal changes nothing, and never ends the lesson.
+11. A known glitch doesn't end a train's tail. That's an emptying of the approach that's a fault for
+    another route, or is in a section that a faulty route holds or suspects. The tail counts as gone
+    while the approach stays empty, and counts again if it shows occupied before the first section is
+    freed, even if that's really a second train.
+12. A signal is green only while its route's whole overlap is reserved and empty, with its switches
+    locked right.
+13. An overlap is freed whole, and only when its route is released, when the delay has passed with no
+    fault since the train entered the route's last section, or when that train goes on from there, with
+    no fault, into an onward route that's green or canceled. Until then its locked switches never move,
+    and only an onward route gets any of it.
 
 ## Other rules that a user would notice
 - At the start, every section is empty, every switch lies normal and every signal is at stop.
@@ -53,3 +57,14 @@
   one that reverses in the last section, unless the track ends there and a route is set for it.
 - Any change in a route's sections or suspects during the delay of a reset, or of a track's end, is a
   new fault.
+- An overlap's sections are *reserved*, and don't count as held in the rules above. So one that another
+  route has just freed, and that shows occupied again, is a fault for that route too.
+- An onward route gets the fault "became occupied in the overlap" even if it's already faulty or being
+  reset. When a train passes its signal at stop, it answers as it would with no overlap.
+- A route whose overlap runs into it is refused before any section is looked at, and no longer path is
+  tried.
+- An overlap lies ahead of the train, so a tail in the approach doesn't keep it from being freed.
+- If one command frees both a route and an overlap that lock the same switch, only the later event
+  calls it unlocked.
+- A plan's line with an unknown first word gets a message that doesn't list `overlap`, since plans
+  without overlaps have to answer as they always have.
