@@ -1,5 +1,6 @@
-// A track plan: its sections, switches and signals, and the text that describes them.
+// A track plan: its sections, switches, signals and overlaps, and the text that describes them.
 import time
+import ./route { Step, step_into, step_through }
 
 // A delay of zero would free a canceled route in front of a train that can't stop.
 pub type Delay = Duration where it > 0s
@@ -16,6 +17,7 @@ pub type Plan {
   pub readonly neighbors: Map<Text, List<Text>>,  // Every section is a key.
   pub readonly switches: Map<Text, Switch>,       // The key is the section that the switch is in.
   pub readonly signals: Map<Text, Signal>,
+  pub readonly overlaps: Map<Text, List<Step>> = Map(),  // The key is the signal.
   signal_names: Map<Signal, Text>,
 }
   claim tracks_fit(@neighbors)
@@ -93,11 +95,56 @@ pub fn Plan.parse(text: Str) -> Plan fails PlanError {
 
       words = words_of(line)
       if words.is_empty() or (words[0] == "track") != is_track_pass { continue }
+      if words[0] == "overlap" { continue }
       draft.add(words) catch e { fail PlanError { line: index + 1, message: e.message } }
     }
   }
 
-  draft.finish()
+  // An overlap follows the track past switches and signals, so it needs all the rest of the plan.
+  var plan = draft.finish()
+  for index, line in lines {
+    words = words_of(line)
+    if words is not ["overlap", ..] { continue }
+    plan.add_overlap(words) catch e { fail PlanError { line: index + 1, message: e.message } }
+  }
+
+  plan
+}
+
+fn Plan.add_overlap(edit self, words: [Str]) {
+  [_, name, _, ..] = words else fail mistake("expected overlap SIGNAL SECTION ...")
+  signal = @signals.get(name) else fail mistake("there's no signal {name}")
+  first = signal.to else fail mistake("signal {name} ends a track, so nothing lies past it")
+  if @overlaps.has(name) { fail mistake("signal {name} already has an overlap") }
+  if words[2] != first {
+    fail mistake("the overlap of signal {name} has to begin with {first}")
+  }
+
+  @overlaps[name] = @overlap_steps(signal.from, words[2..])
+}
+
+// Returns the steps of a train that comes from `start` and runs through these sections.
+fn Plan.overlap_steps(self, start: Str, sections: [Str]) -> List<Step> {
+  var steps = List<Step>(), seen = Set<Text>()
+  for at, section in sections {
+    if seen.has(section) { fail mistake("the overlap runs through {section} twice") }
+    seen.add(section)
+    from = if at == 0 { start } else { sections[at - 1] }
+    if at > 0 and @signal_between(from, section) is some(other) {
+      fail mistake("the overlap passes signal {other}")
+    }
+
+    step = if sections.get(at + 1) is some(next) {
+      step_through(self, from, section, next)
+        else fail mistake("no train can run from {from} through {section} to {next}")
+    } else {
+      step_into(self, from, section)
+    }
+
+    steps.push(step)
+  }
+
+  steps
 }
 
 type Draft {

@@ -1,4 +1,4 @@
-import ./samples { station, station_text }
+import ./samples { overlaps_text, ring_text, station, station_text }
 
 fn problem(text: Str) -> Text {
   _ = Plan.parse(text) catch e { return "{e}" }
@@ -70,8 +70,45 @@ test "a signal has to stand alone at a joint, or at the end of a track" {
   expect problem(line + "signal T ends D") == "line 4: no track has a section D"
 }
 
+fn overlap_of(signal: Str) -> List<Text> {
+  Plan.parse(overlaps_text).overlaps[signal].map(step => {
+    setting = step.setting else return step.section
+    "{step.section} {setting.switch} {setting.position.name}"
+  })
+}
+
+test "an overlap sets its switches, apart from one that its last section enters at the toe" {
+  expect overlap_of("MainEast") == ["J2 P2 normal", "J3"]
+  expect overlap_of("LoopEast") == ["J2 P2 reverse", "J3 P3 normal", "East"]
+  expect overlap_of("LoopWest") == ["J1 P1 reverse"]
+}
+
+test "an overlap has to be a train's way on from a signal, up to the next at most" {
+  (rest, message) = each(
+    ("", "expected overlap SIGNAL SECTION ..."),
+    ("MainEast", "expected overlap SIGNAL SECTION ..."),
+    ("Nowhere J2", "there's no signal Nowhere"),
+    ("Buffer Bay", "signal Buffer ends a track, so nothing lies past it"),
+    ("MainEast J3", "the overlap of signal MainEast has to begin with J2"),
+    ("MainEast J2 Loop", "no train can run from Main through J2 to Loop"),
+    ("MainEast J2 Main", "no train can run from Main through J2 to Main"),
+    ("Away Beyond X", "no train can run from East through Beyond to X"),
+    ("MainEast J2 J3 East Beyond", "the overlap passes signal Away"),
+  )
+  expect problem("{station_text}overlap {rest}") == "line 32: {message}"
+  expect problem("overlap {rest}\n{station_text}") == "line 1: {message}"
+}
+
+test "a signal has one overlap, on any line, and it uses no section twice" {
+  line = "overlap Away Beyond\n"
+  expect problem(each(line + station_text, station_text + line)) == "accepted"
+  expect problem(line + line + station_text) == "line 2: signal Away already has an overlap"
+  expect problem("{ring_text}\noverlap S A B C") == "accepted"
+  expect problem("{ring_text}\noverlap S A B C A") == "line 4: the overlap runs through A twice"
+}
+
 test "a damaged plan is read or refused, with no panic" (position: u16, new_byte: u8?) {
-  var input = copy station_text.bytes
+  var input = copy overlaps_text.bytes
   index = Int(position) % input.size
   if new_byte is some(byte) { input[index] = byte } else { input.truncate(index) }
   _ = problem(input.utf8_lossy())

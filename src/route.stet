@@ -160,8 +160,15 @@ fn ways_through(plan: Plan, from: Str, section: Str) -> List<Way> {
   }
 }
 
+// Returns the step that takes a train from `from` through `section` to `to`, if it can go that way.
+pub fn step_through(plan: Plan, from: Str, section: Str, to: Str) -> Step? {
+  proved require joins(plan.neighbors, from, section)
+
+  ways_through(plan, from, section).first_where(way => way.to == to)?.step
+}
+
 // A train can enter a switch at its toe whichever way it lies, so that needs no setting.
-fn step_into(plan: Plan, from: Str, section: Str) -> Step {
+pub fn step_into(plan: Plan, from: Str, section: Str) -> Step {
   proved require joins(plan.neighbors, from, section)
   claim result.section == section and admits(plan, from, result)
 
