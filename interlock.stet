@@ -25,6 +25,7 @@ pub type Position = route.Position
 
 pub type Lock = lock.Lock
 pub type Phase = lock.Phase
+pub type Overlap = lock.Overlap
 pub type Detection = lock.Detection
 pub type Elapsed = lock.Elapsed
 

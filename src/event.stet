@@ -5,6 +5,7 @@ pub data Event { route: RouteName, change: Change }
 
 pub type Change =
   | reserved(sections: List<Text>)
+  | overlap_reserved(sections: List<Text>)
   | switch_moved(Setting)
   | switch_locked(Setting)
   | signal_green
@@ -16,7 +17,9 @@ pub type Change =
   | delay_ended
   | entered(section: Text)
   | ran_on(section: Text)  // The train passed the exit signal, into this section.
+  // In these two, a step has its setting only if nothing else still locks that switch.
   | freed(Step)
+  | overlap_freed(List<Step>)
   | released  // The route holds nothing any more.
   | fault(Fault)
 
@@ -36,6 +39,8 @@ pub type Refusal =
   | held(section: Text, by: RouteName)
   | occupied(section: Text)
   | suspect(section: Text, by: RouteName)  // Its detector gave that route a fault.
+  | in_overlap(section: Text, of: RouteName)
+  | overlap_not_free(Refusal)  // That's in the way in the requested route's own overlap.
   | not_set
   | already_ending(left: Duration)  // The route's delay is running.
   | train_in_route

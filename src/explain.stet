@@ -2,12 +2,14 @@
 import time
 import ./event { Event, Fault, Refusal }
 import ./interlocking { Interlocking }
-import ./lock { Phase }
+import ./lock { Lock, Phase }
+import ./route { Step }
 
 pub fn event(happened: Event) -> Text {
   route = happened.route
   words = match happened.change {
     :reserved(sections) => "reserved {sections.join(", ")}"
+    :overlap_reserved(sections) => "reserved the overlap {sections.join(", ")}"
     :switch_moved(setting) => "switch {setting.switch} moved to {setting.position.name}"
     :switch_locked(setting) => "switch {setting.switch} locked {setting.position.name}"
     :signal_green => "signal {route.entry} is green"
@@ -22,16 +24,18 @@ pub fn event(happened: Event) -> Text {
     :delay_ended => "the delay is over"
     :entered(section) => "the train entered {section}"
     :ran_on(section) => "the train passed signal {route.exit} into {section}"
-    :freed(step) => if step.setting is some(setting) {
-      "freed {step.section}, and unlocked switch {setting.switch}"
-    } else {
-      "freed {step.section}"
-    }
+    :freed(step) => "freed {step.section}{unlocked([step])}"
+    :overlap_freed(steps) => "freed the overlap {sections_of(steps)}{unlocked(steps)}"
     :released => "released"
     :fault(cause) => "FAULT: {fault(cause)}; the locks stay on until the route is reset"
   }
 
   "{route}: {words}"
+}
+
+fn unlocked(steps: [Step]) -> Text {
+  switches = steps.filter_map(step => "switch {try step.setting?.switch}")
+  if switches.is_empty() { "" } else { ", and unlocked {switches.join(" and ")}" }
 }
 
 fn fault(cause: Fault) -> Text {
@@ -55,6 +59,8 @@ pub fn refusal(reason: Refusal) -> Text {
     :occupied(section) => "{section} is occupied"
     :suspect(section, by) =>
       "{section} gave route {by} a fault, and is out of use until that's released"
+    :in_overlap(section, of) => "{section} is in the overlap of route {of}"
+    :overlap_not_free(obstacle) => "its overlap isn't free: {refusal(obstacle)}"
     :not_set => "that route isn't set"
     :already_ending(left) => "that route is already due to be released in {length(left)}"
     :train_in_route => "a train has entered that route, and will free it as it goes"
@@ -73,24 +79,31 @@ pub fn running_delays(tower: Interlocking) -> List<Text> {
 pub fn state(tower: Interlocking) -> List<Text> {
   plan = tower.plan
   var lines = tower.locks.map(lock => {
-    held = lock.route.steps[lock.freed..].map(step => step.section)
+    held = sections_of(lock.route.steps[lock.freed..])
     suspects = if lock.suspects.is_empty() {
       ""
     } else {
       "; keeps {listed(lock.suspects)} out of use"
     }
 
-    "{lock.route.name}: holds {held.join(", ")}{suspects}; {phase(lock.phase)}"
+    "{lock.route.name}: holds {held}{overlap(lock)}{suspects}; {phase(lock.phase)}"
   })
 
   switches = plan.switches.map((section, switch) => {
-    "{switch.name} {tower.position_in(section).name}{if tower.is_held(section) { " (locked)" } else { "" }}"
+    "{switch.name} {tower.position_in(section).name}{if tower.is_locked(section) { " (locked)" } else { "" }}"
   })
 
   lines.push("occupied: {listed(plan.neighbors.keys().filter(name => tower.occupied.has(name)))}")
   lines.push("switches: {listed(switches)}")
   lines.push("green signals: {listed(plan.signals.keys().filter(name => tower.is_green(name)))}")
   lines
+}
+
+fn overlap(lock: Lock) -> Text {
+  match lock.overlap {
+    :absent => ""
+    :reserved => "; overlap {sections_of(lock.route.overlap)}"
+  }
 }
 
 fn phase(current: Phase) -> Text {
@@ -107,6 +120,8 @@ fn phase(current: Phase) -> Text {
     :released => "released"
   }
 }
+
+fn sections_of(steps: [Step]) -> Text { steps.map(step => step.section).join(", ") }
 
 fn listed(items: [Text]) -> Text {
   if items.is_empty() { "none" } else { items.join(", ") }

@@ -119,6 +119,16 @@ spec fn Interlocking.is_suspect(self, section: Text) -> Bool {
   any lock in @locks { lock.suspects.has(section) }
 }
 
+// Returns the route that has this section in its overlap.
+pub fn Interlocking.overlap_holder(self, section: Str) -> RouteName? {
+  @locks.first_where(lock => lock.reserves(section))?.route.name
+}
+
+// Whether a route or an overlap keeps the switch in this section from moving.
+pub fn Interlocking.is_locked(self, section: Str) -> Bool {
+  @locks.any(lock => lock.holds(section) or lock.overlap_locks(section))
+}
+
 // Returns how the switch in this section lies. A section without one counts as normal.
 pub fn Interlocking.position_in(self, section: Str) -> Position {
   if @reversed.has(section) { :reverse } else { :normal }
@@ -145,7 +155,7 @@ pub proof fn green_is_safe(tower: Interlocking, signal: Text) {
   }
 }
 
-// Reserves the route's sections, moves and locks its switches, and turns its signal green.
+// Reserves the route and its overlap, moves and locks their switches, and turns its signal green.
 pub fn Interlocking.request(edit self, name: RouteName) -> List<Event> fails Refusal {
   claim if fails { identical(self, old self) }
   claim if succeeds { @is_green(name.entry) }
@@ -170,18 +180,17 @@ pub fn Interlocking.request(edit self, name: RouteName) -> List<Event> fails Ref
   claim (old @locks).is_prefix_of(@locks)
 
   route = find_route(@plan, name)
-  for at, step in route.steps {
-    invariant every i in 0..at { @is_free(route.steps[i].section) }
-
-    if @holder(step.section) is some(other) { fail :held(step.section, other) }
-    if @occupied.has(step.section) { fail :occupied(step.section) }
-    if @suspected_by(step.section) is some(other) { fail :suspect(step.section, other) }
-  }
-
+  @check_way(route)
   var events: List<Event> = [
     Event { route: name, change: :reserved(route.steps.map(step => step.section)) },
   ]
-  line_up(route, edit @reversed, edit events)
+  line_up(name, route.steps, edit @reversed, edit events)
+  if not route.overlap.is_empty() {
+    sections = route.overlap.map(step => Text(step.section))
+    events.push(Event { route: name, change: :overlap_reserved(sections) })
+    line_up(name, route.overlap, edit @reversed, edit events)
+  }
+
   is_approached = @occupied.has(route.approach)
   events.push(Event { route: name, change: :signal_green })
   if is_approached {
@@ -190,6 +199,37 @@ pub fn Interlocking.request(edit self, name: RouteName) -> List<Event> fails Ref
 
   @locks.push(Lock.new(route, is_approached))
   events
+}
+
+// Fails with the first thing that's in the route's way.
+fn Interlocking.check_way(self, route: Route) fails Refusal {
+  if route.overlaps_itself() { fail :doubles_back }
+  for step in route.steps {
+    if @obstacle(route, step.section, is_in_overlap: false) is some(reason) { fail reason }
+  }
+
+  for step in route.overlap {
+    if @obstacle(route, step.section, is_in_overlap: true) is some(reason) {
+      fail :overlap_not_free(reason)
+    }
+  }
+}
+
+// Returns why a route can't have this section, for itself or for its overlap.
+fn Interlocking.obstacle(self, route: Route, section: Str, is_in_overlap: Bool) -> Refusal? {
+  if @locks.first_where(lock => lock.holds(section)) is some(other)
+      and not (is_in_overlap and other.is_green() and other.route.is_onward_from(route)) {
+    return :held(section, other.route.name)
+  }
+
+  if @occupied.has(section) { return :occupied(section) }
+  if @suspected_by(section) is some(other) { return :suspect(section, other) }
+  if @locks.first_where(lock => lock.reserves(section)) is some(other)
+      and (is_in_overlap or not route.is_onward_from(other.route)) {
+    return :in_overlap(section, other.route.name)
+  }
+
+  none
 }
 
 spec fn Interlocking.is_free(self, section: Text) -> Bool {
@@ -211,22 +251,22 @@ fn find_route(plan: Plan, name: RouteName) -> Route fails Refusal {
 }
 
 // This is the only place where a switch moves.
-fn line_up(route: Route, edit reversed: Set<Text>, edit events: List<Event>) {
-  claim every step in route.steps { lies_right(step, reversed) }
+fn line_up(name: RouteName, steps: [Step], edit reversed: Set<Text>, edit events: List<Event>) {
+  claim every step in steps { lies_right(step, reversed) }
   claim every section: Text {
     reversed.has(section) == (old reversed).has(section)
-      or any step in route.steps { step.section == section }
+      or any step in steps { step.section == section }
   }
 
-  for step in route.steps {
+  for step in steps {
     setting = step.setting else continue
     needs_reverse = setting.position == :reverse
     if reversed.has(step.section) != needs_reverse {
       set_member(edit reversed, step.section, needs_reverse)
-      events.push(Event { route: route.name, change: :switch_moved(setting) })
+      events.push(Event { route: name, change: :switch_moved(setting) })
     }
 
-    events.push(Event { route: route.name, change: :switch_locked(setting) })
+    events.push(Event { route: name, change: :switch_locked(setting) })
   }
 }
 
@@ -346,7 +386,7 @@ pub fn Interlocking.detect(edit self, section: Str, is_occupied: Bool) -> List<E
   @locks.retain(lock => lock.phase is not :released)
   proof glitch_is_contained(before, detection, told_locks, @locks)
   proof frees_when_due(before, detection, told_locks, @locks)
-  events
+  @with_true_unlocks(events)
 }
 
 // Two routes can watch one section, and what either takes for a glitch is no train to the other.
@@ -432,7 +472,7 @@ pub fn Interlocking.cancel(edit self, name: RouteName) -> List<Event> fails Refu
   var events = List<Event>()
   @locks[at].cancel(@plan.delay, edit events)
   @locks.retain(lock => lock.phase is not :released)
-  events
+  @with_true_unlocks(events)
 }
 
 // Recovers from a fault. The route is released once its detectors have been steady for the delay.
@@ -476,7 +516,32 @@ pub fn Interlocking.wait(edit self, elapsed: Elapsed) -> List<Event> {
   var events = List<Event>()
   for edit lock in @locks { lock.wait(elapsed, edit events) }
   @locks.retain(lock => lock.phase is not :released)
+  @with_true_unlocks(events)
+}
+
+// An overlap and its onward route lock the same switches, and neither knows of the other. This
+// leaves a switch only in the event of the last to let go of it.
+fn Interlocking.with_true_unlocks(self, take events: List<Event>) -> List<Event> {
+  if @plan.overlaps.is_empty() { return events }
+
+  var unlocked_later = Set<Text>()
+  for at in reverse 0..events.size {
+    match edit events[at].change {
+      :freed(step) => @check_unlock(edit step, edit unlocked_later)
+      :overlap_freed(steps) => for edit step in steps {
+        @check_unlock(edit step, edit unlocked_later)
+      }
+      else => {}
+    }
+  }
+
   events
+}
+
+fn Interlocking.check_unlock(self, edit step: Step, edit unlocked_later: Set<Text>) {
+  if step.setting is none { return }
+  if unlocked_later.has(step.section) or @is_locked(step.section) { step.setting = none }
+  unlocked_later.add(step.section)
 }
 
 // The route holds and suspects all that it did earlier, and is now in this phase.

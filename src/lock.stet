@@ -14,6 +14,9 @@ pub type Phase =
   | settling(left: Delay)  // The route is released if none of its detectors changes for this long.
   | released
 
+// An overlap is absent if the exit signal has none, or once it's freed.
+pub type Overlap = absent | reserved
+
 pub type Lock {
   pub readonly route: Route,
   pub readonly freed: Size,  // The route holds its sections from this number on.
@@ -23,6 +26,7 @@ pub type Lock {
   pub readonly suspects: List<Text> = [],
   // The approach was occupied when the train entered, and the train hasn't been seen to leave it.
   pub readonly has_tail: Bool = false,
+  pub readonly overlap: Overlap,
 }
   claim @freed <= @route.steps.size
   claim (@freed == @route.steps.size) == (@phase is :released)
@@ -106,7 +110,8 @@ pub spec fn Lock.has_just_left(self, section: Text) -> Bool {
 }
 
 pub fn Lock.new(take route: Route, is_approached: Bool) -> Lock {
-  Lock { route, freed: 0, phase: :green(is_approached) }
+  overlap: Overlap = if route.overlap.is_empty() { :absent } else { :reserved }
+  Lock { route, freed: 0, phase: :green(is_approached), overlap }
 }
 
 pub fn Lock.is_green(self) -> Bool { @phase is :green(_) }
@@ -122,7 +127,18 @@ pub fn Lock.holds(self, section: Str) -> Bool {
   @place_of(section) is not none
 }
 
-// Whether the route keeps other routes off this section.
+// Whether the section is in the route's overlap, and that hasn't been freed.
+pub fn Lock.reserves(self, section: Str) -> Bool {
+  @overlap is not :absent and @route.overlap.any(step => step.section == section)
+}
+
+// Whether the route's overlap locks a switch in this section.
+pub fn Lock.overlap_locks(self, section: Str) -> Bool {
+  @overlap is not :absent
+    and @route.overlap.any(step => step.section == section and step.setting is not none)
+}
+
+// Whether the route keeps every other route off this section.
 pub fn Lock.guards(self, section: Str) -> Bool { @holds(section) or @suspects.has(section) }
 
 // Returns where a section comes in the route, if the route still holds it.
@@ -471,11 +487,19 @@ fn Lock.free_up_to(edit self, end: Size, edit events: List<Event>) {
   proved require not @has_tail
 
   for at in @freed..end { @report(:freed(@route.steps[at]), edit events) }
+  if end == @route.steps.size { @free_overlap(edit events) }
   @freed = end
   if end == @route.steps.size {
     @phase = :released
     @report(:released, edit events)
   }
+}
+
+// This is the only place where an overlap is freed.
+fn Lock.free_overlap(edit self, edit events: List<Event>) {
+  if @overlap is :absent { return }
+  @overlap = :absent
+  @report(:overlap_freed(@route.overlap), edit events)
 }
 
 fn Lock.fault(edit self, section: Str, take fault: Fault, edit events: List<Event>) {

@@ -26,6 +26,7 @@ pub type Route {
   // The section past the exit signal, with how its switch has to lie for a train to get there from
   // this route. It's none at the end of a track.
   pub readonly beyond: Step?,
+  pub readonly overlap: List<Step>,  // It's empty if the exit signal has none.
 }
   claim @steps.size > 0
   claim are_distinct(@steps)
@@ -68,7 +69,22 @@ pub fn Route.find(plan: Plan, name: RouteName) -> Route fails NoRoute {
   }
 
   beyond = exit.to.map(section => step_into(plan, exit.from, section))
-  Route { name, approach: entry.from, steps, beyond }
+  Route { name, approach: entry.from, steps, beyond, overlap: plan.overlaps.get(name.exit) else [] }
+}
+
+// Whether this route starts where the other ends, and runs along the whole of its overlap.
+pub fn Route.is_onward_from(self, behind: Route) -> Bool {
+  if @name.entry != behind.name.exit or @steps.size < behind.overlap.size { return false }
+  for at, step in behind.overlap {
+    if @steps[at].section != step.section { return false }
+  }
+
+  true
+}
+
+// Whether the route's overlap comes back into its own sections, as it can on a ring.
+pub fn Route.overlaps_itself(self) -> Bool {
+  @overlap.any(ahead => @steps.any(step => step.section == ahead.section))
 }
 
 // A section, and the one that a train leaves it for.
