@@ -26,10 +26,12 @@ pub type Change =
 // A detection that doesn't fit a train running along the route.
 pub type Fault =
   | occupied_early(section: Text)  // No train had reached the section before this one.
-  | emptied_early(section: Text)   // The train hadn't reached the next section.
-  | emptied_ahead(section: Text)   // The train is still in the section before this one.
+  | emptied_early(section: Text)  // The train hadn't reached the next section.
+  | emptied_ahead(section: Text)  // The train is still in the section before this one.
   | occupied_again(section: Text)  // The train had just left this section.
-  | unsettled(section: Text)       // It changed while the route was waiting to be released.
+  | unsettled(section: Text)  // It changed while the route was waiting to be released.
+  | passed_at_stop(section: Text, signal: Text)  // No onward route was waiting for the train.
+  | occupied_in_overlap(section: Text, signal: Text)  // The route's train can't have got there.
 
 pub type Refusal =
   | unknown_signal(Text)

@@ -46,6 +46,9 @@ fn fault(cause: Fault) -> Text {
     :emptied_ahead(section) => "{section} emptied while the train was still behind it"
     :occupied_again(section) => "{section} became occupied again behind the train"
     :unsettled(section) => "{section} changed during the delay"
+    :passed_at_stop(section, signal) => "the train passed signal {signal} at stop, into {section}"
+    :occupied_in_overlap(section, signal) =>
+      "{section} became occupied in the overlap of signal {signal}"
   }
 }
 

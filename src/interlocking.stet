@@ -431,7 +431,16 @@ fn Interlocking.detection(self, section: Str, is_occupied: Bool) -> Detection {
     some(name) => any lock in @locks { lock.route.name == name and lock.holds(section) }
   }
 
-  Detection { section, is_occupied, position: @position_in(section), holder: @holder(section) }
+  holder = @locks.first_where(lock => lock.holds(section))
+  fouled = @locks.first_where(lock => is_occupied and lock.is_fouled_in(section))
+  Detection {
+    section,
+    is_occupied,
+    position: @position_in(section),
+    holder: holder?.route.name,
+    is_awaited: holder is some(onward) and onward.awaits_train(),
+    fouled_signal: fouled?.route.name.exit,
+  }
 }
 
 // A claim can't make a call that edits, so this makes it on a copy.

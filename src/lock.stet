@@ -53,7 +53,14 @@ pub type Lock {
 pub type Elapsed = Duration where it >= 0s
 
 // A detector's change, with how that section's switch lies and which route holds it.
-pub data Detection { section: Text, is_occupied: Bool, position: Position, holder: RouteName? }
+pub data Detection {
+  section: Text,
+  is_occupied: Bool,
+  position: Position,
+  holder: RouteName?,
+  is_awaited: Bool = false,     // The holder is green or canceled.
+  fouled_signal: Text? = none,  // The change fouls this signal's overlap.
+}
 
 // Of the sections that the route holds, just those that it takes the train to be in are occupied.
 pub spec fn Lock.matches(self, occupied: Set<Text>) -> Bool {
@@ -69,7 +76,7 @@ pub spec fn Lock.matches_beyond(self, occupied: Set<Text>) -> Bool {
 }
 
 // Whether every detection so far has fitted a train that runs along the route.
-pub spec fn Lock.is_watching(self) -> Bool { @phase is :green(_) | :canceled(_) | :following(_) }
+pub fn Lock.is_watching(self) -> Bool { @phase is :green(_) | :canceled(_) | :following(_) }
 
 pub spec fn Lock.reached(self) -> Int {
   if @phase is :following(count) { count } else { 0 }
@@ -115,6 +122,8 @@ pub fn Lock.new(take route: Route, is_approached: Bool) -> Lock {
 }
 
 pub fn Lock.is_green(self) -> Bool { @phase is :green(_) }
+
+pub fn Lock.awaits_train(self) -> Bool { @phase is :green(_) | :canceled(_) }
 
 // Returns how long it is until the route is released, if its delay is running.
 pub fn Lock.time_left(self) -> Delay? {
@@ -281,8 +290,9 @@ pub fn Lock.detect(
   var events = List<Event>()
   section = detection.section
   place = @place_of(section)
-  if place is not none and @is_green() { @report(:signal_stop, edit events) }
-  if @fault_in(detection, occupied) is some(fault) {
+  found = @fault_in(detection, occupied)
+  if @is_green() and (place is not none or found is not none) { @report(:signal_stop, edit events) }
+  if found is some(fault) {
     @fault(section, fault, edit events)
   } else if place is some(at) and @phase is not :faulty {
     if is_doubted {
@@ -292,8 +302,9 @@ pub fn Lock.detect(
       @follow(at, detection.is_occupied, occupied, delay, edit events)
     }
   } else if @runs_on(detection) and not is_doubted {
-    @phase = :following(@route.steps.size + 1)
     @report(:ran_on(section), edit events)
+    @free_overlap(edit events)
+    @phase = :following(@route.steps.size + 1)
   } else if @phase == :green(false) and detection.is_occupied and section == @route.approach {
     @phase = :green(true)
     @report(:approach_locked(section), edit events)
@@ -327,6 +338,10 @@ pub fn Lock.doubts(self, detection: Detection, occupied: Set<Text>) -> Bool {
 // Returns what's wrong with any other that concerns this route.
 fn Lock.fault_in(self, detection: Detection, occupied: Set<Text>) -> Fault? {
   section = detection.section
+  if detection.fouled_signal is some(signal) and @holds(section) {
+    return :occupied_in_overlap(section, signal)
+  }
+
   reached = match @phase {
     :green(_) | :canceled(_) => 0
     :following(reached) => reached
@@ -345,6 +360,11 @@ fn Lock.fault_in(self, detection: Detection, occupied: Set<Text>) -> Fault? {
     is_tail_seen = @has_tail and occupied.has(@route.approach)
     if at != @freed or is_tail_seen { return :emptied_ahead(section) }
     if reached <= at + 1 and not @is_at_track_end() { return :emptied_early(section) }
+  } else if detection.is_occupied and @reserves(section) {
+    if @is_fouled_in(section) { return :occupied_in_overlap(section, @route.name.exit) }
+    if not (detection.is_awaited and @runs_on(detection)) {
+      return :passed_at_stop(section, @route.name.exit)
+    }
   } else if @is_just_behind(detection) and not @runs_on(detection) {
     return :occupied_again(section)
   } else if not detection.is_occupied and @route.beyond?.section == section {
@@ -353,6 +373,13 @@ fn Lock.fault_in(self, detection: Detection, occupied: Set<Text>) -> Fault? {
   }
 
   none
+}
+
+// Whether something in this section would be in the overlap, and couldn't be the route's own train.
+pub fn Lock.is_fouled_in(self, section: Str) -> Bool {
+  @reserves(section)
+    and @is_watching()
+    and not (@phase == :following(@route.steps.size) and @route.beyond?.section == section)
 }
 
 // Whether the whole train is in the route's last section, and the track ends there.

@@ -203,6 +203,7 @@ fn section_of(cause: Fault) -> Text {
   match cause {
     :occupied_early(section) | :occupied_again(section) | :unsettled(section) => section
     :emptied_early(section) | :emptied_ahead(section) => section
+    :passed_at_stop(section, _) | :occupied_in_overlap(section, _) => section
   }
 }
 

@@ -19,6 +19,7 @@ fn answer(commands: Str, plan_text: Str = overlaps_text) -> Text {
 }
 
 const to_main = "request Home MainEast"
+const in_main = "occupy J1; occupy Main; clear J1"
 
 test "a request reserves the overlap, and only an onward route gets any of it" {
   var tower = tower_on(overlaps_text)
@@ -128,4 +129,94 @@ test "if one wait frees an overlap and its onward route, only the later unlocks 
   faults = "request {first}; request {second}; occupy Main; occupy East"
   lines = answer("{faults}; reset {first}; reset {second}; wait 2m").lines().map(line => Text(line))
   expect lines.filter(line => line.contains("P2")) == ["{unlock}, and unlocked switch P2"]
+}
+
+fn fault(route: Str, cause: Str) -> Text {
+  "{route}: FAULT: {cause}; the locks stay on until the route is reset"
+}
+
+const overrun = "the train passed signal MainEast at stop, into J2"
+
+fn fouled(section: Str) -> Text {
+  "{section} became occupied in the overlap of signal MainEast"
+}
+
+test "a train that goes on into a green or canceled onward route frees the overlap" {
+  var tower = tower_on(overlaps_text)
+  _ = tower.answer("{to_main}; request MainEast Buffer; {in_main}")
+  expect tower.answer("{each("", "cancel MainEast Buffer")}; occupy J2").lines()[..2] == [
+    "Home-MainEast: the train passed signal MainEast into J2",
+    "Home-MainEast: freed the overlap J2, J3",
+  ]
+  expect tower.answer("show") == """
+    Home-MainEast: holds Main; a train has entered
+    MainEast-Buffer: holds J2, J3, Bay; a train has entered
+    occupied: Main, J2
+    switches: P1 normal, P2 normal (locked), P3 reverse (locked)
+    green signals: none
+    """
+  expect tower.answer("clear Main").ends_with("Home-MainEast: released")
+  expect tower.answer("occupy J3; clear J2") == "MainEast-Buffer: freed J2, and unlocked switch P2"
+}
+
+test "a train that passes its exit signal at stop keeps the overlap locked until a reset" {
+  var tower = tower_on(overlaps_text)
+  expect tower.answer("{to_main}; {in_main}; occupy J2") == fault("Home-MainEast", overrun)
+  expect tower.answer("clear J2; wait 5m; show").lines()[0]
+    == "Home-MainEast: holds Main; overlap J2, J3; keeps J2 out of use; FAULT, needs a reset"
+  expect tower.answer("request MainEast Away")
+    == "refused: J2 gave route Home-MainEast a fault, and is out of use until that's released"
+  expect tower.answer("reset Home MainEast; wait 2m; request MainEast Away")
+    .contains("signal MainEast is green")
+}
+
+test "an onward route that's faulty or being reset isn't waiting for the train" {
+  start = "{to_main}; request MainEast Away; {in_main}; occupy East"
+  expect answer("{start}; occupy J2") == fault("Home-MainEast", overrun)
+  expect answer("{start}; reset MainEast Away; occupy J2")
+    == fault("Home-MainEast", overrun)
+      + "\n"
+      + fault("MainEast-Away", "J2 changed during the delay")
+}
+
+test "any other occupation of the overlap is a fault for the onward route too" {
+  var tower = tower_on(overlaps_text)
+  expect tower.answer("{to_main}; request MainEast Away; occupy J2") == """
+    Home-MainEast: signal Home is at stop
+    {fault("Home-MainEast", fouled("J2"))}
+    MainEast-Away: signal MainEast is at stop
+    {fault("MainEast-Away", fouled("J2"))}
+    """
+  expect tower.suspected_by("J2")?.exit == "MainEast"
+}
+
+test "that's so wherever the train is, and whatever state the onward route is in" {
+  behind = each("occupy West; cancel Home MainEast", "occupy J1", in_main)
+  onward = each("", "occupy East", "occupy East; reset MainEast Away")
+  stop = if onward == "" { "MainEast-Away: signal MainEast is at stop\n" } else { "" }
+  expect answer("{to_main}; request MainEast Away; {behind}; {onward}; occupy J3")
+    == fault("Home-MainEast", fouled("J3")) + "\n{stop}" + fault("MainEast-Away", fouled("J3"))
+}
+
+test "a faulty route keeps its overlap, and lets an onward route take the train away" {
+  var tower = tower_on(overlaps_text)
+  _ = tower.answer("{to_main}; occupy Main; {each("", "reset Home MainEast")}; show")
+  expect tower.answer("request MainEast Away; occupy J2") == """
+    MainEast-Away: signal MainEast is at stop
+    MainEast-Away: the train entered J2
+    """
+  expect tower.answer("clear Main; occupy J3; clear J2") == "MainEast-Away: freed J2"
+  expect tower.is_locked("J2")
+}
+
+test "changes in the overlap neither stop a reset nor disturb it" {
+  var tower = tower_on(overlaps_text)
+  expect tower.answer("{to_main}; occupy J2; reset Home MainEast; occupy J3")
+    == "J3 is occupied, and stays in the overlap of route Home-MainEast"
+  expect tower.answer("wait 2m").ends_with("Home-MainEast: released")
+}
+
+test "a suspect in the overlap still disturbs a reset" {
+  expect answer("{to_main}; occupy J2; reset Home MainEast; clear J2")
+    == fault("Home-MainEast", "J2 changed during the delay")
 }
