@@ -73,9 +73,11 @@ pub fn refusal(reason: Refusal) -> Text {
 }
 
 pub fn running_delays(tower: Interlocking) -> List<Text> {
-  tower.locks.filter_map(
-    lock => "{lock.route.name}: still held, {length(try lock.time_left())} to go"
-  )
+  tower.locks.filter_map(lock => if lock.overlap is :ending(left) {
+    "{lock.route.name}: overlap still reserved, {length(left)} to go"
+  } else {
+    "{lock.route.name}: still held, {length(try lock.time_left())} to go"
+  })
 }
 
 // Returns a line for each route that's set, and one each for the trains, switches and signals.
@@ -106,6 +108,7 @@ fn overlap(lock: Lock) -> Text {
   match lock.overlap {
     :absent => ""
     :reserved => "; overlap {sections_of(lock.route.overlap)}"
+    :ending(left) => "; overlap {sections_of(lock.route.overlap)} ({length(left)} to go)"
   }
 }
 

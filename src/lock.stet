@@ -14,8 +14,10 @@ pub type Phase =
   | settling(left: Delay)  // The route is released if none of its detectors changes for this long.
   | released
 
-// An overlap is absent if the exit signal has none, or once it's freed.
-pub type Overlap = absent | reserved
+pub type Overlap =
+  | absent  // The exit signal has none, or it has been freed.
+  | reserved
+  | ending(left: Delay)  // The train is in the last section, and has this long to come to a stand.
 
 pub type Lock {
   pub readonly route: Route,
@@ -424,6 +426,7 @@ fn Lock.follow(
   if is_occupied {
     // If the route was canceled, that ends its delay, and it's freed behind the train instead.
     @phase = :following(at + 1)
+    if at + 1 == @route.steps.size and @overlap is :reserved { @overlap = :ending(delay) }
     @report(:entered(section), edit events)
   } else if @is_at_track_end() {
     // No next section can confirm that the train has gone, so the delay rules out a flicker.
@@ -494,6 +497,12 @@ pub fn Lock.wait(edit self, elapsed: Elapsed, edit events: List<Event>) {
 
   claim if @time_left() is not none { (@phase is :canceled(_)) == (old @phase is :canceled(_)) }
 
+  match @overlap {
+    :ending(left) if left > elapsed => @overlap = :ending(left - elapsed)
+    :ending(_) => @free_overlap(edit events)
+    :absent | :reserved => {}
+  }
+
   left = @time_left() else return
   if left > elapsed {
     @phase = if @phase is :canceled(_) {
@@ -534,6 +543,7 @@ fn Lock.fault(edit self, section: Str, take fault: Fault, edit events: List<Even
 
   @phase = :faulty
   @has_tail = false
+  if @overlap is :ending(_) { @overlap = :reserved }
   if not @guards(section) { @suspects.push(section) }
   @report(:fault(fault), edit events)
 }

@@ -220,3 +220,35 @@ test "a suspect in the overlap still disturbs a reset" {
   expect answer("{to_main}; occupy J2; reset Home MainEast; clear J2")
     == fault("Home-MainEast", "J2 changed during the delay")
 }
+
+test "the overlap is freed once the train has been in the last section for the delay" {
+  var tower = tower_on(overlaps_text)
+  expect tower.answer("{to_main}; {in_main}; wait 119s")
+    == "Home-MainEast: overlap still reserved, 1s to go"
+  expect tower.answer("show") == """
+    Home-MainEast: holds Main; overlap J2, J3 (1s to go); a train has entered
+    occupied: Main
+    switches: P1 normal, P2 normal (locked), P3 normal
+    green signals: none
+    """
+  expect tower.answer("request Back LoopWest")
+    == "refused: J3 is in the overlap of route Home-MainEast"
+  expect tower.answer("wait 1s")
+    == "Home-MainEast: freed the overlap J2, J3, and unlocked switch P2"
+  expect tower.answer("request Back LoopWest").ends_with("signal Back is green")
+  expect tower.answer("show").lines()[0] == "Home-MainEast: holds Main; a train has entered"
+}
+
+test "the countdown starts only in the last section, and a fault ends it for good" {
+  expect answer("{to_main}; wait 1h; occupy J1; wait 1h; occupy Main; wait 0s")
+    == "Home-MainEast: overlap still reserved, 2m0s to go"
+  dropout = "{to_main}; {in_main}; wait 119s; clear Main; occupy Main"
+  expect answer("{dropout}; wait 1h") == "no delay is running"
+  expect answer("{dropout}; reset Home MainEast; wait 119s; show").lines()[0]
+    == "Home-MainEast: holds Main; overlap J2, J3; waiting for steady detectors, 1s to go"
+}
+
+test "once the overlap is freed, the train runs on as if there had been none" {
+  expect answer("{to_main}; {in_main}; wait 2m; occupy J2")
+    == "Home-MainEast: the train passed signal MainEast into J2"
+}
