@@ -5,7 +5,9 @@ import ./event { Change, Event, Fault }
 import ./interlocking { Interlocking }
 import ./plan { Plan }
 import ./route { RouteName }
-import ./samples { random_plan_text, sample_texts, station_text }
+import ./samples {
+  overlaps_text, random_plan_text, sample_texts, station_text, with_random_overlaps,
+}
 import ./survey { Line, Survey }
 
 const delay_seconds = 120
@@ -36,6 +38,8 @@ data Booking {
   is_faulty: Bool = false,
   is_settling: Bool = false,
   ends_at: Int? = none,
+  overlap: List<Text>,
+  arrived_at: Int? = none,  // When the train entered the last section.
 }
 
 data Model {
@@ -48,14 +52,42 @@ data Model {
 
 fn Model.is_held(self, section: Str) -> Bool { @bookings.any(each => each.held.has(section)) }
 
+fn Model.is_locked(self, section: Str) -> Bool {
+  @is_held(section)
+    or @bookings.any(
+      each => each.overlap.has(section) and @survey.overlap_switches(each.line).has(section)
+    )
+}
+
+fn Model.is_onward(self, line: Line, behind: Line) -> Bool {
+  overlap = @survey.overlap_of(behind)
+  line.entry == behind.exit and line.path.first_items(overlap.size) == overlap
+}
+
+fn meet(a: [Text], b: [Text]) -> Bool { a.any(section => b.has(section)) }
+
 fn Model.request(edit self, line: Line) -> Bool {
   path = line.path
   if path.any(section => @occupied.has(section) or @is_held(section)) { return false }
   if @bookings.any(each => each.suspects.has_any(Set.of(path))) { return false }
+  overlap = @survey.overlap_of(line)
+  if meet(overlap, path) or meet(overlap, @occupied.keys()) { return false }
+  for other in @bookings {
+    if meet(overlap, other.overlap + other.suspects.keys())
+        or (meet(overlap, other.held) and not (other.is_green and @is_onward(other.line, line)))
+        or (meet(path, other.overlap) and not @is_onward(line, other.line)) {
+      return false
+    }
+  }
+
+  for section, is_reverse in @survey.overlap_switches(line) {
+    if is_reverse { @reversed.add(section) } else { _ = @reversed.swap_remove(section) }
+  }
+
   @reversed = @reversed.difference(Set.of(path)).union(Set.of(@survey.reversed_for(line)))
   is_approached = @occupied.has(line.approach)
   ahead = (path + [line.beyond]).filter(section => section != "")
-  @bookings.push(Booking { line, held: path, ahead, is_approached })
+  @bookings.push(Booking { line, held: path, ahead, is_approached, overlap })
   true
 }
 
@@ -81,6 +113,9 @@ fn Model.reset(edit self, line: Line) -> Bool {
 fn Model.wait(edit self, seconds: Int) {
   @now += seconds
   @bookings.retain(booking => booking.ends_at is not some(end) or end > @now)
+  for edit booking in @bookings {
+    if booking.overlap_ends_at() is some(end) and end <= @now { booking.overlap = [] }
+  }
 }
 
 fn Model.toggle(edit self, section: Str) {
@@ -98,13 +133,25 @@ fn Model.toggle(edit self, section: Str) {
   for at, edit booking in @bookings {
     if booking.is_faulty { continue }
     booking = Booking { ..before[at], is_faulty: before[at].held.has(section) }
+    if booking.is_faulty { booking.stop() }
   }
 }
 
 // Each route judges the change by itself.
 fn Model.judge(edit self, section: Str, is_occupied: Bool) {
   holder = @bookings.first_where(each => each.held.has(section))?.line
+  is_awaited =
+    @bookings.any(each => each.held.has(section) and each.is_sound() and each.under.is_empty())
   for edit booking in @bookings {
+    if is_occupied and booking.is_sound() and booking.overlap.has(section) {
+      if booking.ahead == [section] and is_awaited {
+        booking.overlap = []
+      } else {
+        booking.is_faulty = true
+        booking.suspects.add(section)
+      }
+    }
+
     if not is_occupied and section == booking.tail { booking.tail = "" }
     if is_occupied and section == booking.line.path[0] and booking.under.is_empty() {
       booking.tail = if @occupied.has(booking.line.approach) { booking.line.approach } else { "" }
@@ -122,14 +169,24 @@ fn Model.judge(edit self, section: Str, is_occupied: Bool) {
     comes_back = is_occupied and section == booking.last_freed and holder is none
     if not (booking.guards(section) or is_onward or comes_back) { continue }
 
-    booking.is_green = false
-    booking.ends_at = none
+    booking.stop()
     booking.is_faulty = booking.is_faulty
       or not (booking.held.has(section) or is_onward)
       or (not is_occupied and section == booking.line.path[0] and @occupied.has(booking.tail))
       or not booking.fits(section, is_occupied, @now)
     if booking.is_faulty and not booking.held.has(section) { booking.suspects.add(section) }
   }
+}
+
+fn Booking.stop(edit self) {
+  @is_green = false
+  @ends_at = none
+}
+
+fn Booking.is_sound(self) -> Bool { not @is_faulty and not @is_settling }
+
+fn Booking.overlap_ends_at(self) -> Int? {
+  if @overlap.is_empty() or not @is_sound() { none } else { (try @arrived_at) + delay_seconds }
 }
 
 fn Booking.guards(self, section: Str) -> Bool { @held.has(section) or @suspects.has(section) }
@@ -140,6 +197,7 @@ fn Booking.fits(edit self, section: Str, is_occupied: Bool, now: Int) -> Bool {
   if @is_settling { return false }
   if is_occupied and @ahead.first() == section {
     @under.push(@ahead.remove(0))
+    if section == @last_section() { @arrived_at = now }
   } else if not is_occupied and @under.size > 1 and @under[0] == section {
     @last_freed = @under.remove(0)
     @held.retain(each => each != section)
@@ -156,6 +214,7 @@ fn Booking.fits(edit self, section: Str, is_occupied: Bool, now: Int) -> Bool {
 // What a reader of the events alone would believe.
 data Panel {
   holders: Map<Text, RouteName> = Map(),
+  overlaps: Map<Text, RouteName> = Map(),
   green: Set<Text> = Set(),
   faulty: Set<RouteName> = Set(),
   blamed: List<(Text, RouteName)> = [],  // The sections named by each unreleased route's faults.
@@ -172,6 +231,14 @@ fn Panel.read(edit self, event: Event) {
     }
     :freed(step) => {
       expect @holders.swap_remove(step.section) == event.route
+      if step.setting is some(setting) { expect @locked.swap_remove(setting.switch) }
+    }
+    :overlap_reserved(reserved) => for section in reserved {
+      expect @blamed.all(blame => blame.0 != section) and not @overlaps.has(section)
+      @overlaps[section] = event.route
+    }
+    :overlap_freed(steps) => for step in steps {
+      expect @overlaps.swap_remove(step.section) == event.route
       if step.setting is some(setting) { expect @locked.swap_remove(setting.switch) }
     }
     :switch_locked(setting) => {
@@ -307,12 +374,16 @@ fn Session.compare(self) {
     holder =
       @model.bookings.first_where(each => each.held.has(section)).map(each => name_of(each.line))
     expect @tower.holder(section) == holder and @panel.holders.get(section) == holder
+    keeper =
+      @model.bookings.first_where(each => each.overlap.has(section)).map(each => name_of(each.line))
+    expect @tower.overlap_holder(section) == keeper and @panel.overlaps.get(section) == keeper
     expect (@tower.position_in(section) == :reverse) == @model.reversed.has(section)
   }
 
   for section, points in @model.survey.switches {
     expect @panel.reversed.has(points.name) == @model.reversed.has(section)
-    expect @panel.locked.has(points.name) == @model.is_held(section)
+    is_locked = @model.is_locked(section)
+    expect @panel.locked.has(points.name) == is_locked and @tower.is_locked(section) == is_locked
   }
 
   green = Set.of(@model.bookings.filter(each => each.is_green).map(each => Text(each.line.entry)))
@@ -325,6 +396,8 @@ fn Session.compare(self) {
     == Set.of(@model.bookings.filter(each => each.is_faulty).map(each => name_of(each.line)))
   expect @tower.locks.map(lock => lock.time_left()?.seconds())
     == @model.bookings.map(each => each.ends_at.map(end => end - @model.now))
+  expect @tower.locks.map(lock => if lock.overlap is :ending(left) { left.seconds() } else { none })
+    == @model.bookings.map(each => each.overlap_ends_at().map(end => end - @model.now))
 }
 
 test "any session on a sample plan agrees with the model" (actions: List<Action>) {
@@ -353,11 +426,40 @@ fn Session.busy_action(self, edit rng: random.Rng) -> Action {
   }
 }
 
+// With overlaps, a busy session is nearly always stuck on a fault or a stray train. This clears
+// those away, and sets onward routes.
+fn Session.helpful_action(self, edit rng: random.Rng) -> Action {
+  var actions: List<Action> = [:request(u8(rng.below(@lines.size)))]
+  for number, section in @model.survey.sections {
+    if @model.occupied.has(section)
+        and not @model.bookings.any(each => each.is_sound() and each.under.has(section)) {
+      actions.push(:toggle(u8(number)))
+    }
+  }
+
+  for booking in @model.bookings {
+    if booking.is_settling or booking.overlap_ends_at() is not none { actions.push(:wait(60)) }
+    for number, line in @lines {
+      if line == booking.line and booking.is_faulty { actions.push(:reset(u8(number))) }
+      if line.entry == booking.line.exit { actions.push(:request(u8(number))) }
+    }
+  }
+
+  actions[rng.below(actions.size)]
+}
+
 // Returns all that happened in the session.
 fn busy_session(text: Str, length: Int, edit rng: random.Rng) -> List<Change> {
   var session = Session.new(text)
   if session.lines.is_empty() { return [] }
-  for _ in 0..length { session.act(session.busy_action(edit rng)) }
+  has_overlaps = not session.model.survey.overlaps.is_empty()
+  for _ in 0..length {
+    is_helped = has_overlaps and rng.below(2) == 0
+    session.act(
+      if is_helped { session.helpful_action(edit rng) } else { session.busy_action(edit rng) }
+    )
+  }
+
   session.seen
 }
 
@@ -388,11 +490,48 @@ test "so do sessions on many random plans" {
 
 test "a busy session on each small plan agrees with the model" {
   var rng = random.new(1)
-  seen = busy_session(each(sample_texts[1..]), 20_000, edit rng)
+  seen = busy_session(each(sample_texts[2..]), 20_000, edit rng)
   expect seen.count(change => change is :released) > 100
 }
 
 test "a busy session on any plan agrees with the model" (seed: u32) {
   var rng = random.new(seed)
   _ = busy_session(random_plan_text(edit rng), 200, edit rng)
+}
+
+fn expect_every_overlap_outcome(seen: [Change]) {
+  expect_every_outcome(seen)
+  expect seen.any(change => change is :fault(:passed_at_stop(_, _)))
+  expect seen.any(change => change is :fault(:occupied_in_overlap(_, _)))
+  var ways = Set<Text>()
+  for at in 1..seen.size - 1 {
+    match seen[at - 1..at + 2] {
+      [:ran_on(_), :overlap_freed(_), _] => ways.add("onward")
+      [_, :overlap_freed(_), :released] => ways.add("release")
+      [_, :overlap_freed(_), _] => ways.add("countdown")
+      else => {}
+    }
+  }
+
+  expect ways.size == 3
+}
+
+test "a long session with overlaps agrees with the model, and frees them in every way" {
+  var rng = random.new(1)
+  expect_every_overlap_outcome(busy_session(overlaps_text, 30_000, edit rng))
+}
+
+test "so do sessions on many random plans with overlaps" {
+  var rng = random.new(1), seen = List<Change>()
+  for _ in 0..200 {
+    text = with_random_overlaps(random_plan_text(edit rng), edit rng)
+    seen += busy_session(text, 300, edit rng)
+  }
+
+  expect_every_overlap_outcome(seen)
+}
+
+test "a busy session on any plan with overlaps agrees with the model" (seed: u32) {
+  var rng = random.new(seed)
+  _ = busy_session(with_random_overlaps(random_plan_text(edit rng), edit rng), 200, edit rng)
 }

@@ -1,6 +1,7 @@
 // What the tests of several modules share.
 import random
 import ./plan { Plan }
+import ./survey { Survey }
 
 pub const station_text: Str = embed "../examples/station.plan"
 
@@ -51,6 +52,7 @@ pub const balloon_text: Str = """
 
 pub const sample_texts: List<Text> = [
   station_text,
+  overlaps_text,
   ring_text,
   back_to_back_text,
   stub_text,
@@ -85,6 +87,25 @@ pub fn random_plan_text(edit rng: random.Rng, extra: Int = 0) -> Text {
     for b in joined {
       if rng.below(signal_odds) == 0 { text.add("signal S{a}_{b} from T{a} to T{b}\n") }
     }
+  }
+
+  text
+}
+
+// Gives most of a plan's signals an overlap, of any length that they can have.
+pub fn with_random_overlaps(take text: Text, edit rng: random.Rng) -> Text {
+  survey = Survey.of(text)
+  for signal in survey.signals {
+    var overlap = List<Text>(), from = signal.from, here = signal.to
+    while here != "" and not overlap.has(here) and rng.below(3) > 0 {
+      overlap.push(here)
+      next = rng.choice(survey.ways_on(from, here)) else panic("there's always a way, or an end")
+      from = here
+      here = next
+      if survey.signals.any(post => post.from == from and post.to == here) { break }
+    }
+
+    if not overlap.is_empty() { text.add("overlap {signal.name} {overlap.join(" ")}\n") }
   }
 
   text

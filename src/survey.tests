@@ -9,6 +9,7 @@ pub data Survey {
   joints: List<(Text, Text)> = [],
   switches: Map<Text, Points> = Map(),  // The key is the section.
   signals: List<Post> = [],
+  overlaps: Map<Text, List<Text>> = Map(),  // The key is the signal.
 }
 
 pub data Line { entry: Text, exit: Text, approach: Text, path: List<Text>, beyond: Text }
@@ -29,6 +30,7 @@ pub fn Survey.of(text: Str) -> Survey {
       }
       ["signal", name, _, from, _, to] => survey.signals.push(Post { name, from, to })
       ["signal", name, _, from] => survey.signals.push(Post { name, from, to: "" })
+      ["overlap", signal, ..] => survey.overlaps[signal] = copy words[2..]
       else => {}
     }
   }
@@ -56,6 +58,31 @@ pub fn Survey.reversed_for(self, line: Line) -> List<Text> {
   reversed
 }
 
+pub fn Survey.overlap_of(self, line: Line) -> List<Text> { @overlaps.get(line.exit) else [] }
+
+// Returns the sections whose switches the line's overlap locks, and whether each lies reverse.
+pub fn Survey.overlap_switches(self, line: Line) -> Map<Text, Bool> {
+  walk = line.path.last_items(1) + @overlap_of(line)
+  var needs = Map<Text, Bool>()
+  for at in 1..walk.size {
+    for other in walk[at - 1..at] + walk[at + 1..].first_items(1) {
+      if @needs_reverse(walk[at], other) is some(is_reverse) { needs[walk[at]] = is_reverse }
+    }
+  }
+
+  needs
+}
+
+// Returns where a train can go next, normal before reverse.
+pub fn Survey.ways_on(self, from: Str, here: Str) -> List<Text> {
+  if @switches.get(here) is some(points) {
+    return if from == points.toe { [points.normal, points.reverse] } else { [points.toe] }
+  }
+
+  onward = @joints.filter(((a, b)) => a == here and b != from).map(joint => Text(joint.1))
+  if onward.is_empty() { [""] } else { onward }
+}
+
 // Returns every way to carry a walk on until it has just passed a signal, normal before reverse.
 fn Survey.walks(self, walk: List<Text>) -> List<List<Text>> {
   (from, here) = (walk[walk.size - 2], walk[walk.size - 1])
@@ -65,13 +92,7 @@ fn Survey.walks(self, walk: List<Text>) -> List<List<Text>> {
   }
 
   if here == "" { return [] }
-  var onward = @joints.filter(((a, b)) => a == here and b != from).map(joint => joint.1)
-  if onward.is_empty() { onward = [""] }
-  if @switches.get(here) is some(points) {
-    onward = if from == points.toe { [points.normal, points.reverse] } else { [points.toe] }
-  }
-
-  onward.flat_map(next => @walks(walk + [next]))
+  @ways_on(from, here).flat_map(next => @walks(walk + [next]))
 }
 
 // Returns the first of the shortest paths between two signals. It only doubles back if all do.
