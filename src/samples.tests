@@ -7,11 +7,7 @@ pub const station_text: Str = embed "../examples/station.plan"
 
 pub fn station() -> Plan { Plan.parse(station_text) }
 
-pub const overlaps_text: Text = station_text + """
-  overlap MainEast J2 J3
-  overlap LoopEast J2 J3 East
-  overlap LoopWest J1
-  """
+pub const overlaps_text: Str = embed "../examples/overlaps.plan"
 
 // The route S-S ends in its own approach, and the section beyond it is its own first.
 pub const ring_text: Str = """

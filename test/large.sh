@@ -28,6 +28,15 @@ awk 'BEGIN {
 [ "$(grep -c ': released$' out)" = 2000 ]
 [ "$(grep -c -e FAULT -e refused out)" = 0 ]
 
+# The same, with an overlap past each signal, which the train frees as it takes the onward route.
+awk 'BEGIN {
+  for (n = 0; n < 1000; n++) print "overlap H" n, "A" n "\noverlap X" n, "B" n, "T" n + 1
+}' | cat loops.plan - > overlaps.plan
+"$PROGRAM" overlaps.plan loops.script > out
+[ "$(grep -c ': released$' out)" = 2000 ]
+[ "$(grep -c ': freed the overlap ' out)" = 1999 ]
+[ "$(grep -c -e FAULT -e refused out)" = 0 ]
+
 # One route of 10,000 sections.
 awk 'BEGIN {
   print "delay 2m\nsignal In from S0 to S1\nsignal Out from S10000 to S10001"
@@ -40,3 +49,13 @@ awk 'BEGIN {
 "$PROGRAM" long.plan long.script > out
 [ "$(grep -c ': freed ' out)" = 10000 ]
 [ "$(tail -n 1 out)" = "  In-Out: released" ]
+
+# A route of 5,000 sections, with an overlap of 5,000 more.
+awk 'BEGIN {
+  printf "signal Mid from S5000 to S5001\noverlap Mid"
+  for (n = 5001; n <= 10000; n++) printf " S%d", n
+}' | cat long.plan - > margin.plan
+{ echo "request In Mid"; echo "request Mid Out"; tail -n +2 long.script; } > margin.script
+"$PROGRAM" margin.plan margin.script > out
+[ "$(grep -c ': freed ' out)" = 10001 ]
+[ "$(tail -n 1 out)" = "  Mid-Out: released" ]

@@ -7,6 +7,14 @@ examples=$(dirname "$0")/../examples
 diff "$examples/lesson.out" out
 "$PROGRAM" "$examples/station.plan" < "$examples/lesson.script" > out
 diff "$examples/lesson.out" out
+"$PROGRAM" "$examples/overlaps.plan" "$examples/overlaps.script" > out
+diff "$examples/overlaps.out" out
+
+code=0
+{ cat "$examples/station.plan"; echo "overlap MainEast J2 J3 East Beyond"; } > wrong.plan
+"$PROGRAM" wrong.plan < /dev/null 2> err || code=$?
+[ "$code" = 1 ]
+[ "$(cat err)" = "interlock: plan: line 32: the overlap passes signal Away" ]
 
 code=0
 "$PROGRAM" missing 2> err || code=$?
