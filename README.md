@@ -17,6 +17,8 @@ It begins like this. Without a script file, it answers the commands that you typ
     > request Back LoopWest
       refused: Loop is held by route Home-LoopEast
 
+examples/overlaps.plan and examples/overlaps.script are a second lesson, on overlaps.
+
 It exits with 0 when the script was played, even if commands were refused, with 1 at a mistake in the
 plan or the script, and with 2 for wrong arguments or a file that can't be read. If its output can't
 be written, as on a full disk, it exits with 101, or quietly with 141 if a pipe's reader has gone.
@@ -36,11 +38,12 @@ since they're found from the track. examples/station.plan is a whole plan.
 | `switch P1 in J1 toe West normal Main reverse Loop` | A section that joins three others needs a switch, and has room for just one. |
 | `signal Home from West to J1` | It faces trains that go from West to J1. |
 | `signal Buffer ends Bay` | It's always at stop, and lets a route run to the end of a track. |
+| `overlap MainEast J2 J3` | The signal's overlap: the sections just past it, as a train would run through them, with none twice and no other signal facing the train between them. |
 
 ## Scripts
 | Command | Meaning |
 |-|-|
-| `request Home LoopEast` | Sets the route from one signal to the next, if it's all free and empty, and no fault keeps part of it out of use. |
+| `request Home LoopEast` | Sets the route from one signal to the next, if it and its overlap are all free and empty, and no fault keeps part of them out of use. |
 | `cancel Home LoopEast` | Puts the signal to stop, and releases the route. If a train has approached, that takes the delay. |
 | `occupy J1`, `clear J1` | A detector changes. |
 | `wait 90s` | Time passes. Nothing else takes any. |
@@ -57,13 +60,30 @@ route, the train's *tail* is there until it first empties. Until then, the route
 emptying is a fault. The approach doesn't become a suspect, and needn't be empty for the reset.
 Whatever comes into the approach later isn't that tail, so a second train can draw up to the signal.
 
+## Overlaps
+An *overlap* is a margin for a train that slides past a signal. A route to that signal reserves it, and
+moves and locks its switches, apart from one that's entered at its toe in the last section. The only
+route that may share it is an *onward route*: one from that signal which runs along the whole overlap.
+That may be set afterward, or beforehand if it's still green.
+
+An overlap is freed whole, at the first of these:
+- Its route is released.
+- The delay has passed since the train entered the route's last section. A fault ends that countdown
+  for good.
+- The train, followed into the last section with no fault, goes on into an onward route that's green or
+  canceled.
+
+While the route is green, canceled or following a train, any other occupation of its overlap is a
+fault, and makes that section a suspect. A route that's faulty or being reset keeps its overlap, but
+ignores changes there, apart from its suspects. The overlap needn't be empty for a reset.
+
 ## Limits
 - Wagons left behind in the approach look just like a dropout under a long train, so they need a
   reset too.
 - If the approach emptying is a fault for another route, or a faulty route holds or suspects it, then
   whatever shows there again before the first section is freed still counts as the tail. While the
   approach stays empty the tail counts as gone, so two dropouts at once can free the first section.
-- With no onward route, a detection past the exit signal counts as the train running on. If that was
+- With no onward route and no overlap, a detection past the exit signal counts as the train running on. If that was
   a flicker, one dropout then frees the last section under the train.
 - A train that vanishes at the end of a track frees its section after the delay, with no reset, unless
   its tail is still in the approach. So does a long dropout there, or a blip on a route of that one
@@ -73,13 +93,15 @@ Whatever comes into the approach later isn't that tail, so a second train can dr
   last section never is.
 - The approach is one section, so a route is canceled at once in front of a train that's two sections
   back. For a longer warning, make that section longer.
-- A route locks no overlap past its exit signal, and no switches on its flanks.
+- An overlap's countdown takes the train to have stopped, since detectors can't tell.
+- A route locks no switches on its flanks.
 
 ## The library
 Each command is a method of `Interlocking`, in src/interlocking.stet. It returns the events that it
 caused, or fails with a `Refusal`. src/event.stet lists both, and src/explain.stet words them. The
 library reads no files and no clock. Add it to your own project with `stet add DIR rail/interlock`,
-where DIR is this folder. interlock.stet lists what you can import.
+where DIR is this folder. interlock.stet lists what you can import. `overlap_holder` and `is_locked`
+answer for a section, and each of the `locks` has its overlap's state and countdown.
 
 ```stet
 import rail/interlock { Interlocking, Plan, RouteName, explain_event }
@@ -102,29 +124,40 @@ For every plan that's accepted:
   faces the train, and each switch on it has a setting that steers the train along it. Its approach
   and the section beyond are the ones at its two signals. src/route_rules.stet has the exact rules.
 - If any path joins two signals without using a section twice, a shortest one is found.
+- An overlap begins just past its signal, uses no section twice, passes no other signal that faces the
+  train, and has the settings that steer a train along it. A route has its exit signal's overlap.
 
 For every sequence of calls to the library:
 - Two routes never hold the same section.
-- A switch never moves while its section is held, occupied or suspect.
+- A switch never moves while its section is held, occupied or suspect, or an overlap locks it.
 - A signal is green only while its whole route is held and empty with no suspect in it, and the
   switches, as they lie, steer the train along it. Only a request turns a signal green or takes a
-  section, and a route that was found is set exactly when none of it is held, occupied or suspect.
+  section.
+- A signal is green only while its route's whole overlap is reserved and empty with no suspect in it,
+  and its switches are locked and lie right.
+- No two overlaps share a section, and only an onward route holds any of one.
+- A route that was found is set exactly when none of it or its overlap is held, occupied, suspect or in
+  another overlap, and its overlap doesn't run into it. The exception is an onward route, as above.
+- An overlap is freed exactly in the three ways above. Its countdown starts at the whole delay, and runs
+  just while the train's front is in the last section with no fault.
 - A detection frees a section exactly when that section became occupied, the next then did and still
   is, and it has now emptied, all in order and with no fault, with no tail showing in the approach and
   no route behind still following the train into it. That includes a route's last section, whose next
   is the one past the exit signal.
 - A train has a tail exactly when the approach was occupied as it entered, even if the route was
-  canceled. Until the approach empties, no detection frees any of the route or starts its delay. That
+  canceled. Until the approach empties, no detection frees any of its sections or starts its delay. That
   emptying ends the tail for good, apart from the case under Limits.
 - If the section past the exit signal is held by an oncoming route, or by one over its switch's other
   leg, a train there is never taken for this route's.
-- Exactly three things are faults:
+- Exactly four things are faults:
   - Any change in a held or suspect section, apart from a train entering the sections in order, freeing
     one as above, or leaving the end of a track with no tail showing and no route behind following it
     there.
   - The section past the exit signal emptying, once the train was seen there.
   - The section that was just freed showing occupied again, unless another route holds it, or it
     counts as the section past the exit signal.
+  - An occupation of the overlap of a route that's green, canceled or following a train, apart from its
+    train going on as above. It's also a fault for the onward route that holds the section.
 - A change that's a fault for one route, or is in a section that a faulty route holds or suspects,
   frees nothing, moves no train on and starts no delay, in any route.
 - A section that gives a route a fault stays held or suspect until that route is released.
@@ -145,14 +178,16 @@ interlocking's state. Some flickers are taken for a train, as Limits says.
 - That the plan which is read is the one in the text, and that a valid plan is accepted.
 - Which of two equally short paths is taken. The search is compared with a walk of every path.
 - That the events match what happened, and that a refusal gives the right reason. Random sessions
-  compare the state, and the events for holds, signals, switches and faults, with a separate model.
-  They run on the sample station, a ring, a reversing loop, routes of one section, signals back to
-  back, and random plans.
+  compare the state, and the events for holds, overlaps, signals, switches and faults, with a separate
+  model. That includes calling a switch unlocked only once nothing locks it. They run on the sample
+  stations, a ring, a reversing loop, routes of one section, signals back to back, and random plans
+  with and without overlaps.
 - That every call ends, and doesn't panic. An index or a lookup that isn't proved safe is checked at
   run time.
 - That a mistyped line at a terminal gets its message, and that the lesson goes on.
 - The wording, the script format and the command. A plan with 2,000 routes set at once plays its
-  10,000 commands in under a second. Each command takes longer as more sections are held.
+  10,000 commands in under a second, or about twice as long with an overlap at each signal. Each command
+  takes longer as more sections are held.
 - The search's speed. Each reversing loop that has no signal, and is a shortcut for the route being
   requested, doubles its time. Timed by hand, ten along one route take 0.1 s, and fifteen take 5 s.
 - That another project can add the library and run the example above.

@@ -1,11 +1,11 @@
 // The interlocking: it takes commands and detector changes, and returns what each one caused.
-part interlocking_proofs
+part interlocking_proofs, overlap_proofs
 
 import ./event { Event, Refusal }
-import ./lock { Detection, Elapsed, Lock, Phase, may_free }
+import ./lock { Detection, Elapsed, Lock, Overlap, Phase, could_run_on, may_free }
 import ./plan { Delay, Plan }
-import ./route { Position, Route, RouteName, Step }
-import ./route_rules { fits }
+import ./route { Position, Route, RouteName, Step, are_distinct }
+import ./route_rules { admits, fits, is_onward, is_overlap, is_run, is_slide, steers }
 
 pub type Interlocking {
   pub readonly plan: Plan,
@@ -37,6 +37,20 @@ pub type Interlocking {
   // same idea of where it is as the detectors do.
   claim every lock in @locks { lock.matches(@occupied) }
   claim every lock in @locks { lock.matches_beyond(@occupied) }
+
+  // An overlap shares no section with another, and none with any route but an onward one.
+  claim every i, a in @locks {
+    every j, b in @locks { i == j or keeps_off_overlap(b, a) }
+  }
+
+  // Its switches lie the way that it needs. Until its route has a fault, it's empty and trusted.
+  claim every lock in @locks { is_overlap_lined_up(lock, @reversed) }
+  claim every lock in @locks { lock.matches_overlap(@occupied) }
+  claim every a in @locks {
+    every b in @locks {
+      not a.is_watching() or every section in b.suspects { not a.reserves(section) }
+    }
+  }
 
   // When a delay ends, no train is part of the way along the route that's released.
   claim every lock in @locks {
@@ -75,6 +89,24 @@ pub type Interlocking {
       }
     }
   }
+
+  // Nor does one that an overlap locks.
+  claim every method {
+    every lock in old @locks { is_overlap_lined_up(lock, @reversed) }
+  }
+
+spec fn keeps_off_overlap(lock: Lock, owner: Lock) -> Bool {
+  opaque
+
+  owner.overlap is :absent or every step in owner.route.overlap {
+    not lock.reserves(step.section)
+      and (not lock.holds(step.section) or is_onward(lock.route, owner.route))
+  }
+}
+
+spec fn is_overlap_lined_up(lock: Lock, reversed: Set<Text>) -> Bool {
+  lock.overlap is :absent or every step in lock.route.overlap { lies_right(step, reversed) }
+}
 
 spec fn are_apart(a: Lock, b: Lock) -> Bool {
   every i in a.freed..a.route.steps.size { not b.holds(a.route.steps[i].section) }
@@ -155,12 +187,29 @@ pub proof fn green_is_safe(tower: Interlocking, signal: Text) {
   }
 }
 
+// If that driver slides past the next signal, the plan's whole overlap is reserved and empty there,
+// and its switches are locked to steer the train along it.
+pub proof fn green_has_its_overlap(tower: Interlocking, lock: Lock) {
+  require tower.locks.has(lock), lock.is_green()
+
+  claim if tower.plan.overlaps.get(lock.route.name.exit) is some(steps) {
+    is_overlap(tower.plan, lock.route.name.exit, steps) and every step in steps {
+      tower.overlap_holder(step.section) == lock.route.name
+        and not tower.occupied.has(step.section)
+        and not tower.is_suspect(step.section)
+        and (step.setting is not some(setting)
+          or (tower.is_locked(step.section)
+            and tower.position_in(step.section) == setting.position))
+    }
+  }
+}
+
 // Reserves the route and its overlap, moves and locks their switches, and turns its signal green.
 pub fn Interlocking.request(edit self, name: RouteName) -> List<Event> fails Refusal {
   claim if fails { identical(self, old self) }
   claim if succeeds { @is_green(name.entry) }
 
-  // A route is set exactly when all of its sections are free, empty and trusted.
+  // A route is set exactly when all of it and its overlap are free, empty and trusted.
   claim if Route.find(old @plan, name) returns route {
     succeeds == (old self).is_available(route) and (fails or @locks.last()?.route == route)
   }
@@ -172,7 +221,9 @@ pub fn Interlocking.request(edit self, name: RouteName) -> List<Event> fails Ref
     @locks.last() is some(lock)
       and lock.phase == :green(@occupied.has(lock.route.approach))
       and every section: Text {
-        lock.holds(section) or @position_in(section) == (old self).position_in(section)
+        lock.holds(section)
+          or lock.overlap_locks(section)
+          or @position_in(section) == (old self).position_in(section)
       }
   }
 
@@ -181,6 +232,7 @@ pub fn Interlocking.request(edit self, name: RouteName) -> List<Event> fails Ref
 
   route = find_route(@plan, name)
   @check_way(route)
+  spec before = self
   var events: List<Event> = [
     Event { route: name, change: :reserved(route.steps.map(step => step.section)) },
   ]
@@ -191,6 +243,7 @@ pub fn Interlocking.request(edit self, name: RouteName) -> List<Event> fails Ref
     line_up(name, route.overlap, edit @reversed, edit events)
   }
 
+  proof shared_switches_lie_right(before, route)
   is_approached = @occupied.has(route.approach)
   events.push(Event { route: name, change: :signal_green })
   if is_approached {
@@ -203,6 +256,8 @@ pub fn Interlocking.request(edit self, name: RouteName) -> List<Event> fails Ref
 
 // Fails with the first thing that's in the route's way.
 fn Interlocking.check_way(self, route: Route) fails Refusal {
+  claim succeeds == @is_available(route)
+
   if route.overlaps_itself() { fail :doubles_back }
   for step in route.steps {
     if @obstacle(route, step.section, is_in_overlap: false) is some(reason) { fail reason }
@@ -217,6 +272,9 @@ fn Interlocking.check_way(self, route: Route) fails Refusal {
 
 // Returns why a route can't have this section, for itself or for its overlap.
 fn Interlocking.obstacle(self, route: Route, section: Str, is_in_overlap: Bool) -> Refusal? {
+  claim (result is none)
+    == if is_in_overlap { @may_reserve(route, section) } else { @may_hold(route, section) }
+
   if @locks.first_where(lock => lock.holds(section)) is some(other)
       and not (is_in_overlap and other.is_green() and other.route.is_onward_from(route)) {
     return :held(section, other.route.name)
@@ -237,7 +295,21 @@ spec fn Interlocking.is_free(self, section: Text) -> Bool {
 }
 
 spec fn Interlocking.is_available(self, route: Route) -> Bool {
-  every step in route.steps { @is_free(step.section) }
+  not route.overlaps_itself()
+    and (every step in route.steps { @may_hold(route, step.section) })
+    and every step in route.overlap { @may_reserve(route, step.section) }
+}
+
+spec fn Interlocking.may_hold(self, route: Route, section: Text) -> Bool {
+  @is_free(section)
+    and every lock in @locks { not lock.reserves(section) or is_onward(route, lock.route) }
+}
+
+spec fn Interlocking.may_reserve(self, route: Route, section: Text) -> Bool {
+  not @occupied.has(section) and not @is_suspect(section) and every lock in @locks {
+    not lock.reserves(section)
+      and (not lock.holds(section) or (lock.is_green() and is_onward(lock.route, route)))
+  }
 }
 
 fn find_route(plan: Plan, name: RouteName) -> Route fails Refusal {
@@ -252,10 +324,11 @@ fn find_route(plan: Plan, name: RouteName) -> Route fails Refusal {
 
 // This is the only place where a switch moves.
 fn line_up(name: RouteName, steps: [Step], edit reversed: Set<Text>, edit events: List<Event>) {
+  proved require are_distinct(steps)
   claim every step in steps { lies_right(step, reversed) }
   claim every section: Text {
     reversed.has(section) == (old reversed).has(section)
-      or any step in steps { step.section == section }
+      or any step in steps { step.section == section and step.setting is not none }
   }
 
   for step in steps {
@@ -293,6 +366,13 @@ pub fn Interlocking.detect(edit self, section: Str, is_occupied: Bool) -> List<E
     }
   }
 
+  // A detection frees an overlap exactly when the train goes on into an onward route.
+  claim every lock in old @locks {
+    lock.overlap is :absent
+      or has_overlap(@locks, lock.route)
+        != (succeeds and is_occupied and (old self).leads_onward(lock, section))
+  }
+
   // A flicker past the exit signal, once the train was seen there, leaves the locks on.
   claim every lock in old @locks {
     if succeeds
@@ -316,9 +396,10 @@ pub fn Interlocking.detect(edit self, section: Str, is_occupied: Bool) -> List<E
   }
 
   // A train that's oncoming, or on a switch's other leg, is never taken for the one in a route.
+  // It's a fault if it's in the route's overlap.
   claim every lock in old @locks {
     if is_occupied and lock.reached() > 0 and (old self).is_for_another_train(section, lock) {
-      @locks.has(lock)
+      if succeeds and lock.reserves(section) { @keeps(lock, :faulty) } else { @locks.has(lock) }
     }
   }
 
@@ -354,17 +435,7 @@ pub fn Interlocking.detect(edit self, section: Str, is_occupied: Bool) -> List<E
 
   detection = @detection(section, is_occupied)
   is_doubted = @doubts(detection)
-  prove every lock in @locks {
-    if is_occupied
-        and lock.reached() > 0
-        and @is_for_another_train(section, lock)
-        and once_told(lock, detection, @occupied, is_doubted, @plan.delay) returns told {
-      told == lock
-    }
-  } by {
-    holder_tells_trains_apart(self, section, lock)
-  }
-
+  prove is_doubted or detection.fouled_signal is none
   spec before = self
   spec earlier = @locks
   for at, edit lock in @locks {
@@ -372,6 +443,13 @@ pub fn Interlocking.detect(edit self, section: Str, is_occupied: Bool) -> List<E
       @locks[i] == once_told(earlier[i], detection, @occupied, is_doubted, @plan.delay)
     }
 
+    invariant every i in 0..at {
+      takes_in(earlier[i], @locks[i], detection, @occupied, is_doubted)
+        and minds_overlap(earlier[i], @locks[i], detection, is_doubted)
+        and minds_strays(before, earlier[i], @locks[i], detection)
+    }
+
+    proof holder_tells_trains_apart(before, section, lock)
     events += lock.detect(detection, @occupied, is_doubted, @plan.delay)
   }
 
@@ -382,10 +460,15 @@ pub fn Interlocking.detect(edit self, section: Str, is_occupied: Bool) -> List<E
   set_member(edit @occupied, section, is_occupied)
   proof routes_keep_up(before, detection, @locks, @occupied)
   proof routes_stay_apart(before, detection, @locks)
+  proof overlaps_keep_up(before, detection, @locks, @occupied)
+  proof overlaps_stay_apart(before, @locks)
   spec told_locks = @locks
   @locks.retain(lock => lock.phase is not :released)
+  proof those_left_stay_apart(told_locks, @locks)
+  proof faults_free_nothing(before, detection, told_locks, @locks)
   proof glitch_is_contained(before, detection, told_locks, @locks)
   proof frees_when_due(before, detection, told_locks, @locks)
+  proof frees_overlap_when_due(before, detection, told_locks, @locks)
   @with_true_unlocks(events)
 }
 
@@ -396,12 +479,29 @@ fn Interlocking.doubts(self, detection: Detection) -> Bool {
   @locks.any(lock => lock.doubts(detection, @occupied))
 }
 
-// A train that enters its route's next section is never doubted, whatever faults other routes have.
+// Whatever faults other routes have, a train that enters its route's next section is doubted only
+// if that's in the overlap of a route which it can't have come from properly.
 pub proof fn entering_is_believed(tower: Interlocking, lock: Lock, section: Text) {
   require tower.locks.has(lock), lock.is_watching()
   require lock.route.steps.get(lock.reached())?.section == section
 
-  claim not tower.doubts(tower.detection(section, true))
+  claim tower.doubts(tower.detection(section, true)) == any behind in tower.locks {
+    behind.is_watching() and behind.reserves(section) and not tower.leads_onward(behind, section)
+  }
+}
+
+// The lock's train was followed into its last section with no fault, and this section is the first
+// of an onward route that's green or canceled.
+spec fn Interlocking.leads_onward(self, lock: Lock, section: Text) -> Bool {
+  lock.reached() == lock.route.steps.size and any onward in @locks {
+    onward.phase is :green(_) | :canceled(_)
+      and is_onward(onward.route, lock.route)
+      and onward.route.steps[0].section == section
+  }
+}
+
+spec fn has_overlap(locks: [Lock], route: Route) -> Bool {
+  any lock in locks { lock.route == route and lock.overlap is not :absent }
 }
 
 // A route has followed its train past its exit signal into this section, and not yet seen it go.
@@ -430,6 +530,13 @@ fn Interlocking.detection(self, section: Str, is_occupied: Bool) -> Detection {
     none => not @is_held(section)
     some(name) => any lock in @locks { lock.route.name == name and lock.holds(section) }
   }
+
+  claim result.is_awaited == any lock in @locks {
+    lock.holds(section) and lock.phase is :green(_) | :canceled(_)
+  }
+
+  claim (result.fouled_signal is not none)
+    == (is_occupied and any lock in @locks { lock.is_fouled_in(section) })
 
   holder = @locks.first_where(lock => lock.holds(section))
   fouled = @locks.first_where(lock => is_occupied and lock.is_fouled_in(section))
@@ -512,19 +619,33 @@ pub fn Interlocking.reset(edit self, name: RouteName) -> List<Event> fails Refus
 // Lets time pass. The interlocking has no clock of its own.
 pub fn Interlocking.wait(edit self, elapsed: Elapsed) -> List<Event> {
   // A route is left as it was unless its delay is running, and is released exactly when all of that
-  // has passed.
+  // has passed. The same goes for an overlap and its countdown.
   claim every lock in old @locks {
     match lock.phase {
       :canceled(left) if left > elapsed => @keeps(lock, :canceled(left - elapsed))
       :settling(left) if left > elapsed => @keeps(lock, :settling(left - elapsed))
       :canceled(_) | :settling(_) => @has_released(lock)
-      else => @locks.has(lock)
+      else => match lock.overlap {
+        :ending(left) if left > elapsed => @changes_overlap(lock, :ending(left - elapsed))
+        :ending(_) => @changes_overlap(lock, :absent)
+        else => @locks.has(lock)
+      }
     }
   }
 
   var events = List<Event>()
-  for edit lock in @locks { lock.wait(elapsed, edit events) }
+  spec before = self
+  for at, edit lock in @locks {
+    invariant every i in 0..at { has_waited(before.locks[i], @locks[i], elapsed) }
+
+    lock.wait(elapsed, edit events)
+  }
+
+  proof waiting_keeps_rules(before, elapsed, @locks)
+  proof overlaps_stay_apart(before, @locks)
+  spec waited = @locks
   @locks.retain(lock => lock.phase is not :released)
+  proof released_are_gone(before, elapsed, waited, @locks)
   @with_true_unlocks(events)
 }
 
@@ -553,7 +674,14 @@ fn Interlocking.check_unlock(self, edit step: Step, edit unlocked_later: Set<Tex
   unlocked_later.add(step.section)
 }
 
-// The route holds and suspects all that it did earlier, and is now in this phase.
+// The route is as it was earlier, apart from its overlap.
+spec fn Interlocking.changes_overlap(self, earlier: Lock, overlap: Overlap) -> Bool {
+  any lock in @locks {
+    lock.overlap == overlap and lock.is_same_but_for_overlap(earlier)
+  }
+}
+
+// The route holds, reserves and suspects all that it did earlier, and is now in this phase.
 spec fn Interlocking.keeps(self, earlier: Lock, phase: Phase) -> Bool {
   are_kept(@locks, earlier, phase)
 }
@@ -562,14 +690,15 @@ spec fn are_kept(locks: [Lock], earlier: Lock, phase: Phase) -> Bool {
   any lock in locks {
     lock.route == earlier.route
       and lock.freed == earlier.freed
+      and (lock.overlap is :absent) == (earlier.overlap is :absent)
       and earlier.suspects.is_prefix_of(lock.suspects)
       and lock.phase == phase
   }
 }
 
-// Nothing that the route held earlier is held any more.
+// Nothing that the route held earlier is held any more, and its overlap is freed.
 spec fn Interlocking.has_released(self, earlier: Lock) -> Bool {
-  every i in earlier.freed..earlier.route.steps.size {
+  not has_overlap(@locks, earlier.route) and every i in earlier.freed..earlier.route.steps.size {
     not @is_held(earlier.route.steps[i].section)
   }
 }

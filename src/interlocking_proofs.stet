@@ -3,13 +3,15 @@ part of interlocking
 
 // A train can't turn around in a section, so an oncoming route never starts at the lock's exit.
 proof fn holder_tells_trains_apart(tower: Interlocking, section: Text, lock: Lock) {
-  require fits(lock.route, tower.plan), tower.is_for_another_train(section, lock)
+  require fits(lock.route, tower.plan)
 
-  claim tower.holder(section) is some(holder)
-    and (holder.entry != lock.route.name.exit
-      or lock.route.beyond is not some(beyond)
-      or beyond.section != section
-      or not lies_right(beyond, tower.reversed))
+  claim if tower.is_for_another_train(section, lock) {
+    tower.holder(section) is some(holder)
+      and (holder.entry != lock.route.name.exit
+        or lock.route.beyond is not some(beyond)
+        or beyond.section != section
+        or not lies_right(beyond, tower.reversed))
+  }
 }
 
 // A route holds its last section to the end, so no two that are set have the same exit. A green one
@@ -69,6 +71,12 @@ spec fn takes_in(
           i < was.reached()
         }
     })
+    and (now.reached() <= now.route.steps.size
+      or if now.route.beyond?.section == section {
+        detection.is_occupied
+      } else {
+        was.reached() > was.route.steps.size
+      })
     and (not is_new_fault or now.guards(section))
     and (now.time_left() is none
       or (now == was and not now.guards(section))
@@ -76,12 +84,31 @@ spec fn takes_in(
     and if is_doubted {
       (now == was or now.phase is :faulty or (was.is_green() and now.phase == :green(true)))
         and (now.phase is :faulty or not now.holds(section))
+        and (now.overlap is :absent) == (was.overlap is :absent)
         and (now.suspects == was.suspects or now.suspects == was.suspects + [section])
     } else {
       now.suspects == was.suspects
         and not is_new_fault
         and (was.phase is not :faulty or not was.guards(section))
     }
+}
+
+// What a change that can't be the route's own train does to it.
+spec fn minds_strays(tower: Interlocking, was: Lock, now: Lock, detection: Detection) -> Bool {
+  opaque
+
+  section = detection.section
+  comes_back = detection.is_occupied and not tower.is_held(section) and was.has_just_left(section)
+  drops_out = not detection.is_occupied
+    and was.route.beyond?.section == section
+    and was.reached() > was.route.steps.size
+  is_another =
+    detection.is_occupied and was.reached() > 0 and tower.is_for_another_train(section, was)
+  if comes_back or drops_out or (is_another and was.reserves(section)) {
+    now.phase is :faulty
+  } else {
+    not is_another or now == was
+  }
 }
 
 spec fn are_told(tower: Interlocking, detection: Detection, told: [Lock]) -> Bool {
@@ -105,6 +132,7 @@ proof fn routes_keep_up(
   }
 
   claim every lock in told { lock.matches(occupied) }
+  claim every lock in told { lock.matches_beyond(occupied) }
   claim every lock in told {
     if lock.is_green() and occupied.has(lock.route.approach) { lock.phase == :green(true) }
   }
@@ -146,6 +174,20 @@ proof fn frees_when_due(tower: Interlocking, detection: Detection, told: [Lock],
   only_a_tail_casts_doubt(tower, detection)
 }
 
+// A route that has a fault after the change still has all that it had before.
+proof fn faults_free_nothing(
+  tower: Interlocking,
+  detection: Detection,
+  told: [Lock],
+  left: [Lock],
+) {
+  require are_left(tower, detection, told, left), mind_overlaps(tower, detection, told)
+
+  claim every i, lock in tower.locks {
+    if told[i].phase is :faulty { are_kept(left, lock, :faulty) }
+  }
+}
+
 // Only a doubted change gives a route a fault or a suspect, and then the section's holder has a
 // fault too.
 proof fn glitch_is_contained(
@@ -183,6 +225,57 @@ proof fn glitch_is_contained(
 
   claim if any lock in tower.locks { lock.phase is not :faulty and are_kept(left, lock, :faulty) } {
     any lock in left { lock.guards(detection.section) }
+  }
+
+  routes_differ(tower)
+}
+
+// How time takes a route from `was` to `now`.
+spec fn has_waited(was: Lock, now: Lock, elapsed: Elapsed) -> Bool {
+  is_kept = now.freed == was.freed and now.overlap == was.overlap
+  now.route == was.route and now.suspects == was.suspects and match was.phase {
+    :canceled(left) if left > elapsed => is_kept and now.phase == :canceled(left - elapsed)
+    :settling(left) if left > elapsed => is_kept and now.phase == :settling(left - elapsed)
+    :canceled(_) | :settling(_) => now.phase is :released
+    else => now.is_same_but_for_overlap(was) and match was.overlap {
+      :ending(left) if left > elapsed => now.overlap == :ending(left - elapsed)
+      :ending(_) => now.overlap is :absent
+      else => now == was
+    }
+  }
+}
+
+spec fn have_waited(tower: Interlocking, elapsed: Elapsed, waited: [Lock]) -> Bool {
+  waited.size == tower.locks.size
+    and every i in 0..waited.size { has_waited(tower.locks[i], waited[i], elapsed) }
+}
+
+proof fn waiting_keeps_rules(tower: Interlocking, elapsed: Elapsed, waited: [Lock]) {
+  require have_waited(tower, elapsed, waited)
+
+  claim every i, a in waited {
+    every j, b in waited { i == j or are_apart(a, b) }
+  }
+
+  claim every a in waited {
+    every b in waited {
+      not a.is_watching()
+        or every section in b.suspects { not a.holds(section) and not a.reserves(section) }
+    }
+  }
+}
+
+// What a released route had, no other route has.
+proof fn released_are_gone(tower: Interlocking, elapsed: Elapsed, waited: [Lock], left: [Lock]) {
+  require have_waited(tower, elapsed, waited)
+  require every lock in left { waited.has(lock) }
+
+  claim every at, lock in tower.locks {
+    if waited[at].phase is :released {
+      not has_overlap(left, lock.route) and every i in lock.freed..lock.route.steps.size {
+        not left.any(each => each.holds(lock.route.steps[i].section))
+      }
+    }
   }
 
   routes_differ(tower)

@@ -44,6 +44,24 @@ pub type Lock {
     every i in @freed..@route.steps.size { @route.beyond?.section != @route.steps[i].section }
   }
 
+  // A route has its overlap for as long as it waits for a train, and never once the train has left.
+  claim not @route.overlaps_itself()
+  claim if @overlap is :absent {
+    @route.overlap.is_empty() or not @awaits_train()
+  } else {
+    not @route.overlap.is_empty() and @phase is not :released and @reached() <= @route.steps.size
+  }
+
+  claim (@overlap is :ending(_)) == (@overlap is not :absent and @reached() == @route.steps.size)
+
+  // An overlap is never taken back. Short of a release, it's never freed after a fault, or in front
+  // of a train that has yet to reach the last section.
+  claim every method {
+    (@overlap is :absent) == (old @overlap is :absent)
+      or (@overlap is :absent
+        and (@phase is :released or (old self).reached() == @route.steps.size))
+  }
+
   // A route never takes a section back, and its signal never turns green again.
   claim every method {
     @route == old @route and @freed >= old @freed and (not @is_green() or (old self).is_green())
@@ -77,6 +95,13 @@ pub spec fn Lock.matches_beyond(self, occupied: Set<Text>) -> Bool {
     or (@route.beyond is some(beyond) and occupied.has(beyond.section))
 }
 
+// Until the route has a fault, its overlap is empty.
+pub spec fn Lock.matches_overlap(self, occupied: Set<Text>) -> Bool {
+  not @is_watching()
+    or @overlap is :absent
+    or every step in @route.overlap { not occupied.has(step.section) }
+}
+
 // Whether every detection so far has fitted a train that runs along the route.
 pub fn Lock.is_watching(self) -> Bool { @phase is :green(_) | :canceled(_) | :following(_) }
 
@@ -106,7 +131,7 @@ pub spec fn may_free(lock: Lock, at: Int, occupied: Set<Text>) -> Bool {
 }
 
 // Whether what's detected past the exit signal could be this route's train.
-spec fn could_run_on(lock: Lock, detection: Detection) -> Bool {
+pub spec fn could_run_on(lock: Lock, detection: Detection) -> Bool {
   not lock.holds(detection.section)
     and (lock.route.beyond?.setting is not some(setting) or setting.position == detection.position)
     and (detection.holder is not some(other) or other.entry == lock.route.name.exit)
@@ -118,7 +143,17 @@ pub spec fn Lock.has_just_left(self, section: Text) -> Bool {
     and not (@is_watching() and is_place(@route, @reached(), section))
 }
 
+pub spec fn Lock.is_same_but_for_overlap(self, other: Lock) -> Bool {
+  @route == other.route
+    and @freed == other.freed
+    and @phase == other.phase
+    and @suspects == other.suspects
+    and @has_tail == other.has_tail
+}
+
 pub fn Lock.new(take route: Route, is_approached: Bool) -> Lock {
+  proved require not route.overlaps_itself()
+
   overlap: Overlap = if route.overlap.is_empty() { :absent } else { :reserved }
   Lock { route, freed: 0, phase: :green(is_approached), overlap }
 }
@@ -140,6 +175,9 @@ pub fn Lock.holds(self, section: Str) -> Bool {
 
 // Whether the section is in the route's overlap, and that hasn't been freed.
 pub fn Lock.reserves(self, section: Str) -> Bool {
+  claim result
+    == (@overlap is not :absent and any step in @route.overlap { step.section == section })
+
   @overlap is not :absent and @route.overlap.any(step => step.section == section)
 }
 
@@ -184,7 +222,13 @@ pub fn Lock.detect(
     and was.is_watching()
     and is_place(was.route, was.reached(), detection.section)
     and (was.reached() < size or could_run_on(was, detection))
-  spec front_moves = is_next_ahead and not is_doubted
+  spec overlap_is_entered = detection.is_occupied
+    and was.is_watching()
+    and was.reserves(detection.section)
+    and not (is_next_ahead and detection.is_awaited)
+  spec fouls_overlap_behind = detection.fouled_signal is not none and was.holds(detection.section)
+  spec front_moves =
+    is_next_ahead and not (is_doubted or overlap_is_entered or fouls_overlap_behind)
   spec is_tail_seen = was.has_tail and occupied.has(was.route.approach)
   spec rear_moves = not detection.is_occupied
     and not is_doubted
@@ -212,6 +256,7 @@ pub fn Lock.detect(
     and is_place(was.route, was.freed - 1, detection.section)
     and detection.holder is none
     and not is_next_ahead
+  spec is_glitch_outside = beyond_drops_out or rear_comes_back or overlap_is_entered
 
   // The train is counted into sections only one at a time, in order, as each becomes occupied.
   claim if @is_watching() {
@@ -239,14 +284,27 @@ pub fn Lock.detect(
     @freed == 0 and (@phase is :green(_) | :canceled(_) | :faulty or @has_tail)
   }
 
-  // These three glitches are faults, nothing else is, and no detection clears one.
-  claim (@phase is :faulty)
-    == (was.phase is :faulty or is_out_of_turn or beyond_drops_out or rear_comes_back)
+  // These four glitches are faults, nothing else is, and no detection clears one.
+  claim (@phase is :faulty) == (was.phase is :faulty or is_out_of_turn or is_glitch_outside)
 
   // The section that causes a fault is kept out of use, and no other becomes a suspect.
-  claim if is_out_of_turn or beyond_drops_out or rear_comes_back { @guards(detection.section) }
+  claim if is_out_of_turn or is_glitch_outside { @guards(detection.section) }
   claim @suspects == was.suspects
-    or (@suspects == was.suspects + [detection.section] and (beyond_drops_out or rear_comes_back))
+    or (@suspects == was.suspects + [detection.section] and is_glitch_outside)
+
+  // The overlap's countdown starts as the train enters the last section, and a fault ends it. The
+  // overlap is freed only as the train goes on from there into a route that's waiting for it.
+  claim @overlap
+    == if was.overlap is :absent
+        or (front_moves and was.reached() == size and detection.is_awaited) {
+          :absent
+        } else if @phase is :faulty {
+          :reserved
+        } else if front_moves and was.reached() == size - 1 {
+          :ending(delay)
+        } else {
+          was.overlap
+        }
 
   // The route doubts every change that's a fault of its own finding, and a doubted one is no move.
   claim is_doubted
@@ -305,7 +363,7 @@ pub fn Lock.detect(
     }
   } else if @runs_on(detection) and not is_doubted {
     @report(:ran_on(section), edit events)
-    @free_overlap(edit events)
+    free_overlap(@route, edit @overlap, edit events)
     @phase = :following(@route.steps.size + 1)
   } else if @phase == :green(false) and detection.is_occupied and section == @route.approach {
     @phase = :green(true)
@@ -340,7 +398,7 @@ pub fn Lock.doubts(self, detection: Detection, occupied: Set<Text>) -> Bool {
 // Returns what's wrong with any other that concerns this route.
 fn Lock.fault_in(self, detection: Detection, occupied: Set<Text>) -> Fault? {
   section = detection.section
-  if detection.fouled_signal is some(signal) and @holds(section) {
+  if detection.is_occupied and detection.fouled_signal is some(signal) and @holds(section) {
     return :occupied_in_overlap(section, signal)
   }
 
@@ -419,6 +477,7 @@ fn Lock.follow(
   edit events: List<Event>,
 ) {
   proved require @is_watching() and @freed <= at < @route.steps.size
+  proved require not is_occupied or at == @reached()
   proved require is_occupied or (at == @freed and (@reached() > at + 1 or @is_at_track_end()))
 
   section = @route.steps[at].section
@@ -490,16 +549,23 @@ pub spec fn Lock.is_clear_up_to_last(self, occupied: Set<Text>) -> Bool {
 pub fn Lock.wait(edit self, elapsed: Elapsed, edit events: List<Event>) {
   // Time only counts a delay down, and releases the route exactly when none of it is left.
   claim match (old self).time_left() {
-    none => self == old self
+    none => @is_same_but_for_overlap(old self)
     some(left) if left > elapsed => @time_left() == left - elapsed and @freed == old @freed
     some(_) => @phase is :released
   }
 
   claim if @time_left() is not none { (@phase is :canceled(_)) == (old @phase is :canceled(_)) }
 
+  // The same goes for the overlap's countdown.
+  claim @overlap == match old @overlap {
+    :ending(left) if left > elapsed => :ending(left - elapsed)
+    :reserved if @phase is not :released => :reserved
+    else => :absent
+  }
+
   match @overlap {
     :ending(left) if left > elapsed => @overlap = :ending(left - elapsed)
-    :ending(_) => @free_overlap(edit events)
+    :ending(_) => free_overlap(@route, edit @overlap, edit events)
     :absent | :reserved => {}
   }
 
@@ -523,19 +589,19 @@ fn Lock.free_up_to(edit self, end: Size, edit events: List<Event>) {
   proved require not @has_tail
 
   for at in @freed..end { @report(:freed(@route.steps[at]), edit events) }
-  if end == @route.steps.size { @free_overlap(edit events) }
   @freed = end
   if end == @route.steps.size {
+    free_overlap(@route, edit @overlap, edit events)
     @phase = :released
     @report(:released, edit events)
   }
 }
 
 // This is the only place where an overlap is freed.
-fn Lock.free_overlap(edit self, edit events: List<Event>) {
-  if @overlap is :absent { return }
-  @overlap = :absent
-  @report(:overlap_freed(@route.overlap), edit events)
+fn free_overlap(route: Route, edit overlap: Overlap, edit events: List<Event>) {
+  if overlap is :absent { return }
+  overlap = :absent
+  events.push(Event { route: route.name, change: :overlap_freed(route.overlap) })
 }
 
 fn Lock.fault(edit self, section: Str, take fault: Fault, edit events: List<Event>) {

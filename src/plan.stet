@@ -1,6 +1,7 @@
 // A track plan: its sections, switches, signals and overlaps, and the text that describes them.
 import time
-import ./route { Step, step_into, step_through }
+import ./route { Step, are_distinct, step_into, step_through }
+import ./route_rules { admits, is_overlap, is_slide, is_unsignaled, steers }
 
 // A delay of zero would free a canceled route in front of a train that can't stop.
 pub type Delay = Duration where it > 0s
@@ -24,6 +25,9 @@ pub type Plan {
   claim switches_fit(@neighbors, @switches)
   claim signals_fit(@neighbors, @signals)
   claim is_index_of(@signal_names, @signals)
+
+  // Every overlap is a way that a train can run on from its signal.
+  claim every signal, steps in @overlaps { is_overlap(self, signal, steps) }
 
   // The track never forks without a switch.
   claim every section, joined in @neighbors { joined.size < 3 or @switches.has(section) }
@@ -125,8 +129,29 @@ fn Plan.add_overlap(edit self, words: [Str]) {
 
 // Returns the steps of a train that comes from `start` and runs through these sections.
 fn Plan.overlap_steps(self, start: Str, sections: [Str]) -> List<Step> {
+  proved require sections.size > 0 and joins(@neighbors, start, sections[0])
+  claim if succeeds {
+    result.size == sections.size
+      and (every i in 0..result.size { result[i].section == sections[i] })
+      and are_distinct(result)
+      and is_slide(self, start, result)
+  }
+
   var steps = List<Step>(), seen = Set<Text>()
   for at, section in sections {
+    invariant steps.size == at and are_distinct(steps)
+    invariant at == 0 or at == sections.size or joins(@neighbors, sections[at - 1], sections[at])
+    invariant every i in 0..at { steps[i].section == sections[i] and seen.has(sections[i]) }
+    invariant every i in 1..at { is_unsignaled(self, sections[i - 1], sections[i]) }
+    invariant every i in 0..at {
+      behind = if i == 0 { start } else { sections[i - 1] }
+      if i + 1 == sections.size {
+        admits(self, behind, steps[i])
+      } else {
+        steers(self, behind, steps[i], sections[i + 1])
+      }
+    }
+
     if seen.has(section) { fail mistake("the overlap runs through {section} twice") }
     seen.add(section)
     from = if at == 0 { start } else { sections[at - 1] }

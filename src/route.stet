@@ -2,7 +2,7 @@
 part route_proofs
 
 import ./plan { Plan, joins }
-import ./route_rules { admits, fits, is_path, is_run, is_unsignaled, steers }
+import ./route_rules { admits, fits, is_onward, is_path, is_run, is_unsignaled, steers }
 
 pub type Position = normal | reverse
 
@@ -30,6 +30,8 @@ pub type Route {
 }
   claim @steps.size > 0
   claim are_distinct(@steps)
+  claim are_distinct(@overlap)
+  claim @overlap.is_empty() or @beyond?.section == @overlap[0].section
 
 pub type NoRoute = unknown_signal(Text) | not_next | doubles_back
 
@@ -74,6 +76,8 @@ pub fn Route.find(plan: Plan, name: RouteName) -> Route fails NoRoute {
 
 // Whether this route starts where the other ends, and runs along the whole of its overlap.
 pub fn Route.is_onward_from(self, behind: Route) -> Bool {
+  claim result == is_onward(self, behind)
+
   if @name.entry != behind.name.exit or @steps.size < behind.overlap.size { return false }
   for at, step in behind.overlap {
     if @steps[at].section != step.section { return false }
@@ -84,6 +88,10 @@ pub fn Route.is_onward_from(self, behind: Route) -> Bool {
 
 // Whether the route's overlap comes back into its own sections, as it can on a ring.
 pub fn Route.overlaps_itself(self) -> Bool {
+  claim result == any ahead in @overlap {
+    any step in @steps { step.section == ahead.section }
+  }
+
   @overlap.any(ahead => @steps.any(step => step.section == ahead.section))
 }
 
@@ -179,6 +187,7 @@ fn ways_through(plan: Plan, from: Str, section: Str) -> List<Way> {
 // Returns the step that takes a train from `from` through `section` to `to`, if it can go that way.
 pub fn step_through(plan: Plan, from: Str, section: Str, to: Str) -> Step? {
   proved require joins(plan.neighbors, from, section)
+  claim if result is some(step) { step.section == section and steers(plan, from, step, to) }
 
   ways_through(plan, from, section).first_where(way => way.to == to)?.step
 }

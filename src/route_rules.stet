@@ -1,7 +1,7 @@
 // What it means for a route to be right for a plan. Only claims use these rules, and they share no
 // code with the search that they judge.
 import ./plan { Plan, Switch }
-import ./route { Position, Route, RouteName, Step }
+import ./route { Position, Route, RouteName, Step, are_distinct }
 
 pub spec fn fits(route: Route, plan: Plan) -> Bool {
   opaque
@@ -11,6 +11,39 @@ pub spec fn fits(route: Route, plan: Plan) -> Bool {
     and plan.signals.get(route.name.exit) is some(exit)
     and exit.to == route.beyond?.section
     and (route.beyond is not some(beyond) or admits(plan, exit.from, beyond))
+    and route.overlap == (plan.overlaps.get(route.name.exit) else [])
+}
+
+// The steps begin just past the signal, and use no section twice.
+pub spec fn is_overlap(plan: Plan, signal: Text, steps: [Step]) -> Bool {
+  steps.size > 0
+    and plan.signals.get(signal) is some(start)
+    and start.to == steps[0].section
+    and are_distinct(steps)
+    and is_slide(plan, start.from, steps)
+}
+
+// A train that comes from `from` is steered through the steps and into the last, and no signal
+// faces it between two of them.
+pub spec fn is_slide(plan: Plan, from: Text, steps: [Step]) -> Bool {
+  opaque
+
+  every i in 0..steps.size {
+    behind = if i == 0 { from } else { steps[i - 1].section }
+    (i == 0 or is_unsignaled(plan, behind, steps[i].section))
+      and if i + 1 == steps.size {
+        admits(plan, behind, steps[i])
+      } else {
+        steers(plan, behind, steps[i], steps[i + 1].section)
+      }
+  }
+}
+
+// The route starts at the other's exit signal, and runs along the whole of its overlap.
+pub spec fn is_onward(route: Route, behind: Route) -> Bool {
+  route.name.entry == behind.name.exit
+    and behind.overlap.size <= route.steps.size
+    and every i in 0..behind.overlap.size { route.steps[i].section == behind.overlap[i].section }
 }
 
 // The steps take a train from the entry signal to the exit signal.
