@@ -584,10 +584,14 @@ pub fn Interlocking.cancel(edit self, name: RouteName) -> List<Event> fails Refu
   }
 
   proof routes_differ(self)
+  spec before = self
   at = @find_lock(name)
   var events = List<Event>()
   @locks[at].cancel(@plan.delay, edit events)
+  proof overlaps_stay_apart(before, @locks)
+  spec canceled = @locks
   @locks.retain(lock => lock.phase is not :released)
+  proof those_left_stay_apart(canceled, @locks)
   @with_true_unlocks(events)
 }
 
@@ -610,9 +614,11 @@ pub fn Interlocking.reset(edit self, name: RouteName) -> List<Event> fails Refus
   }
 
   proof routes_differ(self)
+  spec before = self
   at = @find_lock(name)
   var events = List<Event>()
   @locks[at].reset(@occupied, @plan.delay, edit events)
+  proof overlaps_stay_apart(before, @locks)
   events
 }
 
@@ -645,6 +651,7 @@ pub fn Interlocking.wait(edit self, elapsed: Elapsed) -> List<Event> {
   proof overlaps_stay_apart(before, @locks)
   spec waited = @locks
   @locks.retain(lock => lock.phase is not :released)
+  proof those_left_stay_apart(waited, @locks)
   proof released_are_gone(before, elapsed, waited, @locks)
   @with_true_unlocks(events)
 }
