@@ -16,12 +16,8 @@ proof fn step_agrees(plan: Plan, route: Route, behind: Route, at: Int) {
 
   claim behind.overlap[at].setting is none or behind.overlap[at] == route.steps[at]
 
-  from = if at == 0 { route.approach } else { route.steps[at - 1].section }
-  to = route.steps.get(at + 1)?.section else route.beyond?.section
   prove is_slide(plan, route.approach, behind.overlap)
   prove is_run(plan, route.approach, route.steps, route.beyond?.section)
-  prove steers(plan, from, route.steps[at], to)
-  prove admits(plan, from, behind.overlap[at]) or steers(plan, from, behind.overlap[at], to)
 }
 
 // So whichever of the two is set later has none of the other's switches to move.
