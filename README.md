@@ -83,8 +83,8 @@ ignores changes there, apart from its suspects. The overlap needn't be empty for
 - If the approach emptying is a fault for another route, or a faulty route holds or suspects it, then
   whatever shows there again before the first section is freed still counts as the tail. While the
   approach stays empty the tail counts as gone, so two dropouts at once can free the first section.
-- With no onward route and no overlap, a detection past the exit signal counts as the train running on. If that was
-  a flicker, one dropout then frees the last section under the train.
+- With no onward route and no overlap, a detection past the exit signal counts as the train running
+  on. If that was a flicker, one dropout then frees the last section under the train.
 - A train that vanishes at the end of a track frees its section after the delay, with no reset, unless
   its tail is still in the approach. So does a long dropout there, or a blip on a route of that one
   section.
@@ -186,8 +186,8 @@ interlocking's state. Some flickers are taken for a train, as Limits says.
   run time.
 - That a mistyped line at a terminal gets its message, and that the lesson goes on.
 - The wording, the script format and the command. A plan with 2,000 routes set at once plays its
-  10,000 commands in under a second, or about twice as long with an overlap at each signal. Each command
-  takes longer as more sections are held.
+  10,000 commands in under a second, even with an overlap at each signal. Each command takes longer as
+  more sections are held.
 - The search's speed. Each reversing loop that has no signal, and is a shortcut for the route being
   requested, doubles its time. Timed by hand, ten along one route take 0.1 s, and fifteen take 5 s.
 - That another project can add the library and run the example above.
