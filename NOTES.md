@@ -1,7 +1,11 @@
 # Notes
 
 ## Open questions
-None.
+- Should a route that's set again forget its train if the approach shows empty by then? The ticket
+  makes it "like any route that has just been set", and one of those would be canceled at once. But
+  then one dropout, a request and a second cancel would free the route in front of the train with no
+  delay, which rule 6 forbids. So the train still counts as approaching: the answer and `show` say so,
+  and a second cancel takes the whole delay. The cost is a wait when the train has really backed away.
 
 ## Rules that must always hold
 1. Two routes never hold the same section.
@@ -29,16 +33,24 @@ None.
     fault since the train entered the route's last section, or when that train goes on from there, with
     no fault, into an onward route that's green or canceled. Until then its locked switches never move,
     and only an onward route gets any of it.
+14. Setting a route again moves no switch, takes and frees no section, and leaves every other route as
+    it was.
+15. Until a route is released, its signal turns green again only by a request for that very route, and
+    never once a train has entered it or it has had a fault.
 
 ## Other rules that a user would notice
 - At the start, every section is empty, every switch lies normal and every signal is at stop.
 - Switches move at once, and stay where they are when they're unlocked.
-- A refused request isn't queued, and a route that still holds anything can't be requested again.
+- A refused request isn't queued.
+- A request for a canceled route that's still counting down sets it again, whatever state an onward
+  route is in. It keeps its sections, its overlap and its place in `show`. No other route that still
+  holds anything can be requested again.
 - If several paths join two signals, the route is the one with the fewest sections, and then the one
   that goes normal where they first part. The others aren't tried when it's blocked. A path that
   uses a section twice, as around a reversing loop with no signal, is never a route.
 - A train counts as approaching if the section in front of the signal was occupied at any time while
-  the signal was green, so a flicker there can't skip the delay.
+  the signal was green, so a flicker there can't skip the delay. Setting the route again doesn't
+  forget that.
 - A train that enters a canceled route ends its delay, and frees it in the usual way.
 - Only a green route can be canceled, and only a faulty one can be reset.
 - A train may appear in a route's first section without having been seen in the approach.
@@ -66,5 +78,4 @@ None.
 - An overlap lies ahead of the train, so a tail in the approach doesn't keep it from being freed.
 - If one command frees both a route and an overlap that lock the same switch, only the later event
   calls it unlocked.
-- A plan's line with an unknown first word gets a message that doesn't list `overlap`, since plans
-  without overlaps have to answer as they always have.
+- A plan's line with an unknown first word gets a message that lists `overlap`, in every plan.
