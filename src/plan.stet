@@ -211,7 +211,7 @@ table usage(keyword: Str) -> Str {
   "track"  => "track SECTION SECTION ..."
   "switch" => "switch NAME in SECTION toe SECTION normal SECTION reverse SECTION"
   "signal" => "signal NAME from SECTION to SECTION, or signal NAME ends SECTION"
-  else     => "delay, track, switch or signal"
+  else     => "delay, track, switch, signal or overlap"
 }
 
 fn Draft.set_delay(edit self, length: Str) {

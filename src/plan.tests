@@ -24,11 +24,16 @@ test "lines can come in any order, with comments, CR LF and a byte-order mark" {
 }
 
 test "a malformed line is refused with its form" {
-  expect problem("\nbridge A") == "line 2: expected delay, track, switch or signal"
+  expect problem("\nbridge A") == "line 2: expected delay, track, switch, signal or overlap"
   expect problem("track") == "line 1: expected track SECTION SECTION ..."
   expect problem("delay") == "line 1: expected delay DURATION"
   expect problem("switch P in J").starts_with("line 1: expected switch NAME in")
   expect problem("signal S A B").starts_with("line 1: expected signal NAME from")
+}
+
+test "a misspelled overlap is told of that word, even if the plan has no other" {
+  expect problem("{station_text}overlpa MainEast J2")
+    == "line 32: expected delay, track, switch, signal or overlap"
 }
 
 test "a plan has one delay, which is more than zero" {

@@ -17,6 +17,12 @@ code=0
 [ "$(cat err)" = "interlock: plan: line 32: the overlap passes signal Away" ]
 
 code=0
+{ cat "$examples/station.plan"; echo "overlpa MainEast J2"; } > wrong.plan
+"$PROGRAM" wrong.plan < /dev/null 2> err || code=$?
+[ "$code" = 1 ]
+[ "$(cat err)" = "interlock: plan: line 32: expected delay, track, switch, signal or overlap" ]
+
+code=0
 "$PROGRAM" missing 2> err || code=$?
 [ "$code" = 2 ]
 grep -q 'no such file or folder' err
