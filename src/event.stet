@@ -8,6 +8,7 @@ pub type Change =
   | overlap_reserved(sections: List<Text>)
   | switch_moved(Setting)
   | switch_locked(Setting)
+  | set_again  // The route was canceled, and its delay has now stopped.
   | signal_green
   | signal_stop
   | approach_locked(section: Text)  // From now on, canceling the route takes the delay.

@@ -12,6 +12,7 @@ pub fn event(happened: Event) -> Text {
     :overlap_reserved(sections) => "reserved the overlap {sections.join(", ")}"
     :switch_moved(setting) => "switch {setting.switch} moved to {setting.position.name}"
     :switch_locked(setting) => "switch {setting.switch} locked {setting.position.name}"
+    :set_again => "set again"
     :signal_green => "signal {route.entry} is green"
     :signal_stop => "signal {route.entry} is at stop"
     :approach_locked(section) =>

@@ -205,19 +205,26 @@ pub proof fn green_has_its_overlap(tower: Interlocking, lock: Lock) {
 }
 
 // Reserves the route and its overlap, moves and locks their switches, and turns its signal green.
+// A canceled route that's still counting down has all of that already, and is just set again.
 pub fn Interlocking.request(edit self, name: RouteName) -> List<Event> fails Refusal {
+  spec is_again = any lock in old @locks { lock.route.name == name and lock.phase is :canceled(_) }
+
   claim if fails { identical(self, old self) }
   claim if succeeds { @is_green(name.entry) }
 
-  // A route is set exactly when all of it and its overlap are free, empty and trusted.
+  // A canceled route can always be set again.
+  claim if is_again { succeeds }
+
+  // Any other route is set exactly when all of it and its overlap are free, empty and trusted.
   claim if Route.find(old @plan, name) returns route {
-    succeeds == (old self).is_available(route) and (fails or @locks.last()?.route == route)
+    is_again
+      or (succeeds == (old self).is_available(route) and (fails or @locks.last()?.route == route))
   }
 
   claim if Route.find(old @plan, name) fails { fails }
 
   // The new route counts as approached only if a train is there, and moves only its own switches.
-  claim if succeeds {
+  claim if succeeds and not is_again {
     @locks.last() is some(lock)
       and lock.phase == :green(@occupied.has(lock.route.approach))
       and every section: Text {
@@ -228,7 +235,11 @@ pub fn Interlocking.request(edit self, name: RouteName) -> List<Event> fails Ref
   }
 
   // The routes that were already set stay as they were.
-  claim (old @locks).is_prefix_of(@locks)
+  claim is_again or (old @locks).is_prefix_of(@locks)
+
+  if @locks.find_where(lock => lock.is_canceled() and lock.route.name == name) is some(at) {
+    return @locks[at].set_again()
+  }
 
   route = find_route(@plan, name)
   @check_way(route)

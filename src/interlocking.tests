@@ -241,6 +241,15 @@ test "a glitch during the delay keeps the route past it" {
   expect tower.wait(1h) == [] and tower.held() == "J1 Main"
 }
 
+test "a request undoes a cancel, with an event that says so" {
+  var tower = station_with([to_loop])
+  _ = tower.play("+West")
+  before = tower
+  _ = tower.cancel(to_loop)
+  expect changes(tower.request(to_loop)) == [:set_again, :signal_green, :approach_locked("West")]
+  expect tower == before
+}
+
 test "a route can't be canceled under a train or after a fault" {
   var tower = station_with([to_main])
   _ = tower.play("+J1")

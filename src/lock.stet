@@ -62,10 +62,9 @@ pub type Lock {
         and (@phase is :released or (old self).reached() == @route.steps.size))
   }
 
-  // A route never takes a section back, and its signal never turns green again.
-  claim every method {
-    @route == old @route and @freed >= old @freed and (not @is_green() or (old self).is_green())
-  }
+  // A route never takes a section back, and only setting it again turns its signal green.
+  claim every method { @route == old @route and @freed >= old @freed }
+  claim every method except [set_again] { not @is_green() or (old self).is_green() }
 
   // Nor does it forget a suspect.
   claim every method { (old @suspects).is_prefix_of(@suspects) }
@@ -159,6 +158,8 @@ pub fn Lock.new(take route: Route, is_approached: Bool) -> Lock {
 }
 
 pub fn Lock.is_green(self) -> Bool { @phase is :green(_) }
+
+pub fn Lock.is_canceled(self) -> Bool { @phase is :canceled(_) }
 
 pub fn Lock.awaits_train(self) -> Bool { @phase is :green(_) | :canceled(_) }
 
@@ -517,6 +518,19 @@ pub fn Lock.cancel(edit self, delay: Delay, edit events: List<Event>) fails Refu
   } else {
     @free_up_to(@route.steps.size, edit events)
   }
+}
+
+// Undoes a cancel. The train that the route was held for still counts as approaching, whatever the
+// approach shows now, or a dropout there would let a second cancel skip the delay.
+pub fn Lock.set_again(edit self) -> List<Event> {
+  proved require @is_canceled()
+
+  @phase = :green(true)
+  var events = List<Event>()
+  @report(:set_again, edit events)
+  @report(:signal_green, edit events)
+  @report(:approach_locked(@route.approach), edit events)
+  events
 }
 
 pub fn Lock.reset(edit self, occupied: Set<Text>, delay: Delay, edit events: List<Event>)

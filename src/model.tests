@@ -67,6 +67,12 @@ fn Model.is_onward(self, line: Line, behind: Line) -> Bool {
 fn meet(a: [Text], b: [Text]) -> Bool { a.any(section => b.has(section)) }
 
 fn Model.request(edit self, line: Line) -> Bool {
+  if edit @bookings.first_where(each => each.line == line and each.is_canceled()) is some(booking) {
+    booking.ends_at = none
+    booking.is_green = true
+    return true
+  }
+
   path = line.path
   if path.any(section => @occupied.has(section) or @is_held(section)) { return false }
   if @bookings.any(each => each.suspects.has_any(Set.of(path))) { return false }
@@ -184,6 +190,8 @@ fn Booking.stop(edit self) {
 }
 
 fn Booking.is_sound(self) -> Bool { not @is_faulty and not @is_settling }
+
+fn Booking.is_canceled(self) -> Bool { @is_sound() and @ends_at is not none }
 
 fn Booking.overlap_ends_at(self) -> Int? {
   if @overlap.is_empty() or not @is_sound() { none } else { (try @arrived_at) + delay_seconds }

@@ -13,7 +13,7 @@ fn Interlocking.answer(edit self, commands: Str) -> Text {
   lines[1..].map(line => Text(line.trim())).join("\n")
 }
 
-fn answer(commands: Str, plan_text: Str = overlaps_text) -> Text {
+pub fn answer(commands: Str, plan_text: Str = overlaps_text) -> Text {
   var tower = tower_on(plan_text)
   tower.answer(commands)
 }
