@@ -289,6 +289,8 @@ type Session {
   panel: Panel = Panel {},
   seen: List<Change> = [],
   straddled: List<Line> = [],  // A train has lain across each one's signal ever since it entered.
+  spent: Set<RouteName> = Set(),  // Each has had a train or a fault, and isn't yet released.
+  held_until: Map<RouteName, Int> = Map(),  // When the delay of each route's last cancel is over.
 }
 
 fn Session.new(text: Str) -> Session {
@@ -351,6 +353,7 @@ fn Session.act(edit self, action: Action) {
   }
 
   @check_tails(events else [])
+  @check_cancels(action, events else [])
 
   // No route recovers while a detector that gave it a fault is still changing.
   for (section, route) in @panel.blamed {
@@ -375,6 +378,30 @@ fn Session.check_tails(edit self, events: [Event]) {
   }
 
   @straddled.retain(line => @model.occupied.has(line.approach))
+}
+
+// Whatever the rules for setting a route again are, only its own request turns a signal green, and
+// never after a train or a fault. Nor does any order of commands cut a cancel's delay short, unless
+// the train takes the route.
+fn Session.check_cancels(edit self, action: Action, events: [Event]) {
+  for event in events {
+    route = event.route
+    match event.change {
+      :signal_green => {
+        expect action is :request(line) and name_of(@line(line)) == route
+        expect not @spent.has(route)
+      }
+      :held_for_approach(_, _) => @held_until[route] = @model.now + delay_seconds
+      :entered(_) => {
+        @spent.add(route)
+        _ = @held_until.swap_remove(route)
+      }
+      :fault(_) => @spent.add(route)
+      :freed(_) => if @held_until.get(route) is some(end) { expect @model.now >= end }
+      :released => _ = @spent.swap_remove(route)
+      else => {}
+    }
+  }
 }
 
 fn Session.compare(self) {
@@ -421,7 +448,7 @@ fn Session.busy_action(self, edit rng: random.Rng) -> Action {
   line = u8(rng.choice(@model.bookings.filter_map(each => @lines.find(each.line))) else any_line)
   sections = @model.survey.sections
   number = u8(rng.below(sections.size))
-  match rng.below(22) {
+  match rng.below(23) {
     0..=2 => :request(any_line)
     3 => :cancel(line)
     4..=5 => :reset(line)
@@ -430,6 +457,7 @@ fn Session.busy_action(self, edit rng: random.Rng) -> Action {
     14 => :toggle(number)
     15..=17 if @model.occupied.has(sections[number]) => :toggle(number)
     18..=19 if not @line(line).path.has(@line(line).approach) => :approach(line)
+    20 => :request(line)
     else => :wait(u8(rng.below(5) * 30))
   }
 }
@@ -474,6 +502,7 @@ fn busy_session(text: Str, length: Int, edit rng: random.Rng) -> List<Change> {
 fn expect_every_outcome(seen: [Change]) {
   expect seen.count(change => change is :released) > 500
   expect seen.any(change => change is :held_for_approach(_, _))
+  expect seen.any(change => change is :set_again)
   expect seen.any(change => change is :held_at_track_end(_, _))
   expect seen.any(change => change is :fault(:occupied_early(_)))
   expect seen.any(change => change is :fault(:emptied_early(_)))

@@ -37,6 +37,16 @@ awk 'BEGIN {
 [ "$(grep -c ': freed the overlap ' out)" = 1999 ]
 [ "$(grep -c -e FAULT -e refused out)" = 0 ]
 
+# With a train at each loop's entry signal, every route in is canceled, and then set again.
+awk 'BEGIN {
+  for (n = 0; n < 1000; n++) print "occupy T" n "\nrequest H" n, "X" n "\ncancel H" n, "X" n
+  for (n = 0; n < 1000; n++) print "request H" n, "X" n
+  print "wait 5m"
+}' > again.script
+"$PROGRAM" loops.plan again.script > out
+[ "$(grep -c ': set again$' out)" = 1000 ]
+[ "$(tail -n 1 out)" = "  no delay is running" ]
+
 # One route of 10,000 sections.
 awk 'BEGIN {
   print "delay 2m\nsignal In from S0 to S1\nsignal Out from S10000 to S10001"
