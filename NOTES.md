@@ -36,7 +36,8 @@
 14. Setting a route again moves no switch, takes and frees no section, and leaves every other route as
     it was.
 15. Until a route is released, its signal turns green again only by a request for that very route, and
-    never once a train has entered it or it has had a fault.
+    never once a train has entered it or it has had a fault. Once its first section is freed behind a
+    train, the signal may still turn green for a different route.
 
 ## Other rules that a user would notice
 - At the start, every section is empty, every switch lies normal and every signal is at stop.

@@ -43,12 +43,16 @@ since they're found from the track. examples/station.plan is a whole plan.
 ## Scripts
 | Command | Meaning |
 |-|-|
-| `request Home LoopEast` | Sets the route from one signal to the next, if it and its overlap are all free and empty, and no fault keeps part of them out of use. |
+| `request Home LoopEast` | Sets the route from one signal to the next, if it and its overlap are all free and empty, and no fault keeps part of them out of use. It also undoes a cancel, as below. |
 | `cancel Home LoopEast` | Puts the signal to stop, and releases the route. If a train has approached, that takes the delay. |
 | `occupy J1`, `clear J1` | A detector changes. |
 | `wait 90s` | Time passes. Nothing else takes any. |
 | `reset Home LoopEast` | Recovers from a fault. All but the route's last section have to be empty, and it's released once its detectors have been steady for the delay. |
 | `show` | Lists the routes, trains, switches and signals. |
+
+A request for a canceled route that's still counting down *sets it again*. The countdown stops and the
+signal turns green, with nothing newly reserved or locked. The train still counts as approaching, even
+if its section now shows empty, so a second cancel takes the whole delay.
 
 A route's last section is freed like the others, with the section past the exit signal as its next.
 At the end of a track there's none, so it's freed once the train has left it empty for the delay.
@@ -137,7 +141,12 @@ For every sequence of calls to the library:
   and its switches are locked and lie right.
 - No two overlaps share a section, and only an onward route holds any of one.
 - A route that was found is set exactly when none of it or its overlap is held, occupied, suspect or in
-  another overlap, and its overlap doesn't run into it. The exception is an onward route, as above.
+  another overlap, and its overlap doesn't run into it. The exceptions are an onward route, as
+  above, and a canceled one.
+- A request for a canceled route always turns it green, with its train still counted as approaching. It
+  moves no switch, takes and frees no section, and leaves every other route as it was.
+- Until a route is released, it turns green again only by a request for that very route, and never once
+  a train has entered it or it has had a fault.
 - An overlap is freed exactly in the three ways above. Its countdown starts at the whole delay, and runs
   just while the train's front is in the last section with no fault.
 - A detection frees a section exactly when that section became occupied, the next then did and still
@@ -163,12 +172,13 @@ For every sequence of calls to the library:
 - A section that gives a route a fault stays held or suspect until that route is released.
 - After a fault, no detection, cancellation or wait frees any of the route until it's reset.
 - A cancel succeeds exactly when the route is green, and puts its signal to stop. If the approach was
-  occupied at any time while it was green, that starts the delay. Otherwise the route is freed at once.
+  occupied at any time while it was green, even before an earlier cancel, that starts the delay.
+  Otherwise the route is freed at once.
 - A reset succeeds exactly when the route has a fault and all of its own sections that it holds or
   suspects are empty, apart from the last. That starts the delay.
-- A route stays held for its whole delay, and is freed as soon as that's over. A change in one of its
-  sections or suspects ends the delay and frees nothing: it's a train entering a canceled route, or
-  else a fault.
+- A route stays held for its whole delay, and is freed as soon as that's over. Setting a canceled route
+  again ends the delay and frees nothing. So does a change in one of a route's sections or suspects:
+  it's a train entering a canceled route, or else a fault.
 - A command that's refused changes nothing, and nor does a script's or a typed line with a mistake.
 
 The proofs start from the plan as it was read and from what the detectors report, and stop at the

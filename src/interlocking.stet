@@ -81,6 +81,10 @@ pub type Interlocking {
     every signal: Text { not @is_green(signal) or (old self).is_green(signal) }
   }
 
+  // Once a train has entered a route or it has had a fault, it's neither green nor canceled, and
+  // stays that way until it's released.
+  claim every method { revives_none(old @locks, @locks) }
+
   // A switch never moves while a route holds it, a train is on it or its detector is suspect.
   claim every method {
     every section: Text {
@@ -94,6 +98,18 @@ pub type Interlocking {
   claim every method {
     every lock in old @locks { is_overlap_lined_up(lock, @reversed) }
   }
+
+spec fn revives_none(earlier: [Lock], later: [Lock]) -> Bool {
+  opaque
+
+  every was in earlier {
+    every now in later {
+      if now.route.name == was.route.name and now.phase is :green(_) | :canceled(_) {
+        was.phase is :green(_) | :canceled(_)
+      }
+    }
+  }
+}
 
 spec fn keeps_off_overlap(lock: Lock, owner: Lock) -> Bool {
   opaque
@@ -212,8 +228,20 @@ pub fn Interlocking.request(edit self, name: RouteName) -> List<Event> fails Ref
   claim if fails { identical(self, old self) }
   claim if succeeds { @is_green(name.entry) }
 
-  // A canceled route can always be set again.
-  claim if is_again { succeeds }
+  // A canceled route can always be set again. That moves no switch and changes only the route's
+  // phase, which remembers the train, so that a second cancel takes the whole delay.
+  claim if is_again {
+    succeeds
+      and identical(@reversed, old @reversed)
+      and @locks.size == old @locks.size
+      and every i, was in old @locks {
+        if was.route.name == name {
+          @locks[i].phase == :green(true) and @locks[i].is_same_but_for_phase(was)
+        } else {
+          @locks[i] == was
+        }
+      }
+  }
 
   // Any other route is set exactly when all of it and its overlap are free, empty and trusted.
   claim if Route.find(old @plan, name) returns route {
@@ -237,13 +265,16 @@ pub fn Interlocking.request(edit self, name: RouteName) -> List<Event> fails Ref
   // The routes that were already set stay as they were.
   claim is_again or (old @locks).is_prefix_of(@locks)
 
+  proof routes_differ(self)
+  spec before = self
   if @locks.find_where(lock => lock.is_canceled() and lock.route.name == name) is some(at) {
-    return @locks[at].set_again()
+    events = @locks[at].set_again()
+    proof overlaps_stay_apart(before, @locks)
+    return events
   }
 
   route = find_route(@plan, name)
   @check_way(route)
-  spec before = self
   var events: List<Event> = [
     Event { route: name, change: :reserved(route.steps.map(step => step.section)) },
   ]
@@ -476,6 +507,7 @@ pub fn Interlocking.detect(edit self, section: Str, is_occupied: Bool) -> List<E
   spec told_locks = @locks
   @locks.retain(lock => lock.phase is not :released)
   proof those_left_stay_apart(told_locks, @locks)
+  proof those_left_are_not_revived(before, told_locks, @locks)
   proof faults_free_nothing(before, detection, told_locks, @locks)
   proof glitch_is_contained(before, detection, told_locks, @locks)
   proof frees_when_due(before, detection, told_locks, @locks)
@@ -663,6 +695,7 @@ pub fn Interlocking.wait(edit self, elapsed: Elapsed) -> List<Event> {
   spec waited = @locks
   @locks.retain(lock => lock.phase is not :released)
   proof those_left_stay_apart(waited, @locks)
+  proof those_left_are_not_revived(before, waited, @locks)
   proof released_are_gone(before, elapsed, waited, @locks)
   @with_true_unlocks(events)
 }

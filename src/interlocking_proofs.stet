@@ -28,6 +28,20 @@ proof fn routes_differ(tower: Interlocking) {
   }
 }
 
+// A route's name picks out its lock, so it's enough that each lock keeps the rule by itself.
+proof fn those_left_are_not_revived(tower: Interlocking, later: [Lock], left: [Lock]) {
+  require later.size == tower.locks.size and every i, now in later {
+    was = tower.locks[i]
+    now.route == was.route and (was.awaits_train() or not now.awaits_train())
+  }
+
+  require every lock in left { later.has(lock) }
+
+  claim revives_none(tower.locks, left)
+
+  routes_differ(tower)
+}
+
 // If a section empties in turn for the route that holds it, only a route behind can object.
 proof fn only_a_tail_casts_doubt(tower: Interlocking, detection: Detection) {
   claim every lock in tower.locks {
@@ -59,6 +73,7 @@ spec fn takes_in(
   now.route == was.route
     and now.freed == was.freed + (if rear_moves { 1 } else { 0 })
     and (was.is_watching() or not now.is_watching())
+    and (was.awaits_train() or not now.awaits_train())
     and (was.is_green() or not now.is_green())
     and (now.phase != :green(false)
       or (was.phase == :green(false)

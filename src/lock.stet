@@ -66,6 +66,9 @@ pub type Lock {
   claim every method { @route == old @route and @freed >= old @freed }
   claim every method except [set_again] { not @is_green() or (old self).is_green() }
 
+  // It never waits for a train again once one has entered it, or it has had a fault.
+  claim every method { not @awaits_train() or (old self).awaits_train() }
+
   // Nor does it forget a suspect.
   claim every method { (old @suspects).is_prefix_of(@suspects) }
 
@@ -148,6 +151,14 @@ pub spec fn Lock.is_same_but_for_overlap(self, other: Lock) -> Bool {
     and @phase == other.phase
     and @suspects == other.suspects
     and @has_tail == other.has_tail
+}
+
+pub spec fn Lock.is_same_but_for_phase(self, other: Lock) -> Bool {
+  @route == other.route
+    and @freed == other.freed
+    and @suspects == other.suspects
+    and @has_tail == other.has_tail
+    and @overlap == other.overlap
 }
 
 pub fn Lock.new(take route: Route, is_approached: Bool) -> Lock {
