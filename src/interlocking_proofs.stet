@@ -38,8 +38,6 @@ proof fn those_left_are_not_revived(tower: Interlocking, later: [Lock], left: [L
   require every lock in left { later.has(lock) }
 
   claim revives_none(tower.locks, left)
-
-  routes_differ(tower)
 }
 
 // If a section empties in turn for the route that holds it, only a route behind can object.
