@@ -121,68 +121,76 @@ fn main() {
 ```
 
 ## What's proved
-For every plan that's accepted:
-- Its joints go both ways, every fork has a switch that matches it, and each signal stands alone at a
-  joint or at the end of a track.
-- A route's sections join up from its entry signal to its exit signal, it passes no other signal that
-  faces the train, and each switch on it has a setting that steers the train along it. Its approach
-  and the section beyond are the ones at its two signals. src/route_rules.stet has the exact rules.
-- If any path joins two signals without using a section twice, a shortest one is found.
-- An overlap begins just past its signal, uses no section twice, passes no other signal that faces the
-  train, and has the settings that steer a train along it. A route has its exit signal's overlap.
+These rules hold for every plan that's accepted, and every sequence of calls to the library. They're
+about the plan as it was read and the interlocking's state, and not the events or their wording.
+"Occupied" and "empty" mean what the detector last reported. So a switch can still move under a train
+whose detector shows empty, and some flickers are taken for a train, as Limits says.
 
-For every sequence of calls to the library:
+Plans and routes:
+- Sections join both ways, and every fork has a switch that matches it. Each signal is at a joint or
+  the end of a track, and no two there face the same way.
+- A route runs from its entry signal to its exit signal, passes no other signal that faces the train,
+  and sets each switch to steer the train along it. Its approach is the section in front of its entry
+  signal. src/route_rules.stet has the exact rules.
+- If there's such a path that uses no section twice, a shortest one is found.
+- An overlap begins just past its signal, uses no section twice, passes no other signal that faces the
+  train, and sets its switches to steer a train along it. A route has its exit signal's overlap.
+
+Locks and signals:
 - Two routes never hold the same section.
 - A switch never moves while its section is held, occupied or suspect, or an overlap locks it.
-- A signal is green only while its whole route is held and empty with no suspect in it, and the
-  switches, as they lie, steer the train along it. Only a request turns a signal green or takes a
-  section.
-- A signal is green only while its route's whole overlap is reserved and empty with no suspect in it,
-  and its switches are locked and lie right.
-- No two overlaps share a section, and only an onward route holds any of one.
-- A route that was found is set exactly when none of it or its overlap is held, occupied, suspect or in
-  another overlap, and its overlap doesn't run into it. The exceptions are an onward route, as
-  above, and a canceled one.
-- A request for a canceled route always turns it green, with its train still counted as approaching. It
+- A signal is green only while its route is held and its overlap reserved, both are empty with no
+  suspect, and every switch that steers the train along them is locked and lies right.
+- Only a request turns a signal green or takes a section.
+- A route is set exactly when none of it or its overlap is held, occupied, suspect or in another
+  overlap, and its overlap doesn't run into it. The exceptions are sharing with an onward route, as
+  under Overlaps, and setting a canceled route again.
+- A command that's refused changes nothing. Nor does a line with a mistake, typed or in a script.
+
+Canceling:
+- A cancel succeeds exactly when the route is green, and puts its signal to stop. If the approach was
+  occupied at any time while it was green, even before an earlier cancel, the delay starts. Otherwise
+  the route is freed at once.
+- Requesting a canceled route always turns it green, with its train still counted as approaching. That
   moves no switch, takes and frees no section, and leaves every other route as it was.
 - Until a route is released, it turns green again only by a request for that very route, and never once
   a train has entered it or it has had a fault.
-- An overlap is freed exactly in the three ways above. Its countdown starts at the whole delay, and runs
-  just while the train's front is in the last section with no fault.
-- A detection frees a section exactly when that section became occupied, the next then did and still
-  is, and it has now emptied, all in order and with no fault, with no tail showing in the approach and
-  no route behind still following the train into it. That includes a route's last section, whose next
-  is the one past the exit signal.
-- A train has a tail exactly when the approach was occupied as it entered, even if the route was
-  canceled. Until the approach empties, no detection frees any of its sections or starts its delay. That
-  emptying ends the tail for good, apart from the case under Limits.
-- If the section past the exit signal is held by an oncoming route, or by one over its switch's other
-  leg, a train there is never taken for this route's.
-- Exactly four things are faults:
-  - Any change in a held or suspect section, apart from a train entering the sections in order, freeing
-    one as above, or leaving the end of a track with no tail showing and no route behind following it
-    there.
-  - The section past the exit signal emptying, once the train was seen there.
-  - The section that was just freed showing occupied again, unless another route holds it, or it
-    counts as the section past the exit signal.
-  - An occupation of the overlap of a route that's green, canceled or following a train, apart from its
-    train going on as above. It's also a fault for the onward route that holds the section.
-- A change that's a fault for one route, or is in a section that a faulty route holds or suspects,
-  frees nothing, moves no train on and starts no delay, in any route.
-- A section that gives a route a fault stays held or suspect until that route is released.
-- After a fault, no detection, cancellation or wait frees any of the route until it's reset.
-- A cancel succeeds exactly when the route is green, and puts its signal to stop. If the approach was
-  occupied at any time while it was green, even before an earlier cancel, that starts the delay.
-  Otherwise the route is freed at once.
-- A reset succeeds exactly when the route has a fault and all of its own sections that it holds or
-  suspects are empty, apart from the last. That starts the delay.
-- A route stays held for its whole delay, and is freed as soon as that's over. Setting a canceled route
-  again ends the delay and frees nothing. So does a change in one of a route's sections or suspects:
-  it's a train entering a canceled route, or else a fault.
-- A command that's refused changes nothing, and nor does a script's or a typed line with a mistake.
 
-The proofs start from the plan as it was read and from what the detectors report, and stop at the
-interlocking's state. Some flickers are taken for a train, as Limits says.
+Behind a train:
+- A detection frees a section exactly when it became occupied, the next then did and still is, and it
+  has now emptied, in that order and with no fault. The train mustn't still show behind it, as a tail in
+  the approach or in the route that it came from.
+- The last section's next is the one past the exit signal. A train there isn't taken for this route's
+  if the switch there lies against it, or an oncoming route holds the section. At the end of a track
+  there's no next, so once the whole train is in the last section, its emptying starts the delay instead.
+- A train has a tail exactly when the approach was occupied as it entered, even if the route was
+  canceled. Until the approach empties, no detection frees any of the route's sections or starts its
+  delay. That emptying ends the tail for good, even if it was a flicker, apart from the case under Limits.
+
+Overlaps:
+- No two overlaps share a section, and only an onward route holds any of one.
+- An overlap is freed exactly in the three ways under Overlaps. Its countdown starts at the whole delay,
+  and runs only while the train's front is in the last section with no fault.
+
+Faults and delays:
+- Exactly four things are faults, so a flicker anywhere else is none:
+  - A change in a held or suspect section, unless it's a train entering the sections in order, or
+    leaving one as above.
+  - The section past the exit signal emptying before the last section does, once the train was seen there.
+  - The section that a route freed last showing occupied again before that route is released, unless
+    another route holds it, or it counts as the section past the exit signal.
+  - Something entering the overlap of a route that's green, canceled or following a train, unless it's
+    that train going on into a green or canceled onward route. This is also a fault for an onward route
+    that holds the section.
+- A change that's a fault for one route frees nothing, moves no train on and starts no delay, in any
+  route. Nor does a change in a section that a faulty route holds or suspects.
+- A section that gives a route a fault stays held or suspect until that route is released.
+- After a fault, nothing of the route is freed until it's reset.
+- A reset succeeds exactly when the route has a fault and each of its own sections that it holds or
+  suspects is empty, apart from the last. That starts the delay.
+- A route stays held for its whole delay, and is freed as soon as that's over. Only three things stop
+  the delay early, and none of them frees any of the route: a fault, a train entering a canceled route,
+  and setting a canceled route again.
 
 ## What's only tested
 - That the plan which is read is the one in the text, and that a valid plan is accepted.
@@ -200,4 +208,6 @@ interlocking's state. Some flickers are taken for a train, as Limits says.
   more sections are held.
 - The search's speed. Each reversing loop that has no signal, and is a shortcut for the route being
   requested, doubles its time. Timed by hand, ten along one route take 0.1 s, and fifteen take 5 s.
+  A single such loop is slow too if it lies beyond dozens of crossovers with no signal: on four tracks,
+  48 crossovers took 5 s, and 60 took 94 s.
 - That another project can add the library and run the example above.
