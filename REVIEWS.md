@@ -55,3 +55,60 @@ the locks on.
          }
          print "track", end[0], "K L1 L2 K\nswitch PK in K toe", end[0], "normal L1 reverse L2"
        }'
+
+## 2027-01-07, at f978b28: no bug found
+A second look at the same code, where the review above didn't go. What was tried:
+- The words of the answers, in 6,000 random sessions with bad detectors, on random plans with loops and
+  overlaps. Each fault's message, each "unlocked" and each "at stop" agreed with `show`. Every session
+  could be brought back to no routes by clearing, canceling, resetting and waiting.
+- The same sessions with the plan's lines shuffled and its tracks written backward, and again with each
+  wait split in two and each detector report repeated. The routes, trains, switches and signals were the same.
+- The search on lines of two to six tracks with a loop, and signals that face only the running direction,
+  and on random plans of up to 500 switches. No batch of requests took a second, so gap 8 didn't show there.
+- A terminal with its output piped, a suspend, Ctrl-D within a line, another program driving it through
+  pipes, the program piped into itself, a link, a folder, UTF-16, and closed input or output.
+- Forging or editing an interlocking's state from another project, which doesn't compile.
+
+### More gaps for the owner to decide
+Each was seen, and is on examples/station.plan unless it says otherwise. Each follows from a rule in
+README.md or NOTES.md, so none is counted as a bug. The numbers go on from those above.
+
+In the first three, a route trusts its approach though the route behind has a fault from that very
+detector. The first two begin with `request Home MainEast`, `occupy J1`, `occupy Main`, `clear J1`.
+
+9. **A cancel takes no delay in front of a train whose detector is known to have failed.** `clear Main` is
+   a fault, since the train is still there. `request MainEast Away`, `cancel MainEast Away` then releases
+   that route at once, and `request LoopEast Away` moves P2 in front of the train.
+10. **A known dropout just before a train enters leaves it with no tail.** `request MainEast Away`,
+    `clear Main` (a fault), `occupy J2`, `occupy Main`, `occupy J3`, `clear J2` frees J2 and unlocks P2,
+    though the train shows on both sides of it. A train has a tail only if the approach is occupied as it
+    enters, but the second item under Limits in README.md could be read as covering this case.
+11. **Two dropouts at once free a section under a train.** `request Home MainEast`, `occupy J1`,
+    `occupy Main`, `request MainEast Away`, `occupy J2`, `occupy J3`, `clear Main` (a fault), `clear J2`
+    unlocks P2, with the train showing in J1 and J3.
+12. **A signal turns green over a detector that was just seen to flicker.** On examples/overlaps.plan:
+    `request Home MainEast`, `occupy Main` (a fault), `clear Main`, `occupy J3`, `clear J3`,
+    `request MainEast Away` succeeds. The faulty route ignores its overlap, so J3 is no suspect.
+13. **A detector that sticks at occupied holds the whole route for as long as it sticks.** After
+    `request Back MainWest`, `occupy J3`, both `cancel` and `reset` are refused, and `request Home MainEast`
+    is refused for Main even after `wait 1h`. With `occupy J2` in its place there's a fault, but still no reset.
+14. **A request that skips a signal can send the train along the oncoming line.** On a double track whose
+    signals face only the running direction, a slip of the exit signal's name gets a green and no warning.
+    On the plan below, `request A C` goes around B by D1, D2 and D3, against the signal Down.
+
+        delay 2m
+        track U0 U1 U2 U3 U4 U5 U6
+        track U1 D1 D2 D3 U4
+        switch P in U1 toe U0 normal U2 reverse D1
+        switch Q in U4 toe U5 normal U3 reverse D3
+        signal A from U0 to U1
+        signal B from U2 to U3
+        signal C from U5 to U6
+        signal Down from D2 to D1
+
+15. **A `#` within a name begins a comment, and can join two tracks with no warning.** With `delay 2m`,
+    `track A B Line#1`, `track C D Line#2`, `signal S from A to B` and `signal T from D to C`, the plan is
+    accepted, and `request S T` reserves "B, Line, D".
+16. **An overlap at the edge of the plan makes a fault of a train that leaves without stopping.** Add
+    `overlap Away Beyond`, and run a train along MainEast-Away. `occupy Beyond` is "the train passed signal
+    Away at stop" unless it first waits out the delay, since no route can be set from Away.
