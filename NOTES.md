@@ -1,11 +1,7 @@
 # Notes
 
 ## Open questions
-- Should a route that's set again forget its train if the approach shows empty by then? The ticket
-  makes it "like any route that has just been set", and one of those would be canceled at once. But
-  then one dropout, a request and a second cancel would free the route in front of the train with no
-  delay, which rule 6 forbids. So the train still counts as approaching: the answer and `show` say so,
-  and a second cancel takes the whole delay. The cost is a wait when the train has really backed away.
+None.
 
 ## Rules that must always hold
 1. Two routes never hold the same section.
