@@ -1,0 +1,64 @@
+// Plays scripts in which a route's approach is in doubt.
+import ./overlap { answer }
+import ./samples { station_text }
+
+const leave = "request MainEast Away"
+const cancel = "cancel MainEast Away"
+
+// Plays the commands on the station, once a train has run into Main on Home-MainEast.
+fn in_main(commands: Str) -> Text {
+  answer("request Home MainEast; occupy J1; occupy Main; clear J1; {commands}", station_text)
+}
+
+fn held_for_doubt(route: Str, signal: Str, approach: Str) -> Text {
+  "{route}: signal {signal} is at stop\n"
+    + "{route}: held for 2m0s, since a train may be in {approach}, whose detector isn't trusted"
+}
+
+const held = held_for_doubt("MainEast-Away", "MainEast", "Main")
+
+test "a cancel in front of a lost train takes the whole delay" {
+  canceled = "clear Main; {leave}; {cancel}"
+  expect in_main("clear Main; {leave}") == answer(leave, station_text)
+  expect in_main(canceled) == """
+    MainEast-Away: signal MainEast is at stop
+    MainEast-Away: held for 2m0s, since a train may be in Main, whose detector isn't trusted
+    """
+  expect in_main("{canceled}; request LoopEast Away")
+    == "refused: J2 is held by route MainEast-Away"
+  expect in_main("{canceled}; wait 119s") == "MainEast-Away: still held, 1s to go"
+  expect in_main("{canceled}; wait 119s; wait 1s").ends_with("MainEast-Away: released")
+}
+
+test "the approach is in doubt until the route behind is released" {
+  reset = "clear Main; {leave}; reset Home MainEast"
+  expect in_main("{reset}; wait 60s; {cancel}") == held
+  expect in_main("{reset}; wait 60s; {cancel}; wait 60s").lines().last_items(2)
+    == ["Home-MainEast: released", "MainEast-Away: still held, 1m0s to go"]
+  expect in_main("{reset}; wait 60s; {cancel}; wait 60s; wait 60s")
+    .ends_with("MainEast-Away: released")
+  expect in_main("{reset}; wait 2m; {cancel}").ends_with("MainEast-Away: released")
+}
+
+test "so is one that's a suspect, or that has just emptied at the end of a track" {
+  short_route = "{station_text}signal Mid from J1 to Loop"
+  flicker = "request Home MainEast; occupy J1; occupy Main; clear J1; occupy J1; clear J1"
+  expect answer("{flicker}; request Mid LoopEast; cancel Mid LoopEast", short_route)
+    == held_for_doubt("Mid-LoopEast", "Mid", "J1")
+  run = "request MainEast Buffer; occupy J2; occupy J3; clear J2; occupy Bay; clear J3; clear Bay"
+  expect answer("{run}; request BayWest LoopWest; cancel BayWest LoopWest", station_text)
+    == held_for_doubt("BayWest-LoopWest", "BayWest", "Bay")
+}
+
+test "a train that counted as approaching is still the reason given" {
+  expect in_main("{leave}; clear Main; {cancel}")
+    .ends_with("held for 2m0s, since the train seen in Main may not be able to stop")
+}
+
+test "a route that's held for a doubt is set again or taken like any canceled one" {
+  canceled = "clear Main; {leave}; {cancel}"
+  expect in_main("{canceled}; {leave}") == in_main("{leave}; {cancel}; {leave}")
+  expect in_main("{canceled}; {leave}; reset Home MainEast; wait 2m; {cancel}; wait 119s")
+    == "MainEast-Away: still held, 1s to go"
+  expect in_main("{canceled}; occupy J2") == "MainEast-Away: the train entered J2"
+}
