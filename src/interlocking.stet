@@ -167,6 +167,11 @@ spec fn Interlocking.is_suspect(self, section: Text) -> Bool {
   any lock in @locks { lock.suspects.has(section) }
 }
 
+// A route that holds or suspects the section has a fault, or is waiting for steady detectors.
+spec fn Interlocking.is_in_doubt(self, section: Text) -> Bool {
+  any lock in @locks { lock.phase is :faulty | :settling(_) and lock.guards(section) }
+}
+
 // Returns the route that has this section in its overlap.
 pub fn Interlocking.overlap_holder(self, section: Str) -> RouteName? {
   @locks.first_where(lock => lock.reserves(section))?.route.name
@@ -606,7 +611,7 @@ fn once_told(
 }
 
 // Puts the route's signal to stop. The route is released at once, or after the plan's delay if a
-// train has approached.
+// train has approached or the approach is in doubt.
 pub fn Interlocking.cancel(edit self, name: RouteName) -> List<Event> fails Refusal {
   claim if fails { identical(self, old self) }
 
@@ -614,12 +619,12 @@ pub fn Interlocking.cancel(edit self, name: RouteName) -> List<Event> fails Refu
   claim succeeds == any lock in old @locks { lock.route.name == name and lock.is_green() }
   claim if succeeds { not @is_green(name.entry) }
 
-  // It touches only a green route of that name. It holds all of it if a train has approached, and
-  // otherwise frees all of it.
+  // It touches only a green route of that name. It holds all of it if a train has approached or the
+  // approach is in doubt, and otherwise frees all of it.
   claim every lock in old @locks {
     if lock.route.name != name or not lock.is_green() {
       @locks.has(lock)
-    } else if lock.phase == :green(true) {
+    } else if lock.phase == :green(true) or (old self).is_in_doubt(lock.route.approach) {
       @keeps(lock, :canceled(@plan.delay))
     } else {
       @has_released(lock)

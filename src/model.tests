@@ -52,6 +52,10 @@ data Model {
 
 fn Model.is_held(self, section: Str) -> Bool { @bookings.any(each => each.held.has(section)) }
 
+fn Model.is_in_doubt(self, section: Str) -> Bool {
+  @bookings.any(each => not each.is_sound() and each.guards(section))
+}
+
 fn Model.is_locked(self, section: Str) -> Bool {
   @is_held(section)
     or @bookings.any(
@@ -98,9 +102,11 @@ fn Model.request(edit self, line: Line) -> Bool {
 }
 
 fn Model.cancel(edit self, line: Line) -> Bool {
+  is_in_doubt = @is_in_doubt(line.approach)
   edit booking =
     @bookings.first_where(each => each.line == line and each.is_green) else return false
   booking.is_green = false
+  if is_in_doubt { booking.is_approached = true }
   if booking.is_approached { booking.ends_at = @now + delay_seconds } else { booking.held = [] }
   true
 }
@@ -274,6 +280,11 @@ fn Panel.read(edit self, event: Event) {
   }
 }
 
+// Whether a fault named this section or the route that holds it, and that route isn't yet released.
+fn Panel.distrusts(self, section: Str) -> Bool {
+  @blamed.any(((named, route)) => named == section or @holders.get(section) == route)
+}
+
 fn section_of(cause: Fault) -> Text {
   match cause {
     :occupied_early(section) | :occupied_again(section) | :unsettled(section) => section
@@ -382,8 +393,13 @@ fn Session.check_tails(edit self, events: [Event]) {
 
 // Whatever the rules for setting a route again are, only its own request turns a signal green, and
 // never after a train or a fault. Nor does any order of commands cut a cancel's delay short, unless
-// the train takes the route.
+// the train takes the route. A bad detector in front of the signal may hide a train, so it's owed
+// the delay too.
 fn Session.check_cancels(edit self, action: Action, events: [Event]) {
+  if action is :cancel(line) and not events.is_empty() and @panel.distrusts(@line(line).approach) {
+    @held_until[name_of(@line(line))] = @model.now + delay_seconds
+  }
+
   for event in events {
     route = event.route
     match event.change {
