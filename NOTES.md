@@ -12,7 +12,8 @@ None.
 5. A flickering or out-of-order detection leaves the locks on and the signal at stop, until the
    signaler resets the route. What one route takes for a glitch frees nothing of another's, and no
    route is set over the section that caused it, nor its switch moved.
-6. A route that's canceled in front of an approaching train stays held for the whole delay.
+6. A route that's canceled in front of an approaching train, or while its approach is in doubt, stays
+   held for the whole delay.
 7. A command that's refused changes nothing.
 8. A route follows the track from its entry signal to its exit signal, passes no other signal that
    faces the train, and sets each switch on the way to steer the train along it.
@@ -48,6 +49,8 @@ None.
 - A train counts as approaching if the section in front of the signal was occupied at any time while
   the signal was green, so a flicker there can't skip the delay. Setting the route again doesn't
   forget that.
+- A route that's held only because its approach was in doubt is a canceled route like any other. So if
+  it's set again, a train counts as approaching, even once the doubt is over.
 - A train that enters a canceled route ends its delay, and frees it in the usual way.
 - Only a green route can be canceled, and only a faulty one can be reset.
 - A train may appear in a route's first section without having been seen in the approach.

@@ -44,7 +44,7 @@ since they're found from the track. examples/station.plan is a whole plan.
 | Command | Meaning |
 |-|-|
 | `request Home LoopEast` | Sets the route from one signal to the next, if it and its overlap are all free and empty, and no fault keeps part of them out of use. It also undoes a cancel, as below. |
-| `cancel Home LoopEast` | Puts the signal to stop, and releases the route. If a train has approached, that takes the delay. |
+| `cancel Home LoopEast` | Puts the signal to stop, and releases the route. If a train has approached, or the approach is in doubt, that takes the delay. |
 | `occupy J1`, `clear J1` | A detector changes. |
 | `wait 90s` | Time passes. Nothing else takes any. |
 | `reset Home LoopEast` | Recovers from a fault. All but the route's last section have to be empty, and it's released once its detectors have been steady for the delay. |
@@ -58,6 +58,9 @@ A route's last section is freed like the others, with the section past the exit 
 At the end of a track there's none, so it's freed once the train has left it empty for the delay.
 A flicker just behind a train, or past its exit signal, is a fault too. That section becomes a
 *suspect*, and is out of use until the route is reset and released. NOTES.md has the finer rules.
+
+A section is *in doubt* while a route that holds or suspects it has a fault, or is waiting for steady
+detectors, after a reset or at the end of a track. A train may be there, whatever its detector says.
 
 A route's *approach* is the section in front of its signal. If it's occupied when a train enters the
 route, the train's *tail* is there until it first empties. Until then, the route's first section
@@ -149,8 +152,8 @@ Locks and signals:
 
 Canceling:
 - A cancel succeeds exactly when the route is green, and puts its signal to stop. If the approach was
-  occupied at any time while it was green, even before an earlier cancel, the delay starts. Otherwise
-  the route is freed at once.
+  occupied at any time while it was green, even before an earlier cancel, or is in doubt now, the delay
+  starts. Otherwise the route is freed at once.
 - Requesting a canceled route always turns it green, with its train still counted as approaching. That
   moves no switch, takes and frees no section, and leaves every other route as it was.
 - Until a route is released, it turns green again only by a request for that very route, and never once

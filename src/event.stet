@@ -13,6 +13,7 @@ pub type Change =
   | signal_stop
   | approach_locked(section: Text)  // From now on, canceling the route takes the delay.
   | held_for_approach(section: Text, delay: Duration)
+  | held_for_doubt(section: Text, delay: Duration)  // No train was seen, but one may be there.
   | held_at_track_end(section: Text, delay: Duration)
   | reset(delay: Duration)
   | delay_ended

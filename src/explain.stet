@@ -19,6 +19,8 @@ pub fn event(happened: Event) -> Text {
       "a train is approaching in {section}, so canceling would take the delay"
     :held_for_approach(section, delay) =>
       "held for {length(delay)}, since the train seen in {section} may not be able to stop"
+    :held_for_doubt(section, delay) =>
+      "held for {length(delay)}, since a train may be in {section}, whose detector isn't trusted"
     :held_at_track_end(section, delay) =>
       "{section} ends the track, so it's freed once it has stayed empty for {length(delay)}"
     :reset(delay) => "will be released if its detectors stay steady for {length(delay)}"

@@ -169,7 +169,14 @@ spec fn Interlocking.is_suspect(self, section: Text) -> Bool {
 
 // A route that holds or suspects the section has a fault, or is waiting for steady detectors.
 spec fn Interlocking.is_in_doubt(self, section: Text) -> Bool {
-  any lock in @locks { lock.phase is :faulty | :settling(_) and lock.guards(section) }
+  any lock in @locks {
+    lock.phase is :faulty | :settling(_) and lock.guards(section)
+  }
+}
+
+// Whether this section's detector can be taken at its word.
+fn Interlocking.trusts(self, section: Str) -> Bool {
+  @locks.all(lock => lock.is_watching() or not lock.guards(section))
 }
 
 // Returns the route that has this section in its overlap.
@@ -635,7 +642,8 @@ pub fn Interlocking.cancel(edit self, name: RouteName) -> List<Event> fails Refu
   spec before = self
   at = @find_lock(name)
   var events = List<Event>()
-  @locks[at].cancel(@plan.delay, edit events)
+  is_approach_trusted = @trusts(@locks[at].route.approach)
+  @locks[at].cancel(is_approach_trusted, @plan.delay, edit events)
   proof overlaps_stay_apart(before, @locks)
   spec canceled = @locks
   @locks.retain(lock => lock.phase is not :released)

@@ -508,11 +508,14 @@ fn Lock.follow(
   }
 }
 
-pub fn Lock.cancel(edit self, delay: Delay, edit events: List<Event>) fails Refusal {
+pub fn Lock.cancel(edit self, is_approach_trusted: Bool, delay: Delay, edit events: List<Event>)
+    fails Refusal {
   claim succeeds == (old self).is_green()
   claim if fails { self == old self }
   claim if old @phase == :green(true) { @phase == :canceled(delay) }
-  claim if old @phase == :green(false) { @phase is :released }
+  claim if old @phase == :green(false) {
+    if is_approach_trusted { @phase is :released } else { @phase == :canceled(delay) }
+  }
 
   is_approached = match @phase {
     :green(is_approached) => is_approached
@@ -526,6 +529,9 @@ pub fn Lock.cancel(edit self, delay: Delay, edit events: List<Event>) fails Refu
   if is_approached {
     @phase = :canceled(delay)
     @report(:held_for_approach(@route.approach, delay), edit events)
+  } else if not is_approach_trusted {
+    @phase = :canceled(delay)
+    @report(:held_for_doubt(@route.approach, delay), edit events)
   } else {
     @free_up_to(@route.steps.size, edit events)
   }

@@ -407,7 +407,8 @@ fn Session.check_cancels(edit self, action: Action, events: [Event]) {
         expect action is :request(line) and name_of(@line(line)) == route
         expect not @spent.has(route)
       }
-      :held_for_approach(_, _) => @held_until[route] = @model.now + delay_seconds
+      :held_for_approach(_, _) | :held_for_doubt(_, _) =>
+        @held_until[route] = @model.now + delay_seconds
       :entered(_) => {
         @spent.add(route)
         _ = @held_until.swap_remove(route)
@@ -518,6 +519,7 @@ fn busy_session(text: Str, length: Int, edit rng: random.Rng) -> List<Change> {
 fn expect_every_outcome(seen: [Change]) {
   expect seen.count(change => change is :released) > 500
   expect seen.any(change => change is :held_for_approach(_, _))
+  expect seen.any(change => change is :held_for_doubt(_, _))
   expect seen.any(change => change is :set_again)
   expect seen.any(change => change is :held_at_track_end(_, _))
   expect seen.any(change => change is :fault(:occupied_early(_)))
