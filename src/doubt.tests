@@ -62,3 +62,38 @@ test "a route that's held for a doubt is set again or taken like any canceled on
     == "MainEast-Away: still held, 1s to go"
   expect in_main("{canceled}; occupy J2") == "MainEast-Away: the train entered J2"
 }
+
+const dropout_under_train = "MainEast-Away: FAULT: J2 emptied while the train was still behind it; "
+  + "the locks stay on until the route is reset"
+
+const frees_first = "MainEast-Away: freed J2, and unlocked switch P2"
+
+test "a train that enters during a known dropout of the approach still has a tail" {
+  run = "{leave}; clear Main; occupy J2; occupy Main; occupy J3; clear J2"
+  expect in_main(run) == dropout_under_train
+  expect in_main("{run}; show") == """
+    Home-MainEast: holds Main; FAULT, needs a reset
+    MainEast-Away: holds J2, J3, East; FAULT, needs a reset
+    occupied: Main, J3
+    switches: P1 normal, P2 normal (locked), P3 normal (locked)
+    green signals: none
+    """
+}
+
+test "that's so if its route was canceled, or the one behind is being reset" {
+  start = "clear Main; {leave}; {each("", cancel)}; {each("", "reset Home MainEast")}"
+  expect in_main("{start}; occupy J2; occupy Main; occupy J3; clear J2") == dropout_under_train
+}
+
+test "that tail counts as gone while the approach is empty" {
+  flicker = each("", "occupy Main; clear Main")
+  expect in_main("{leave}; clear Main; occupy J2; {flicker}; occupy J3; clear J2") == frees_first
+}
+
+test "only a doubt at the moment that the train enters gives it a tail" {
+  recover = "reset Home MainEast; wait 2m"
+  rest = "occupy Main; occupy J3; clear J2"
+  expect in_main("{leave}; clear Main; {recover}; occupy J2; {rest}") == frees_first
+  expect in_main("{leave}; clear Main; occupy J2; {recover}; {rest}") == dropout_under_train
+  expect answer("{leave}; request Home MainEast; occupy J2; {rest}", station_text) == frees_first
+}
