@@ -420,6 +420,16 @@ pub fn Interlocking.detect(edit self, section: Str, is_occupied: Bool) -> List<E
     }
   }
 
+  // A train that enters a route has a tail exactly when the approach is occupied or in doubt.
+  claim every was in old @locks {
+    every now in @locks {
+      if now.route.name == was.route.name and was.awaits_train() and now.phase is :following(_) {
+        now.has_tail
+          == (old @occupied.has(was.route.approach) or (old self).is_in_doubt(was.route.approach))
+      }
+    }
+  }
+
   // A detection frees an overlap exactly when the train goes on into an onward route.
   claim every lock in old @locks {
     lock.overlap is :absent

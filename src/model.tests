@@ -154,6 +154,8 @@ fn Model.judge(edit self, section: Str, is_occupied: Bool) {
   holder = @bookings.first_where(each => each.held.has(section))?.line
   is_awaited =
     @bookings.any(each => each.held.has(section) and each.is_sound() and each.under.is_empty())
+  may_have_tail =
+    holder is some(line) and (@occupied.has(line.approach) or @is_in_doubt(line.approach))
   for edit booking in @bookings {
     if is_occupied and booking.is_sound() and booking.overlap.has(section) {
       if booking.ahead == [section] and is_awaited {
@@ -166,7 +168,7 @@ fn Model.judge(edit self, section: Str, is_occupied: Bool) {
 
     if not is_occupied and section == booking.tail { booking.tail = "" }
     if is_occupied and section == booking.line.path[0] and booking.under.is_empty() {
-      booking.tail = if @occupied.has(booking.line.approach) { booking.line.approach } else { "" }
+      booking.tail = if may_have_tail { booking.line.approach } else { "" }
     }
 
     needs_reverse = @survey.needs_reverse(section, booking.last_section())
@@ -299,7 +301,7 @@ type Session {
   lines: List<Line>,
   panel: Panel = Panel {},
   seen: List<Change> = [],
-  straddled: List<Line> = [],  // A train has lain across each one's signal ever since it entered.
+  straddled: List<Line> = [],  // A train may have lain across each one's signal since it entered.
   spent: Set<RouteName> = Set(),  // Each has had a train or a fault, and isn't yet released.
   held_until: Map<RouteName, Int> = Map(),  // When the delay of each route's last cancel is over.
 }
@@ -376,19 +378,22 @@ fn Session.act(edit self, action: Action) {
 }
 
 // Whatever the rules for faults are, only a reset frees any of a route while its train is still in
-// front of the signal.
+// front of the signal. A detector that's known to be bad never shows that the train has left there.
 fn Session.check_tails(edit self, events: [Event]) {
   for event in events {
     line = @lines.first_where(each => name_of(each) == event.route) else panic("no such route")
     match event.change {
       :entered(section) if section == line.path[0] => @straddled.push(line)
       :reset(_) => @straddled.retain(each => each != line)
-      :freed(_) | :held_at_track_end(_, _) => expect not @straddled.has(line)
+      :freed(_) | :held_at_track_end(_, _) if @straddled.has(line) => {
+        expect not @model.occupied.has(line.approach)
+        @straddled.retain(each => each != line)
+      }
       else => {}
     }
   }
 
-  @straddled.retain(line => @model.occupied.has(line.approach))
+  @straddled.retain(line => @model.occupied.has(line.approach) or @panel.distrusts(line.approach))
 }
 
 // Whatever the rules for setting a route again are, only its own request turns a signal green, and
