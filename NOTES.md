@@ -21,9 +21,10 @@ None.
    Only a reset releases it then.
 10. A mistyped line at a terminal changes nothing, and never ends the lesson.
 11. A known glitch doesn't end a train's tail. That's an emptying of the approach that's a fault for
-    another route, or is in a section that a faulty route holds or suspects. The tail counts as gone
-    while the approach stays empty, and counts again if it shows occupied before the first section is
-    freed, even if that's really a second train.
+    another route, or is in a section that a faulty route holds or suspects. A train that enters while
+    the approach is in doubt has a tail too. Either tail counts as gone while the approach stays empty,
+    and counts again if it shows occupied before the first section is freed, even if that's really a
+    second train.
 12. A signal is green only while its route's whole overlap is reserved and empty, with its switches
     locked right.
 13. An overlap is freed whole, and only when its route is released, when the delay has passed with no

@@ -66,6 +66,7 @@ A route's *approach* is the section in front of its signal. If it's occupied whe
 route, the train's *tail* is there until it first empties. Until then, the route's first section
 emptying is a fault. The approach doesn't become a suspect, and needn't be empty for the reset.
 Whatever comes into the approach later isn't that tail, so a second train can draw up to the signal.
+A train also has a tail if the approach is in doubt as it enters, even if it shows empty. See Limits.
 
 ## Overlaps
 An *overlap* is a margin for a train that slides past a signal. A route to that signal reserves it, and
@@ -87,9 +88,10 @@ ignores changes there, apart from its suspects. The overlap needn't be empty for
 ## Limits
 - Wagons left behind in the approach look just like a dropout under a long train, so they need a
   reset too.
-- If the approach emptying is a fault for another route, or a faulty route holds or suspects it, then
-  whatever shows there again before the first section is freed still counts as the tail. While the
-  approach stays empty the tail counts as gone, so two dropouts at once can free the first section.
+- If the approach is in doubt as it empties, or is empty and in doubt as the train enters, or its
+  emptying is a fault for another route, then whatever shows there again before the first section is
+  freed still counts as the tail. While the approach stays empty the tail counts as gone, so two
+  dropouts at once can free the first section.
 - With no onward route and no overlap, a detection past the exit signal counts as the train running
   on. If that was a flicker, one dropout then frees the last section under the train.
 - A train that vanishes at the end of a track frees its section after the delay, with no reset, unless
@@ -166,9 +168,10 @@ Behind a train:
 - The last section's next is the one past the exit signal. A train there isn't taken for this route's
   if the switch there lies against it, or an oncoming route holds the section. At the end of a track
   there's no next, so once the whole train is in the last section, its emptying starts the delay instead.
-- A train has a tail exactly when the approach was occupied as it entered, even if the route was
-  canceled. Until the approach empties, no detection frees any of the route's sections or starts its
-  delay. That emptying ends the tail for good, even if it was a flicker, apart from the case under Limits.
+- A train has a tail exactly when the approach was occupied or in doubt as it entered, even if the route
+  was canceled. While it has one and the approach is occupied, no detection frees any of the route's
+  sections or starts its delay. The approach emptying ends the tail for good, even if it was a flicker,
+  apart from the cases under Limits.
 
 Overlaps:
 - No two overlaps share a section, and only an onward route holds any of one.

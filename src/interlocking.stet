@@ -600,6 +600,9 @@ fn Interlocking.detection(self, section: Str, is_occupied: Bool) -> Detection {
     lock.holds(section) and lock.phase is :green(_) | :canceled(_)
   }
 
+  claim result.is_approach_in_doubt
+    == any lock in @locks { lock.holds(section) and @is_in_doubt(lock.route.approach) }
+
   claim (result.fouled_signal is not none)
     == (is_occupied and any lock in @locks { lock.is_fouled_in(section) })
 
@@ -611,6 +614,7 @@ fn Interlocking.detection(self, section: Str, is_occupied: Bool) -> Detection {
     position: @position_in(section),
     holder: holder?.route.name,
     is_awaited: holder is some(onward) and onward.awaits_train(),
+    is_approach_in_doubt: holder is some(lock) and not @trusts(lock.route.approach),
     fouled_signal: fouled?.route.name.exit,
   }
 }

@@ -26,7 +26,8 @@ pub type Lock {
   // The sections that gave the route a fault though it doesn't hold them. A train may be on one
   // whatever its detector says, so they're kept out of use until the route is released.
   pub readonly suspects: List<Text> = [],
-  // The approach was occupied when the train entered, and the train hasn't been seen to leave it.
+  // The approach was occupied or in doubt when the train entered, and the train hasn't been seen to
+  // leave it.
   pub readonly has_tail: Bool = false,
   pub readonly overlap: Overlap,
 }
@@ -80,8 +81,9 @@ pub data Detection {
   is_occupied: Bool,
   position: Position,
   holder: RouteName?,
-  is_awaited: Bool = false,     // The holder is green or canceled.
-  fouled_signal: Text? = none,  // The change fouls this signal's overlap.
+  is_awaited: Bool = false,            // The holder is green or canceled.
+  is_approach_in_doubt: Bool = false,  // That's the holder's approach.
+  fouled_signal: Text? = none,         // The change fouls this signal's overlap.
 }
 
 // Of the sections that the route holds, just those that it takes the train to be in are occupied.
@@ -278,11 +280,11 @@ pub fn Lock.detect(
   // A section is freed exactly when it empties behind a train that was counted into the next.
   claim @freed == was.freed + if rear_moves { 1 } else { 0 }
 
-  // Whatever is in the approach when the train enters is its tail, and nothing that comes later is.
-  // It's remembered until it leaves, the train's rear moves on or the route has a fault.
+  // Whatever is or may be in the approach when the train enters is its tail, and nothing that comes
+  // later is. It's remembered until it leaves, the train's rear moves on or the route has a fault.
   claim @has_tail
     == if was.reached() == 0 {
-      front_moves and occupied.has(was.route.approach)
+      front_moves and (occupied.has(was.route.approach) or detection.is_approach_in_doubt)
     } else {
       was.has_tail and not (tail_leaves or rear_moves or leaves_track_end or @phase is :faulty)
     }
@@ -371,7 +373,7 @@ pub fn Lock.detect(
       // This looks like the train's rear moving on, but the route behind still has its tail.
       @fault(section, :emptied_ahead(section), edit events)
     } else {
-      @follow(at, detection.is_occupied, occupied, delay, edit events)
+      @follow(at, detection, occupied, delay, edit events)
     }
   } else if @runs_on(detection) and not is_doubted {
     @report(:ran_on(section), edit events)
@@ -428,7 +430,7 @@ fn Lock.fault_in(self, detection: Detection, occupied: Set<Text>) -> Fault? {
       return if at == reached { none } else { :occupied_early(section) }
     }
 
-    // A tail is remembered through an emptying that was doubted, and counts if it shows again.
+    // A tail is remembered while the approach may be falsely empty, and counts if it shows again.
     is_tail_seen = @has_tail and occupied.has(@route.approach)
     if at != @freed or is_tail_seen { return :emptied_ahead(section) }
     if reached <= at + 1 and not @is_at_track_end() { return :emptied_early(section) }
@@ -483,18 +485,23 @@ fn Lock.is_just_behind(self, detection: Detection) -> Bool {
 fn Lock.follow(
   edit self,
   at: Int,
-  is_occupied: Bool,
+  detection: Detection,
   occupied: Set<Text>,
   delay: Delay,
   edit events: List<Event>,
 ) {
   proved require @is_watching() and @freed <= at < @route.steps.size
-  proved require not is_occupied or at == @reached()
-  proved require is_occupied or (at == @freed and (@reached() > at + 1 or @is_at_track_end()))
+  proved require not detection.is_occupied or at == @reached()
+  proved require detection.is_occupied
+    or (at == @freed and (@reached() > at + 1 or @is_at_track_end()))
 
   section = @route.steps[at].section
-  if at == 0 { @has_tail = is_occupied and occupied.has(@route.approach) }
-  if is_occupied {
+  if at == 0 {
+    @has_tail =
+      detection.is_occupied and (occupied.has(@route.approach) or detection.is_approach_in_doubt)
+  }
+
+  if detection.is_occupied {
     // If the route was canceled, that ends its delay, and it's freed behind the train instead.
     @phase = :following(at + 1)
     if at + 1 == @route.steps.size and @overlap is :reserved { @overlap = :ending(delay) }
