@@ -252,3 +252,50 @@ test "once the overlap is freed, the train runs on as if there had been none" {
   expect answer("{to_main}; {in_main}; wait 2m; occupy J2")
     == "Home-MainEast: the train passed signal MainEast into J2"
 }
+
+test "a runaway that moves on through the overlap ends the reset" {
+  var tower = tower_on(overlaps_text)
+  _ = tower.answer("request Home LoopEast; occupy J1; occupy Loop; clear J1; occupy J2")
+  expect tower.answer("reset Home LoopEast; wait 119s; occupy J3")
+    == fault("Home-LoopEast", "J3 changed during the delay")
+  expect tower.answer("wait 1s") == "no delay is running"
+  expect tower.answer("show").lines()[0]
+    == "Home-LoopEast: holds Loop; overlap J2, J3, East; keeps J2, J3 out of use; FAULT, needs a reset"
+  expect tower.answer("reset Home LoopEast; wait 2m").lines().last_items(2) == [
+    "Home-LoopEast: freed the overlap J2, J3, East, and unlocked switch P2 and switch P3",
+    "Home-LoopEast: released",
+  ]
+}
+
+test "a flicker in a faulty route's overlap keeps that section out of use" {
+  var tower = tower_on(overlaps_text)
+  expect tower.answer("{to_main}; occupy Main; clear Main; occupy J3")
+    == fault("Home-MainEast", fouled("J3"))
+  expect tower.answer("clear J3")
+    == "J3 is empty, and stays out of use, since route Home-MainEast has a fault"
+  expect tower.answer("request MainEast Away")
+    == "refused: J3 gave route Home-MainEast a fault, and is out of use until that's released"
+  expect tower.answer("reset Home MainEast; wait 2m; request MainEast Away")
+    .ends_with("signal MainEast is green")
+}
+
+test "a section of the overlap emptying is a fault too, once no route holds it" {
+  (reset, cause) = each(
+    ("", "East emptied in the overlap of signal LoopEast"),
+    ("reset Home LoopEast", "East changed during the delay"),
+  )
+  var tower = tower_on(overlaps_text)
+  _ = tower.answer("request Home LoopEast; occupy Loop; request LoopEast Away; occupy East")
+  _ = tower.answer("reset LoopEast Away; wait 2m")
+  expect tower.answer("{reset}; clear East") == fault("Home-LoopEast", cause)
+  expect tower.suspected_by("East")?.exit == "LoopEast"
+}
+
+test "a train that leaves on an onward route doesn't disturb the reset" {
+  var tower = tower_on(overlaps_text)
+  _ = tower.answer("{to_main}; occupy Main; request MainEast Away; occupy J2; clear Main")
+  expect tower.answer("reset Home MainEast; occupy J3") == "MainEast-Away: the train entered J3"
+  expect tower.answer("clear J2") == "MainEast-Away: freed J2"
+  expect tower.locks.all(lock => lock.suspects.is_empty())
+  expect tower.answer("wait 2m").ends_with("Home-MainEast: released")
+}
