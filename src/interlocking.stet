@@ -459,6 +459,17 @@ pub fn Interlocking.detect(edit self, section: Str, is_occupied: Bool) -> List<E
     }
   }
 
+  // Whatever state a route is in, a change in its overlap that no route holds is a fault for it. So
+  // that ends a reset's delay, and keeps the section out of use.
+  claim every lock in old @locks {
+    if succeeds
+        and old @occupied.has(section) != is_occupied
+        and lock.reserves(section)
+        and not (old self).is_held(section) {
+      @keeps(lock, :faulty) and @is_suspect(section)
+    }
+  }
+
   // A train that's oncoming, or on a switch's other leg, is never taken for the one in a route.
   // It's a fault if it's in the route's overlap.
   claim every lock in old @locks {

@@ -157,7 +157,8 @@ fn Model.judge(edit self, section: Str, is_occupied: Bool) {
   may_have_tail =
     holder is some(line) and (@occupied.has(line.approach) or @is_in_doubt(line.approach))
   for edit booking in @bookings {
-    if is_occupied and booking.is_sound() and booking.overlap.has(section) {
+    is_minded = if booking.is_sound() { is_occupied } else { holder is none }
+    if is_minded and booking.overlap.has(section) {
       if booking.ahead == [section] and is_awaited {
         booking.overlap = []
       } else {
@@ -303,6 +304,7 @@ type Session {
   seen: List<Change> = [],
   straddled: List<Line> = [],  // A train may have lain across each one's signal since it entered.
   spent: Set<RouteName> = Set(),  // Each has had a train or a fault, and isn't yet released.
+  stirred_at: Map<Text, Int> = Map(),  // When each section of an overlap last changed while unheld.
   held_until: Map<RouteName, Int> = Map(),  // When the delay of each route's last cancel is over.
 }
 
@@ -326,6 +328,7 @@ fn name_of(line: Line) -> RouteName { RouteName { entry: line.entry, exit: line.
 
 fn Session.toggle(edit self, section: Text?) -> List<Event>? {
   name = section else return []
+  if @panel.overlaps.has(name) and not @panel.holders.has(name) { @stirred_at[name] = @model.now }
   @model.toggle(name)
   @tower.detect(name, @model.occupied.has(name))
 }
@@ -367,6 +370,7 @@ fn Session.act(edit self, action: Action) {
 
   @check_tails(events else [])
   @check_cancels(action, events else [])
+  @check_overlaps(events else [])
 
   // No route recovers while a detector that gave it a fault is still changing.
   for (section, route) in @panel.blamed {
@@ -426,6 +430,22 @@ fn Session.check_cancels(edit self, action: Action, events: [Event]) {
   }
 }
 
+// Whatever the rules for faults are, once something stirs in an overlap with no route to explain
+// it, no train is sent there and the overlap stays locked, until it has been still for the delay.
+fn Session.check_overlaps(edit self, events: [Event]) {
+  for event in events {
+    match event.change {
+      :reserved(sections) => expect sections.all(section => not @stirred_at.has(section))
+      :overlap_freed(steps) => for step in steps {
+        if @stirred_at.swap_remove(step.section) is some(at) {
+          expect @model.now >= at + delay_seconds
+        }
+      }
+      else => {}
+    }
+  }
+}
+
 fn Session.compare(self) {
   for section in @model.survey.sections {
     holder =
@@ -434,6 +454,8 @@ fn Session.compare(self) {
     keeper =
       @model.bookings.first_where(each => each.overlap.has(section)).map(each => name_of(each.line))
     expect @tower.overlap_holder(section) == keeper and @panel.overlaps.get(section) == keeper
+    expect (@tower.suspected_by(section) is not none)
+      == @model.bookings.any(each => each.suspects.has(section))
     expect (@tower.position_in(section) == :reverse) == @model.reversed.has(section)
   }
 
@@ -470,7 +492,8 @@ fn Session.busy_action(self, edit rng: random.Rng) -> Action {
   line = u8(rng.choice(@model.bookings.filter_map(each => @lines.find(each.line))) else any_line)
   sections = @model.survey.sections
   number = u8(rng.below(sections.size))
-  match rng.below(23) {
+  overlap = @model.survey.overlap_of(@line(line)).filter_map(section => sections.find(section))
+  match rng.below(24) {
     0..=2 => :request(any_line)
     3 => :cancel(line)
     4..=5 => :reset(line)
@@ -480,6 +503,7 @@ fn Session.busy_action(self, edit rng: random.Rng) -> Action {
     15..=17 if @model.occupied.has(sections[number]) => :toggle(number)
     18..=19 if not @line(line).path.has(@line(line).approach) => :approach(line)
     20 => :request(line)
+    21 if not overlap.is_empty() => :toggle(u8(overlap[rng.below(overlap.size)]))
     else => :wait(u8(rng.below(5) * 30))
   }
 }
