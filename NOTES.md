@@ -36,6 +36,7 @@ None.
 15. Until a route is released, its signal turns green again only by a request for that very route, and
     never once a train has entered it or it has had a fault. Once its first section is freed behind a
     train, the signal may still turn green for a different route.
+16. Any change in an overlap ends its route's reset, unless an onward route holds that section.
 
 ## Other rules that a user would notice
 - At the start, every section is empty, every switch lies normal and every signal is at stop.
@@ -72,6 +73,8 @@ None.
   new fault.
 - An overlap's sections are *reserved*, and don't count as held in the rules above. So one that another
   route has just freed, and that shows occupied again, is a fault for that route too.
+- A faulty route answers with a new fault the first time that an unheld section of its overlap changes.
+  That section is then a suspect, and later changes there get the same answer as in any other.
 - An onward route gets the fault "became occupied in the overlap" even if it's already faulty or being
   reset. When a train passes its signal at stop, it answers as it would with no overlap.
 - A route whose overlap runs into it is refused before any section is looked at, and no longer path is

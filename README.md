@@ -82,8 +82,10 @@ An overlap is freed whole, at the first of these:
   canceled.
 
 While the route is green, canceled or following a train, any other occupation of its overlap is a
-fault, and makes that section a suspect. A route that's faulty or being reset keeps its overlap, but
-ignores changes there, apart from its suspects. The overlap needn't be empty for a reset.
+fault, and makes that section a suspect. A route that's faulty or being reset keeps its overlap. Any
+change in a section there that no route holds is a fault for it, which makes that section a suspect and
+ends a reset's delay. It ignores a section that an onward route holds, unless it's one of its suspects,
+so a train can still leave that way. The overlap needn't be empty for a reset.
 
 ## Limits
 - Wagons left behind in the approach look just like a dropout under a long train, so they need a
@@ -179,7 +181,7 @@ Overlaps:
   and runs only while the train's front is in the last section with no fault.
 
 Faults and delays:
-- Exactly four things are faults, so a flicker anywhere else is none:
+- Exactly five things are faults, so a flicker anywhere else is none:
   - A change in a held or suspect section, unless it's a train entering the sections in order, or
     leaving one as above.
   - The section past the exit signal emptying before the last section does, once the train was seen there.
@@ -188,6 +190,7 @@ Faults and delays:
   - Something entering the overlap of a route that's green, canceled or following a train, unless it's
     that train going on into a green or canceled onward route. This is also a fault for an onward route
     that holds the section.
+  - Any change in the overlap of a route that's faulty or being reset, in a section that no route holds.
 - A change that's a fault for one route frees nothing, moves no train on and starts no delay, in any
   route. Nor does a change in a section that a faulty route holds or suspects.
 - A section that gives a route a fault stays held or suspect until that route is released.

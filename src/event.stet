@@ -33,7 +33,8 @@ pub type Fault =
   | occupied_again(section: Text)  // The train had just left this section.
   | unsettled(section: Text)  // It changed while the route was waiting to be released.
   | passed_at_stop(section: Text, signal: Text)  // No onward route was waiting for the train.
-  | occupied_in_overlap(section: Text, signal: Text)  // The route's train can't have got there.
+  | occupied_in_overlap(section: Text, signal: Text)  // No train was followed to there.
+  | emptied_in_overlap(section: Text, signal: Text)  // No onward route holds it.
 
 pub type Refusal =
   | unknown_signal(Text)

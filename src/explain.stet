@@ -52,6 +52,7 @@ fn fault(cause: Fault) -> Text {
     :passed_at_stop(section, signal) => "the train passed signal {signal} at stop, into {section}"
     :occupied_in_overlap(section, signal) =>
       "{section} became occupied in the overlap of signal {signal}"
+    :emptied_in_overlap(section, signal) => "{section} emptied in the overlap of signal {signal}"
   }
 }
 

@@ -270,7 +270,10 @@ pub fn Lock.detect(
     and is_place(was.route, was.freed - 1, detection.section)
     and detection.holder is none
     and not is_next_ahead
-  spec is_glitch_outside = beyond_drops_out or rear_comes_back or overlap_is_entered
+  spec overlap_stirs =
+    not was.is_watching() and was.reserves(detection.section) and detection.holder is none
+  spec is_glitch_outside =
+    beyond_drops_out or rear_comes_back or overlap_is_entered or overlap_stirs
 
   // The train is counted into sections only one at a time, in order, as each becomes occupied.
   claim if @is_watching() {
@@ -298,7 +301,7 @@ pub fn Lock.detect(
     @freed == 0 and (@phase is :green(_) | :canceled(_) | :faulty or @has_tail)
   }
 
-  // These four glitches are faults, nothing else is, and no detection clears one.
+  // These five glitches are faults, nothing else is, and no detection clears one.
   claim (@phase is :faulty) == (was.phase is :faulty or is_out_of_turn or is_glitch_outside)
 
   // The section that causes a fault is kept out of use, and no other becomes a suspect.
@@ -400,6 +403,7 @@ pub fn Lock.doubts(self, detection: Detection, occupied: Set<Text>) -> Bool {
     result
       == (@holds(detection.section)
         or @suspects.has(detection.section)
+        or (@reserves(detection.section) and detection.holder is none)
         or (detection.is_occupied
           and detection.holder is none
           and @has_just_left(detection.section)))
@@ -419,7 +423,12 @@ fn Lock.fault_in(self, detection: Detection, occupied: Set<Text>) -> Fault? {
   reached = match @phase {
     :green(_) | :canceled(_) => 0
     :following(reached) => reached
-    :settling(_) if @guards(section) => return :unsettled(section)
+    :settling(_) if @guards(section) or @is_in_unheld_overlap(detection) =>
+      return :unsettled(section)
+    :faulty if not @guards(section) and @is_in_unheld_overlap(detection) => {
+      if detection.is_occupied { return :occupied_in_overlap(section, @route.name.exit) }
+      return :emptied_in_overlap(section, @route.name.exit)
+    }
     :settling(_) | :faulty if not @guards(section) and @is_just_behind(detection) =>
       return :occupied_again(section)
     :settling(_) | :faulty | :released => return none
@@ -454,6 +463,11 @@ pub fn Lock.is_fouled_in(self, section: Str) -> Bool {
   @reserves(section)
     and @is_watching()
     and not (@phase == :following(@route.steps.size) and @route.beyond?.section == section)
+}
+
+// Whether the change is in the route's overlap, with no onward route to explain it.
+fn Lock.is_in_unheld_overlap(self, detection: Detection) -> Bool {
+  detection.holder is none and @reserves(detection.section)
 }
 
 // Whether the whole train is in the route's last section, and the track ends there.

@@ -293,6 +293,7 @@ fn section_of(cause: Fault) -> Text {
     :occupied_early(section) | :occupied_again(section) | :unsettled(section) => section
     :emptied_early(section) | :emptied_ahead(section) => section
     :passed_at_stop(section, _) | :occupied_in_overlap(section, _) => section
+    :emptied_in_overlap(section, _) => section
   }
 }
 
@@ -431,10 +432,13 @@ fn Session.check_cancels(edit self, action: Action, events: [Event]) {
 }
 
 // Whatever the rules for faults are, once something stirs in an overlap with no route to explain
-// it, no train is sent there and the overlap stays locked, until it has been still for the delay.
+// it, no train is sent there and the overlap stays locked, until it has been still for the delay. A
+// fault there says truly which way the detector changed.
 fn Session.check_overlaps(edit self, events: [Event]) {
   for event in events {
     match event.change {
+      :fault(:occupied_in_overlap(section, _)) => expect @model.occupied.has(section)
+      :fault(:emptied_in_overlap(section, _)) => expect not @model.occupied.has(section)
       :reserved(sections) => expect sections.all(section => not @stirred_at.has(section))
       :overlap_freed(steps) => for step in steps {
         if @stirred_at.swap_remove(step.section) is some(at) {

@@ -209,11 +209,9 @@ test "a faulty route keeps its overlap, and lets an onward route take the train 
   expect tower.is_locked("J2")
 }
 
-test "changes in the overlap neither stop a reset nor disturb it" {
-  var tower = tower_on(overlaps_text)
-  expect tower.answer("{to_main}; occupy J2; reset Home MainEast; occupy J3")
-    == "J3 is occupied, and stays in the overlap of route Home-MainEast"
-  expect tower.answer("wait 2m").ends_with("Home-MainEast: released")
+test "an occupied overlap doesn't stop a reset" {
+  expect answer("{to_main}; occupy J2; occupy J3; reset Home MainEast; wait 2m")
+    .ends_with("Home-MainEast: released")
 }
 
 test "a suspect in the overlap still disturbs a reset" {

@@ -63,8 +63,6 @@ fn detect(edit tower: Interlocking, section: Str, is_occupied: Bool) -> List<Tex
     ["{section} is {state}, and stays held, since route {name} has a fault"]
   } else if tower.suspected_by(section) is some(name) {
     ["{section} is {state}, and stays out of use, since route {name} has a fault"]
-  } else if tower.overlap_holder(section) is some(name) {
-    ["{section} is {state}, and stays in the overlap of route {name}"]
   } else {
     ["{section} is {state}; no route holds it"]
   }
