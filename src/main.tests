@@ -42,6 +42,36 @@ test "a refusal lets the script go on, and a mistake stops it" with scenarios {
   })
 }
 
+const cut_short = "a name can't contain #, and a comment needs a space before it"
+
+test "a # in a name is a mistake in a plan, and doesn't join two tracks" with scenarios {
+  with_tool(() => {
+    scenarios.write_file(
+      "lines",
+      """
+        delay 2m
+        track A B Line#1
+        track C D Line#2
+        signal S from A to B
+        signal T from D to C
+        """,
+    )
+    expect run_command("lines", input: "request S T")
+      == CommandResult { exit_code: 1, stderr: "interlock: plan: line 2: {cut_short}\n" }
+  })
+}
+
+test "it stops a script too, and at a terminal the lesson goes on" with scenarios {
+  with_tool(() => {
+    lesson = "# lesson #1\nrequest Home MainEast #set#1\noccupy West#2\nshow\n"
+    stderr = "interlock: script: line 3: {cut_short}\n"
+    expect run_command("station", input: lesson)
+      == CommandResult { exit_code: 1, stdout: route_is_set, stderr }
+    stdout = run_command("station", input: "request Home MainEast\nshow\n").stdout
+    expect typed("station", lesson) == CommandResult { exit_code: 0, stdout, stderr }
+  })
+}
+
 test "a name can't send control characters to the terminal" with scenarios {
   with_tool(() => {
     scenarios.write_file("odd", "delay 1s\ntrack A\u{1b}")
