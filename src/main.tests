@@ -1,6 +1,6 @@
 // These tests run the real main on a simulated machine.
 import server/scenarios { CommandResult, HostProcess, run_command, start_command }
-import ./samples { station_text }
+import ./samples { cut_short, station_text }
 
 fn with_tool(scene: fn()) {
   files = [("station", station_text), ("script", "show"), ("broken", "delay 1s\ntrack A A\n")]
@@ -41,8 +41,6 @@ test "a refusal lets the script go on, and a mistake stops it" with scenarios {
       == CommandResult { exit_code: 1, stderr: "interlock: script: line 1: the line isn't UTF-8\n" }
   })
 }
-
-const cut_short = "a name can't contain #, and a comment needs a space before it"
 
 test "a # in a name is a mistake in a plan, and doesn't join two tracks" with scenarios {
   with_tool(() => {

@@ -85,7 +85,15 @@ pub fn Plan.signal_between(self, from: Str, take to: Text?) -> Text? {
 }
 
 // Splits a line of a plan or a script into words, and drops its comment.
-pub fn words_of(line: Str) -> List<Str> { line.cut('#').0.words().list() }
+pub fn words_of(line: Str) -> List<Str> {
+  spec all = line.words().list()
+
+  // No word is cut short, and none is dropped before one that begins with #.
+  claim result.is_prefix_of(all)
+  claim result.size == all.size or all[result.size].starts_with("#")
+
+  line.cut('#').0.words().list()
+}
 
 // Reads a plan in the format that README.md describes.
 pub fn Plan.parse(text: Str) -> Plan fails PlanError {

@@ -1,4 +1,4 @@
-import ./samples { overlaps_text, ring_text, station, station_text }
+import ./samples { cut_short, overlaps_text, ring_text, station, station_text }
 
 fn problem(text: Str) -> Text {
   _ = Plan.parse(text) catch e { return "{e}" }
@@ -21,6 +21,23 @@ test "reads the sample station" {
 test "lines can come in any order, with comments, CR LF and a byte-order mark" {
   plan = Plan.parse("\u{feff}signal S from A to B # west\r\n\r\n\ttrack A  B\r\ndelay 1m30s")
   expect plan.delay == 90s and plan.signal_between("A", "B") == "S"
+}
+
+test "wherever a # is put in a plan, it comments out whole words or is a mistake on its line" {
+  lines = overlaps_text.lines().filter(line => not line.is_blank() and not line.contains("#"))
+  for at, line in lines {
+    above = lines[..at].map(other => "{other}\n").join("")
+    below = lines[at + 1..].join("\n")
+    for cut in 0..=line.size {
+      kept = line[..cut]
+      outcome = problem("{above}{kept}#{line[cut..]}\n{below}")
+      if kept.is_empty() or kept.ends_with(" ") {
+        expect outcome == problem("{above}{kept}\n{below}")
+      } else {
+        expect outcome == "line {at + 1}: {cut_short}"
+      }
+    }
+  }
 }
 
 test "a malformed line is refused with its form" {

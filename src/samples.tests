@@ -9,6 +9,8 @@ pub fn station() -> Plan { Plan.parse(station_text) }
 
 pub const overlaps_text: Str = embed "../examples/overlaps.plan"
 
+pub const cut_short: Str = "a name can't contain #, and a comment needs a space before it"
+
 // The route S-S ends in its own approach, and the section beyond it is its own first.
 pub const ring_text: Str = """
   delay 2m

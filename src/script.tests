@@ -1,4 +1,4 @@
-import ./samples { station }
+import ./samples { cut_short, station }
 
 // Plays commands that are separated by semicolons, and returns the response to the last.
 fn response(commands: Str) -> Text {
@@ -74,6 +74,18 @@ test "a mistake in the script is an error, and not a refusal" {
     == "expected a time such as 30s or 2m"
   expect problem("{each("request", "cancel", "reset")} Home X") == "the plan has no signal X"
   expect problem("clear X") == "the plan has no section X"
+}
+
+test "wherever a # is put in a command, it comments out whole words or is a mistake" {
+  command = each(set, "occupy\tWest", "wait 90s", "show # all")
+  cut = each(0..=command.size)
+  kept = command[..cut]
+  outcome = problem("{kept}#{command[cut..]}; show")
+  if kept.is_empty() or kept.ends_with(" ") or kept.ends_with("\t") or kept.contains("#") {
+    expect outcome == problem("{kept}; show")
+  } else {
+    expect outcome == cut_short
+  }
 }
 
 const long_train_drops_out = "{set}; occupy West; occupy J1; occupy Main; clear J1"
