@@ -37,6 +37,7 @@ None.
     never once a train has entered it or it has had a fault. Once its first section is freed behind a
     train, the signal may still turn green for a different route.
 16. Any change in an overlap ends its route's reset, unless an onward route holds that section.
+17. No name is ever silently cut short.
 
 ## Other rules that a user would notice
 - At the start, every section is empty, every switch lies normal and every signal is at stop.

@@ -28,8 +28,9 @@ terminal, a line with a mistake gets its message and changes nothing, and the ne
 end of input then exits with 0.
 
 ## Plans
-Lines can come in any order, a name is any word, and `#` begins a comment. You don't list the routes,
-since they're found from the track. examples/station.plan is a whole plan.
+Lines can come in any order, and a name is any word without a `#`. In a plan or a script, a line's first
+`#` begins a comment if it's at the start or after a blank, and anywhere else it's a mistake. You don't
+list the routes, since they're found from the track. examples/station.plan is a whole plan.
 
 | Line | Meaning |
 |-|-|
@@ -134,6 +135,8 @@ about the plan as it was read and the interlocking's state, and not the events o
 whose detector shows empty, and some flickers are taken for a train, as Limits says.
 
 Plans and routes:
+- Splitting a line of a plan or a script cuts no word short, and drops only what follows from the first
+  word that begins with `#`.
 - Sections join both ways, and every fork has a switch that matches it. Each signal is at a joint or
   the end of a track, and no two there face the same way.
 - A route runs from its entry signal to its exit signal, passes no other signal that faces the train,
@@ -202,7 +205,8 @@ Faults and delays:
   and setting a canceled route again.
 
 ## What's only tested
-- That the plan which is read is the one in the text, and that a valid plan is accepted.
+- That the plan which is read is the one in the text, that a valid plan is accepted, and that a `#`
+  inside a word is reported as a mistake.
 - Which of two equally short paths is taken. The search is compared with a walk of every path.
 - That the events match what happened, and that a refusal gives the right reason. Random sessions
   compare the state, and the events for holds, overlaps, signals, switches and faults, with a separate

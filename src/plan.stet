@@ -88,11 +88,25 @@ pub fn Plan.signal_between(self, from: Str, take to: Text?) -> Text? {
 pub fn words_of(line: Str) -> List<Str> {
   spec all = line.words().list()
 
-  // No word is cut short, and none is dropped before one that begins with #.
+  // No word is cut short, and the comment is all from the first one that begins with #.
   claim result.is_prefix_of(all)
   claim result.size == all.size or all[result.size].starts_with("#")
+  claim every word in result { not word.starts_with("#") }
 
-  line.cut('#').0.words().list()
+  var words = List<Str>()
+  for word in line.words() {
+    if word.starts_with("#") { break }
+    words.push(word)
+  }
+
+  words
+}
+
+// A # inside a word could be meant as part of a name or as a comment, so it's taken for neither.
+pub fn check_names(words: [Str]) fails PlanError {
+  if words.any(word => word.contains("#")) {
+    fail mistake("a name can't contain #, and a comment needs a space before it")
+  }
 }
 
 // Reads a plan in the format that README.md describes.
@@ -124,6 +138,7 @@ pub fn Plan.parse(text: Str) -> Plan fails PlanError {
 }
 
 fn Plan.add_overlap(edit self, words: [Str]) {
+  check_names(words)
   [_, name, _, ..] = words else fail mistake("expected overlap SIGNAL SECTION ...")
   signal = @signals.get(name) else fail mistake("there's no signal {name}")
   first = signal.to else fail mistake("signal {name} ends a track, so nothing lies past it")
@@ -202,6 +217,7 @@ fn Draft.add(edit self, words: [Str]) {
   proved require not is_track or @signals.is_empty()
   claim not is_track or @signals.is_empty()
 
+  check_names(words)
   match words {
     ["delay", length] => @set_delay(length)
     ["track", _, ..] => @add_track(words[1..])

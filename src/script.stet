@@ -4,7 +4,7 @@ import ./event { Refusal }
 import ./explain
 import ./interlocking { Interlocking }
 import ./lock { Elapsed }
-import ./plan { words_of }
+import ./plan { check_names, words_of }
 import ./route { RouteName }
 
 // A line that isn't a command, or that names something that isn't in the plan.
@@ -17,6 +17,7 @@ pub fn play_line(edit tower: Interlocking, line: Str) -> List<Text> fails Script
 
   words = words_of(line)
   if words.is_empty() { return [] }
+  check_names(words) catch e { fail ScriptError { message: e.message } }
 
   response = respond(edit tower, words) catch Refusal(reason) {
     message = explain.refusal(reason)
