@@ -545,6 +545,8 @@ pub fn Interlocking.detect(edit self, section: Str, is_occupied: Bool) -> List<E
   proof glitch_is_contained(before, detection, told_locks, @locks)
   proof frees_when_due(before, detection, told_locks, @locks)
   proof frees_overlap_when_due(before, detection, told_locks, @locks)
+  proof tails_are_given(before, detection, told_locks, @locks)
+  proof stirring_is_a_fault(before, detection, told_locks, @locks)
   @with_true_unlocks(events)
 }
 

@@ -42,6 +42,8 @@ proof fn those_left_are_not_revived(tower: Interlocking, later: [Lock], left: [L
 
 // If a section empties in turn for the route that holds it, only a route behind can object.
 proof fn only_a_tail_casts_doubt(tower: Interlocking, detection: Detection) {
+  require detection == tower.detection(detection.section, detection.is_occupied)
+
   claim every lock in tower.locks {
     if not detection.is_occupied
         and may_free(lock, lock.freed, tower.occupied)
@@ -73,6 +75,9 @@ spec fn takes_in(
     and (was.is_watching() or not now.is_watching())
     and (was.awaits_train() or not now.awaits_train())
     and (was.is_green() or not now.is_green())
+    and (not (was.awaits_train() and now.phase is :following(_))
+      or (was.holds(section)
+        and now.has_tail == (occupied.has(was.route.approach) or detection.is_approach_in_doubt)))
     and (now.phase != :green(false)
       or (was.phase == :green(false)
         and not (detection.is_occupied and section == was.route.approach)))
@@ -173,6 +178,7 @@ spec fn are_left(tower: Interlocking, detection: Detection, told: [Lock], left: 
 
 proof fn frees_when_due(tower: Interlocking, detection: Detection, told: [Lock], left: [Lock]) {
   require are_left(tower, detection, told, left)
+  require detection == tower.detection(detection.section, detection.is_occupied)
 
   claim every lock in tower.locks {
     every i in lock.freed..lock.route.steps.size {
@@ -185,6 +191,24 @@ proof fn frees_when_due(tower: Interlocking, detection: Detection, told: [Lock],
   }
 
   only_a_tail_casts_doubt(tower, detection)
+}
+
+// A train enters only the route that holds the section, and that's the one whose approach is
+// judged.
+proof fn tails_are_given(tower: Interlocking, detection: Detection, told: [Lock], left: [Lock]) {
+  require are_left(tower, detection, told, left)
+  require detection == tower.detection(detection.section, detection.is_occupied)
+
+  claim every was in tower.locks {
+    every now in left {
+      if now.route.name == was.route.name and was.awaits_train() and now.phase is :following(_) {
+        now.has_tail
+          == (tower.occupied.has(was.route.approach) or tower.is_in_doubt(was.route.approach))
+      }
+    }
+  }
+
+  routes_differ(tower)
 }
 
 // A route that has a fault after the change still has all that it had before.

@@ -81,6 +81,11 @@ spec fn minds_overlap(was: Lock, now: Lock, detection: Detection, is_doubted: Bo
   (now.overlap is :absent) == (was.overlap is :absent or (goes_on and not is_doubted))
     and (goes_on
       or not (detection.is_occupied and now.is_watching() and now.reserves(detection.section)))
+    and (not was.reserves(detection.section)
+      or detection.holder is not none
+      or (was.is_watching() and not detection.is_occupied)
+      or detection.is_awaited
+      or (now.phase is :faulty and now.guards(detection.section)))
 }
 
 // What the routes are told picks out a train that goes on into an onward route, and none doubts it.
@@ -139,6 +144,26 @@ proof fn overlaps_keep_up(
   } by {
     onward_is_recognized(tower, detection.section, tower.locks[i])
   }
+}
+
+// Until a route has a fault its overlap is empty, so the only change there is something entering.
+proof fn stirring_is_a_fault(
+  tower: Interlocking,
+  detection: Detection,
+  told: [Lock],
+  left: [Lock],
+) {
+  require are_left(tower, detection, told, left), mind_overlaps(tower, detection, told)
+  require detection == tower.detection(detection.section, detection.is_occupied)
+  require tower.occupied.has(detection.section) != detection.is_occupied
+
+  claim every lock in tower.locks {
+    if lock.reserves(detection.section) and not tower.is_held(detection.section) {
+      are_kept(left, lock, :faulty) and any now in left { now.suspects.has(detection.section) }
+    }
+  }
+
+  faults_free_nothing(tower, detection, told, left)
 }
 
 proof fn frees_overlap_when_due(
