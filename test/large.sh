@@ -47,6 +47,21 @@ awk 'BEGIN {
 [ "$(grep -c ': set again$' out)" = 1000 ]
 [ "$(tail -n 1 out)" = "  no delay is running" ]
 
+# Every route in gets a fault, so each cancel of a route out is held. Then each route in is reset,
+# and something moves in its overlap.
+awk 'BEGIN {
+  for (n = 0; n < 1000; n++) print "request H" n, "X" n "\noccupy L" n "\nclear L" n
+  for (n = 0; n < 1000; n++) print "request X" n, "H" n + 1 "\ncancel X" n, "H" n + 1
+  print "wait 2m"
+  for (n = 0; n < 1000; n++) print "reset H" n, "X" n "\noccupy B" n
+  print "wait 2m"
+}' > doubt.script
+grep -v '^overlap H' overlaps.plan > doubt.plan
+"$PROGRAM" doubt.plan doubt.script > out
+[ "$(grep -c "whose detector isn't trusted$" out)" = 1000 ]
+[ "$(grep -c ' changed during the delay; ' out)" = 1000 ]
+[ "$(tail -n 1 out)" = "  no delay is running" ]
+
 # One route of 10,000 sections.
 awk 'BEGIN {
   print "delay 2m\nsignal In from S0 to S1\nsignal Out from S10000 to S10001"
@@ -69,3 +84,8 @@ awk 'BEGIN {
 "$PROGRAM" margin.plan margin.script > out
 [ "$(grep -c ': freed ' out)" = 10001 ]
 [ "$(tail -n 1 out)" = "  Mid-Out: released" ]
+
+# With no onward route, the train runs away through all of that overlap.
+{ echo "request In Mid"; tail -n +2 long.script; } > runaway.script
+"$PROGRAM" margin.plan runaway.script > out
+[ "$(grep -c ': FAULT: ' out)" = 5000 ]
