@@ -120,8 +120,10 @@ pub fn Plan.parse(text: Str) -> Plan fails PlanError {
       invariant not is_track_pass or draft.signals.is_empty()
 
       words = words_of(line)
-      if words.is_empty() or (words[0] == "track") != is_track_pass { continue }
-      if words[0] == "overlap" { continue }
+      if words.is_empty() or words[0] == "overlap" { continue }
+
+      // A first word with a # in it may be a spoiled track, which other lines would be blamed for.
+      if (words[0] == "track" or words[0].contains("#")) != is_track_pass { continue }
       draft.add(words) catch e { fail PlanError { line: index + 1, message: e.message } }
     }
   }

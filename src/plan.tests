@@ -24,7 +24,8 @@ test "lines can come in any order, with comments, CR LF and a byte-order mark" {
 }
 
 test "wherever a # is put in a plan, it comments out whole words or is a mistake on its line" {
-  lines = overlaps_text.lines().filter(line => not line.is_blank() and not line.contains("#"))
+  var lines = overlaps_text.lines().filter(line => not line.is_blank() and not line.contains("#"))
+  if each(false, true) { lines.reverse() }
   for at, line in lines {
     above = lines[..at].map(other => "{other}\n").join("")
     below = lines[at + 1..].join("\n")
