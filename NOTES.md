@@ -1,7 +1,10 @@
 # Notes
 
 ## Open questions
-None.
+- Should a tail that shows again stop the delay at the end of a track? Take a route of one section that
+  ends the track, whose tail counts as gone under rule 11. Its section emptying starts the delay. If the
+  approach then shows occupied, that section isn't yet freed, so rule 11 could be read as stopping the
+  delay. For now it runs on, since that's two dropouts at once, which free a first section elsewhere too.
 
 ## Rules that must always hold
 1. Two routes never hold the same section.

@@ -135,8 +135,8 @@ about the plan as it was read and the interlocking's state, and not the events o
 whose detector shows empty, and some flickers are taken for a train, as Limits says.
 
 Plans and routes:
-- Splitting a line of a plan or a script cuts no word short, and drops only what follows from the first
-  word that begins with `#`.
+- Splitting a line of a plan or a script cuts no word short, and drops just the first word that begins
+  with `#` and those after it.
 - Sections join both ways, and every fork has a switch that matches it. Each signal is at a joint or
   the end of a track, and no two there face the same way.
 - A route runs from its entry signal to its exit signal, passes no other signal that faces the train,
@@ -174,7 +174,7 @@ Behind a train:
   if the switch there lies against it, or an oncoming route holds the section. At the end of a track
   there's no next, so once the whole train is in the last section, its emptying starts the delay instead.
 - A train has a tail exactly when the approach was occupied or in doubt as it entered, even if the route
-  was canceled. While it has one and the approach is occupied, no detection frees any of the route's
+  was canceled. While it has one and the approach stays occupied, no detection frees any of the route's
   sections or starts its delay. The approach emptying ends the tail for good, even if it was a flicker,
   apart from the cases under Limits.
 

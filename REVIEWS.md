@@ -1,4 +1,6 @@
 # Reviews
+Each describes the program as it was then. Gaps 9, 10, 12 and 15 have since been closed, and so has
+gap 6, apart from the overlap's own countdown.
 
 ## 2027-01-07, at f73ecd8: no bug found
 What was tried:
