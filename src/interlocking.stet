@@ -566,6 +566,11 @@ pub proof fn entering_is_believed(tower: Interlocking, lock: Lock, section: Text
   claim tower.doubts(tower.detection(section, true)) == any behind in tower.locks {
     behind.is_watching() and behind.reserves(section) and not tower.leads_onward(behind, section)
   }
+
+  // The section is held, so no route that's faulty or being reset objects.
+  prove every other in tower.locks {
+    other.is_watching() or not other.doubts(tower.detection(section, true), tower.occupied)
+  }
 }
 
 // The lock's train was followed into its last section with no fault, and this section is the first
