@@ -100,12 +100,23 @@ so a train can still leave that way. The overlap needn't be empty for a reset.
 - A train that vanishes at the end of a track frees its section after the delay, with no reset, unless
   its tail is still in the approach. So does a long dropout there, or a blip on a route of that one
   section.
+- Once the delay at the end of a track has started, a tail that shows again doesn't stop it. So on a
+  route of one section, two dropouts at once can free that section under the train.
+- A reset trusts a dead detector, even with the train's tail showing. If a section drops out under a
+  train and stays empty, a reset releases the route after the delay, and its switches can then move.
+- A detector that sticks at occupied holds its route for as long as it sticks. In the first section it's
+  taken for a train, so the route can be neither canceled nor reset. Further on it's a fault, but the
+  reset is refused unless that section is the last.
 - A rear section that drops out once the next is occupied looks just like the train leaving, and is
   freed. It's watched for coming back only until the route frees another or is released, so a route's
   last section never is.
 - The approach is one section, so a route is canceled at once in front of a train that's two sections
   back. For a longer warning, make that section longer.
 - An overlap's countdown takes the train to have stopped, since detectors can't tell.
+- An overlap at the plan's edge makes a fault of a train that leaves without stopping. No onward route
+  can be set there, so the train has to wait at the signal until the overlap's countdown is over.
+- A request that skips a signal can be set along the oncoming line, with no warning. That happens if
+  the track has a way around that signal, since signals that face the other way don't bar a route.
 - A route locks no switches on its flanks.
 
 ## The library
