@@ -97,3 +97,13 @@ test "only a doubt at the moment that the train enters gives it a tail" {
   expect in_main("{leave}; clear Main; occupy J2; {recover}; {rest}") == dropout_under_train
   expect answer("{leave}; request Home MainEast; occupy J2; {rest}", station_text) == frees_first
 }
+
+test "a tail that shows again doesn't stop the delay at the end of a track" {
+  plan = "delay 2m\ntrack Z A B\nsignal R from Z to A\nsignal S from A to B\nsignal End ends B"
+  run = "request R S; occupy A; request S End; clear A; occupy B; clear B; occupy A"
+  expect answer(run, plan) == "A is occupied, and stays held, since route R-S has a fault"
+  expect answer("{run}; wait 2m", plan)
+    == "S-End: the delay is over\nS-End: freed B\nS-End: released"
+  expect answer("{run}; wait 2m; show", plan).lines()[..2]
+    == ["R-S: holds A; FAULT, needs a reset", "occupied: A"]
+}

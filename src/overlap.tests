@@ -1,7 +1,7 @@
 // Plays scripts on plans that have overlaps.
 import ./interlocking { Interlocking }
 import ./plan { Plan }
-import ./samples { overlaps_text, ring_text }
+import ./samples { overlaps_text, ring_text, station_text }
 import ./script { play_line }
 
 fn tower_on(text: Str) -> Interlocking { Interlocking.new(Plan.parse(text)) }
@@ -296,4 +296,32 @@ test "a train that leaves on an onward route doesn't disturb the reset" {
   expect tower.answer("clear J2") == "MainEast-Away: freed J2"
   expect tower.locks.all(lock => lock.suspects.is_empty())
   expect tower.answer("wait 2m").ends_with("Home-MainEast: released")
+}
+
+test "a suspect in the overlap disturbs a reset even if an onward route holds it" {
+  var tower = tower_on(overlaps_text)
+  expect tower.answer("{to_main}; request MainEast Away; occupy J3; reset Home MainEast; clear J3")
+    == fault("Home-MainEast", "J3 changed during the delay")
+  expect tower.answer("wait 2m") == "no delay is running"
+}
+
+test "a canceled route's overlap leaves a switch for its onward route to unlock" {
+  var tower = tower_on(overlaps_text)
+  _ = tower.answer("occupy West; {to_main}; request MainEast Away; cancel Home MainEast; wait 30s")
+  expect tower.answer("show").lines()[0]
+    == "Home-MainEast: holds J1, Main; overlap J2, J3; canceled, 1m30s to go"
+  expect tower.answer("wait 90s").lines().has("Home-MainEast: freed the overlap J2, J3")
+  expect tower.answer("cancel MainEast Away")
+    .lines()
+    .has("MainEast-Away: freed J2, and unlocked switch P2")
+}
+
+test "with an overlap at the plan's edge, a train has to wait out the countdown to leave" {
+  edge = "{station_text}overlap Away Beyond"
+  run = "request MainEast Away; occupy J2; occupy J3; clear J2; occupy East; clear J3"
+  expect answer("{run}; occupy Beyond", edge)
+    == fault("MainEast-Away", "the train passed signal Away at stop, into Beyond")
+  expect answer("{run}; wait 2m", edge) == "MainEast-Away: freed the overlap Beyond"
+  expect answer("{run}; wait 2m; occupy Beyond", edge)
+    == "MainEast-Away: the train passed signal Away into Beyond"
 }

@@ -54,6 +54,22 @@ test "a misspelled overlap is told of that word, even if the plan has no other" 
     == "line 32: expected delay, track, switch, signal or overlap"
 }
 
+test "of several mistakes, the tracks' comes first, and an overlap's last" {
+  (rest, message) = each(
+    ("signal S from A to Q\nbridge#1\ntrack A A", "line 3: {cut_short}"),
+    ("signal S from A to Q\ntrack A A", "line 3: A can't join itself"),
+    ("signal S from A to Q\ntrack A B", "line 2: A doesn't join Q"),
+    ("signal S from A to B\ntrack A B", "the plan needs a delay, such as: delay 2m"),
+    ("signal S from A to B\ntrack A B\ndelay 2m", "line 1: there's no signal X"),
+  )
+  expect problem("overlap X B\n{rest}") == message
+}
+
+test "a # after a line's first word is reported only when that line's turn comes" {
+  expect problem("signal S#1 ends A\ntrack A A") == "line 2: A can't join itself"
+  expect problem("overlap S#1 A\ntrack A") == "the plan needs a delay, such as: delay 2m"
+}
+
 test "a plan has one delay, which is more than zero" {
   expect problem("") == "the plan needs a delay, such as: delay 2m"
   expect problem("delay soon") == "line 1: expected a delay such as 90s or 2m"

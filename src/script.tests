@@ -70,6 +70,8 @@ test "a mistake in the script is an error, and not a refusal" {
   expect problem("go") == "expected request, cancel, reset, occupy, clear, wait or show"
   expect problem("cancel Home") == "expected cancel ENTRY_SIGNAL EXIT_SIGNAL"
   expect problem("occupy") == "expected occupy SECTION"
+  expect problem(each("wait", "wait 1m 30s")) == "expected wait DURATION"
+  expect problem("show all") == "expected show, with nothing after it"
   expect problem("wait {each("-1s", "soon", "99999999999h")}")
     == "expected a time such as 30s or 2m"
   expect problem("{each("request", "cancel", "reset")} Home X") == "the plan has no signal X"
@@ -102,4 +104,12 @@ test "a dropout under a train that's still in front of the signal leaves the swi
     switches: P1 normal (locked), P2 normal, P3 normal
     green signals: none
     """
+}
+
+test "a detector that sticks at occupied holds its route for as long as it sticks" {
+  stuck = "request Back MainWest; occupy J3"
+  expect response("{stuck}; cancel Back MainWest")
+    == "refused: a train has entered that route, and will free it as it goes"
+  expect response("{stuck}; reset Back MainWest") == "refused: that route has no fault"
+  expect response("{stuck}; wait 1h; {set}") == "refused: Main is held by route Back-MainWest"
 }
