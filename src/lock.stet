@@ -1,4 +1,6 @@
 // The state machine of one route, from when it's set until it holds nothing.
+part lock_rules
+
 import ./event { Event, Change, Fault, Refusal }
 import ./plan { Delay }
 import ./route { Position, Route, RouteName }
@@ -86,82 +88,8 @@ pub data Detection {
   fouled_signal: Text? = none,         // The change fouls this signal's overlap.
 }
 
-// Of the sections that the route holds, just those that it takes the train to be in are occupied.
-pub spec fn Lock.matches(self, occupied: Set<Text>) -> Bool {
-  not @is_watching() or every i in @freed..@route.steps.size {
-    occupied.has(@route.steps[i].section) == (i < @reached())
-  }
-}
-
-// If the route takes the train to have passed its exit signal, the section there is occupied.
-pub spec fn Lock.matches_beyond(self, occupied: Set<Text>) -> Bool {
-  @reached() <= @route.steps.size
-    or (@route.beyond is some(beyond) and occupied.has(beyond.section))
-}
-
-// Until the route has a fault, its overlap is empty.
-pub spec fn Lock.matches_overlap(self, occupied: Set<Text>) -> Bool {
-  not @is_watching()
-    or @overlap is :absent
-    or every step in @route.overlap { not occupied.has(step.section) }
-}
-
 // Whether every detection so far has fitted a train that runs along the route.
 pub fn Lock.is_watching(self) -> Bool { @phase is :green(_) | :canceled(_) | :following(_) }
-
-pub spec fn Lock.reached(self) -> Int {
-  if @phase is :following(count) { count } else { 0 }
-}
-
-// Whether this section is the route's number `at`, where the one past the exit signal comes last.
-spec fn is_place(route: Route, at: Int, section: Text) -> Bool {
-  if 0 <= at < route.steps.size {
-    route.steps[at].section == section
-  } else {
-    at == route.steps.size and route.beyond?.section == section
-  }
-}
-
-// The section number `at` is the rearmost under a train that has been followed into the next one,
-// and is still seen there. No tail of that train is seen in the approach.
-pub spec fn may_free(lock: Lock, at: Int, occupied: Set<Text>) -> Bool {
-  at == lock.freed < lock.route.steps.size
-    and lock.phase is :following(reached)
-    and reached > at + 1
-    and occupied.has(lock.route.steps[at].section)
-    and (lock.route.steps.get(at + 1) else lock.route.beyond) is some(next)
-    and occupied.has(next.section)
-    and not (lock.has_tail and occupied.has(lock.route.approach))
-}
-
-// Whether what's detected past the exit signal could be this route's train.
-pub spec fn could_run_on(lock: Lock, detection: Detection) -> Bool {
-  not lock.holds(detection.section)
-    and (lock.route.beyond?.setting is not some(setting) or setting.position == detection.position)
-    and (detection.holder is not some(other) or other.entry == lock.route.name.exit)
-}
-
-// The section was the last to be freed behind the train, and isn't also the next in front of it.
-pub spec fn Lock.has_just_left(self, section: Text) -> Bool {
-  is_place(@route, @freed - 1, section)
-    and not (@is_watching() and is_place(@route, @reached(), section))
-}
-
-pub spec fn Lock.is_same_but_for_overlap(self, other: Lock) -> Bool {
-  @route == other.route
-    and @freed == other.freed
-    and @phase == other.phase
-    and @suspects == other.suspects
-    and @has_tail == other.has_tail
-}
-
-pub spec fn Lock.is_same_but_for_phase(self, other: Lock) -> Bool {
-  @route == other.route
-    and @freed == other.freed
-    and @suspects == other.suspects
-    and @has_tail == other.has_tail
-    and @overlap == other.overlap
-}
 
 pub fn Lock.new(take route: Route, is_approached: Bool) -> Lock {
   proved require not route.overlaps_itself()
@@ -589,13 +517,6 @@ pub fn Lock.reset(edit self, occupied: Set<Text>, delay: Delay, edit events: Lis
 
   @phase = :settling(delay)
   @report(:reset(delay), edit events)
-}
-
-pub spec fn Lock.is_clear_up_to_last(self, occupied: Set<Text>) -> Bool {
-  every i in 0..@route.steps.size - 1 {
-    section = @route.steps[i].section
-    not occupied.has(section) or (i < @freed and not @suspects.has(section))
-  }
 }
 
 pub fn Lock.wait(edit self, elapsed: Elapsed, edit events: List<Event>) {
