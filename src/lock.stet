@@ -1,5 +1,5 @@
 // The state machine of one route, from when it's set until it holds nothing.
-part lock_rules
+part lock_rules, lock_promises
 
 import ./event { Event, Change, Fault, Refusal }
 import ./plan { Delay }
@@ -158,139 +158,22 @@ pub fn Lock.detect(
   is_doubted: Bool,
   delay: Delay,
 ) -> List<Event> {
-  spec was = old self
-  spec size = was.route.steps.size
-  spec is_next_ahead = detection.is_occupied
-    and was.is_watching()
-    and is_place(was.route, was.reached(), detection.section)
-    and (was.reached() < size or could_run_on(was, detection))
-  spec overlap_is_entered = detection.is_occupied
-    and was.is_watching()
-    and was.reserves(detection.section)
-    and not (is_next_ahead and detection.is_awaited)
-  spec fouls_overlap_behind = detection.fouled_signal is not none and was.holds(detection.section)
-  spec front_moves =
-    is_next_ahead and not (is_doubted or overlap_is_entered or fouls_overlap_behind)
-  spec is_tail_seen = was.has_tail and occupied.has(was.route.approach)
-  spec rear_moves = not detection.is_occupied
-    and not is_doubted
-    and not is_tail_seen
-    and is_place(was.route, was.freed, detection.section)
-    and was.reached() > was.freed + 1
-  spec leaves_track_end = not detection.is_occupied
-    and not is_doubted
-    and not is_tail_seen
-    and was.holds(detection.section)
-    and was.route.beyond is none
-    and was.reached() == size == was.freed + 1
-  spec tail_leaves = was.has_tail
-    and not detection.is_occupied
-    and not is_doubted
-    and detection.section == was.route.approach
-  spec is_out_of_turn = was.phase is not :released
-    and was.guards(detection.section)
-    and not (front_moves or rear_moves or leaves_track_end)
-  spec beyond_drops_out = not detection.is_occupied
-    and was.reached() > size
-    and is_place(was.route, size, detection.section)
-  spec rear_comes_back = detection.is_occupied
-    and was.phase is not :released
-    and is_place(was.route, was.freed - 1, detection.section)
-    and detection.holder is none
-    and not is_next_ahead
-  spec overlap_stirs =
-    not was.is_watching() and was.reserves(detection.section) and detection.holder is none
-  spec is_glitch_outside =
-    beyond_drops_out or rear_comes_back or overlap_is_entered or overlap_stirs
+  // lock_promises.stet spells out each of these.
+  spec seen = Sighting { was: old self, detection, occupied, is_doubted }
 
-  // The train is counted into sections only one at a time, in order, as each becomes occupied.
-  claim if @is_watching() {
-    was.is_watching() and @reached() == was.reached() + if front_moves { 1 } else { 0 }
-  }
-
-  // A section is freed exactly when it empties behind a train that was counted into the next.
-  claim @freed == was.freed + if rear_moves { 1 } else { 0 }
-
-  // Whatever is or may be in the approach when the train enters is its tail, and nothing that comes
-  // later is. It's remembered until it leaves, the train's rear moves on or the route has a fault.
-  claim @has_tail
-    == if was.reached() == 0 {
-      front_moves and (occupied.has(was.route.approach) or detection.is_approach_in_doubt)
-    } else {
-      was.has_tail and not (tail_leaves or rear_moves or leaves_track_end or @phase is :faulty)
-    }
-
-  // While a train stays in front of the signal, no other detector gets any of its route freed, now
-  // or after a delay. Once the train has entered, the route either knows of its tail or has a
-  // fault.
-  claim if (was.has_tail or was.phase is :green(_) | :canceled(_))
-      and occupied.has(was.route.approach)
-      and detection.section != was.route.approach {
-    @freed == 0 and (@phase is :green(_) | :canceled(_) | :faulty or @has_tail)
-  }
-
-  // These five glitches are faults, nothing else is, and no detection clears one.
-  claim (@phase is :faulty) == (was.phase is :faulty or is_out_of_turn or is_glitch_outside)
-
-  // The section that causes a fault is kept out of use, and no other becomes a suspect.
-  claim if is_out_of_turn or is_glitch_outside { @guards(detection.section) }
-  claim @suspects == was.suspects
-    or (@suspects == was.suspects + [detection.section] and is_glitch_outside)
-
-  // The overlap's countdown starts as the train enters the last section, and a fault ends it. The
-  // overlap is freed only as the train goes on from there into a route that's waiting for it.
-  claim @overlap
-    == if was.overlap is :absent
-        or (front_moves and was.reached() == size and detection.is_awaited) {
-          :absent
-        } else if @phase is :faulty {
-          :reserved
-        } else if front_moves and was.reached() == size - 1 {
-          :ending(delay)
-        } else {
-          was.overlap
-        }
-
-  // The route doubts every change that's a fault of its own finding, and a doubted one is no move.
-  claim is_doubted
-    or (@phase is :faulty) == (was.phase is :faulty or was.doubts(detection, occupied))
-  claim if is_doubted {
-    @freed == was.freed
-      and (self == was or @phase is :faulty or (was.is_green() and @phase == :green(true)))
-  }
-
-  // A detection that's none of the route's business leaves it as it was.
-  claim self == was
-    or was.holds(detection.section)
-    or front_moves
-    or (tail_leaves and @phase == was.phase)
-    or @phase is :faulty
-    or (@is_green() and detection.section == @route.approach)
-
-  // An approaching train is noticed and never forgotten, and no detection shortens a delay.
-  claim if @phase is :green(is_approached) {
-    is_approached
-      == (was.phase == :green(true)
-        or (detection.is_occupied and detection.section == @route.approach))
-  }
-
-  claim if leaves_track_end {
-    @phase == :settling(delay)
-  } else {
-    @time_left() is none or (self == was and not @guards(detection.section))
-  }
-
-  // While it's watching, the route keeps up with the detectors.
-  claim if @is_watching() {
-    every i in @freed..@route.steps.size {
-      (i < @reached())
-        == if @route.steps[i].section == detection.section {
-          detection.is_occupied
-        } else {
-          i < was.reached()
-        }
-    }
-  }
+  claim @counts_train_in_order(seen)
+  claim @keeps_up_with_detectors(seen)
+  claim @frees_exactly_behind_train(seen)
+  claim @remembers_tail(seen)
+  claim @frees_nothing_over_tail(seen)
+  claim @finds_exactly_five_faults(seen)
+  claim @keeps_glitch_out_of_use(seen)
+  claim @doubts_its_own_faults(seen)
+  claim @stays_put_if_doubted(seen)
+  claim @ends_overlap_when_due(seen, delay)
+  claim @remembers_approach(seen)
+  claim @never_shortens_delay(seen, delay)
+  claim @ignores_other_sections(seen)
 
   var events = List<Event>()
   section = detection.section
