@@ -1,5 +1,5 @@
 // The interlocking: it takes commands and detector changes, and returns what each one caused.
-part interlocking_rules, interlocking_proofs, overlap_proofs
+part interlocking_rules, detect_promises, interlocking_proofs, overlap_proofs
 
 import ./event { Event, Refusal }
 import ./lock { Detection, Elapsed, Lock, Overlap, Phase, could_run_on, may_free }
@@ -288,109 +288,31 @@ fn line_up(name: RouteName, steps: [Step], edit reversed: Set<Text>, edit events
 // Takes a detector's report. One that repeats what's already known has no effect.
 pub fn Interlocking.detect(edit self, section: Str, is_occupied: Bool) -> List<Event>
     fails Refusal {
+  spec reading = Reading { was: old self, section, is_occupied }
+
   claim fails == not old @plan.neighbors.has(section)
-  claim if fails { identical(self, old self) }
-  claim if succeeds { @occupied.has(section) == is_occupied }
-  claim every other: Text {
-    other == section or @occupied.has(other) == old @occupied.has(other)
-  }
+  claim if not reading.is_change() { identical(self, old self) }
 
-  // A detection frees no section but its own, and frees that exactly when it's behind a train, with
-  // none of the train known to be behind it.
-  claim every lock in old @locks {
-    every i in lock.freed..lock.route.steps.size {
-      @is_held(lock.route.steps[i].section)
-        != (succeeds
-          and may_free(lock, i, old @occupied)
-          and lock.route.steps[i].section == section
-          and not is_occupied
-          and not (old self).has_tail_behind(section))
-    }
-  }
-
-  // A train that enters a route has a tail exactly when the approach is occupied or in doubt.
-  claim every was in old @locks {
-    every now in @locks {
-      if now.route.name == was.route.name and was.awaits_train() and now.phase is :following(_) {
-        now.has_tail
-          == (old @occupied.has(was.route.approach) or (old self).is_in_doubt(was.route.approach))
-      }
-    }
-  }
-
-  // A detection frees an overlap exactly when the train goes on into an onward route.
-  claim every lock in old @locks {
-    lock.overlap is :absent
-      or has_overlap(@locks, lock.route)
-        != (succeeds and is_occupied and (old self).leads_onward(lock, section))
-  }
-
-  // A flicker past the exit signal, once the train was seen there, leaves the locks on.
-  claim every lock in old @locks {
-    if succeeds
-        and not is_occupied
-        and lock.route.beyond?.section == section
-        and lock.reached() > lock.route.steps.size {
-      @keeps(lock, :faulty)
-    }
-  }
-
-  // So does a section that shows occupied again just behind a train, unless another route has taken
-  // it or the train could have come around to it.
-  claim every lock in old @locks {
-    if succeeds
-        and is_occupied
-        and not old @occupied.has(section)
-        and not (old self).is_held(section)
-        and lock.has_just_left(section) {
-      @keeps(lock, :faulty)
-    }
-  }
-
-  // Whatever state a route is in, a change in its overlap that no route holds is a fault for it. So
-  // that ends a reset's delay, and keeps the section out of use.
-  claim every lock in old @locks {
-    if succeeds
-        and old @occupied.has(section) != is_occupied
-        and lock.reserves(section)
-        and not (old self).is_held(section) {
-      @keeps(lock, :faulty) and @is_suspect(section)
-    }
-  }
-
-  // A train that's oncoming, or on a switch's other leg, is never taken for the one in a route.
-  // It's a fault if it's in the route's overlap.
-  claim every lock in old @locks {
-    if is_occupied and lock.reached() > 0 and (old self).is_for_another_train(section, lock) {
-      if succeeds and lock.reserves(section) { @keeps(lock, :faulty) } else { @locks.has(lock) }
-    }
-  }
-
-  // A change that's a fault for one route, or is in a section that a faulty route guards, gets no
-  // route any further: nothing is freed, no train is moved on and no delay starts.
-  claim if any lock in old @locks {
-    @keeps(lock, :faulty) and (lock.phase is not :faulty or lock.guards(section))
-  } {
-    every lock in old @locks {
-      @locks.has(lock) or @keeps(lock, :faulty) or (lock.is_green() and @keeps(lock, :green(true)))
-    }
-  }
-
-  // Whatever section gives a route a fault is kept from every other route.
-  claim if any lock in old @locks { lock.phase is not :faulty and @keeps(lock, :faulty) } {
-    @is_held(section) or @is_suspect(section)
-  }
+  // detect_promises.stet spells out each of these.
+  claim @records_just(reading)
+  claim @frees_exactly_behind_train(reading)
+  claim @gives_tails(reading)
+  claim @frees_overlap_exactly_onward(reading)
+  claim @faults_dropout_beyond(reading)
+  claim @faults_return_behind(reading)
+  claim @faults_change_in_overlap(reading)
+  claim @tells_trains_apart(reading)
+  claim @moves_nothing_on_glitch(reading)
+  claim @keeps_glitch_out_of_use(reading)
 
   // Every route is told of every change, so the claims of `Lock.detect` hold for all of them.
-  claim if succeeds and old @occupied.has(section) != is_occupied {
+  claim if reading.is_change() {
     reported = (old self).detection(section, is_occupied)
     every lock in old @locks {
       told = once_told(lock, reported, old @occupied, (old self).doubts(reported), @plan.delay)
       told.phase is :released or @locks.has(told)
     }
   }
-
-  claim if old @occupied.has(section) == is_occupied { identical(self, old self) }
 
   if not @plan.neighbors.has(section) { fail :unknown_section(section) }
   var events = List<Event>()
