@@ -133,8 +133,10 @@ pub fn Interlocking.overlap_holder(self, section: Str) -> RouteName? {
 }
 
 // Whether a route or an overlap keeps the switch in this section from moving.
-pub fn Interlocking.is_locked(self, section: Str) -> Bool {
-  @locks.any(lock => lock.holds(section) or lock.overlap_locks(section))
+pub fn Interlocking.is_locked(self, section: Str) -> Bool { is_locked_by(@locks, section) }
+
+fn is_locked_by(locks: [Lock], section: Str) -> Bool {
+  locks.any(lock => lock.holds(section) or lock.overlap_locks(section))
 }
 
 // Returns how the switch in this section lies. A section without one counts as normal.
@@ -344,20 +346,17 @@ pub fn Interlocking.detect(edit self, section: Str, is_occupied: Bool) -> List<E
 
   set_member(edit @occupied, section, is_occupied)
   proof routes_keep_up(before, detection, @locks, @occupied)
-  proof routes_stay_apart(before, detection, @locks)
   proof overlaps_keep_up(before, detection, @locks, @occupied)
-  proof overlaps_stay_apart(before, @locks)
   spec told_locks = @locks
-  @locks.retain(lock => lock.phase is not :released)
-  proof those_left_stay_apart(told_locks, @locks)
-  proof those_left_are_not_revived(before, told_locks, @locks)
+  finish(edit @locks, @plan, edit events)
+  proof those_left_keep_rules(before, told_locks, @locks)
   proof faults_free_nothing(before, detection, told_locks, @locks)
   proof glitch_is_contained(before, detection, told_locks, @locks)
   proof frees_when_due(before, detection, told_locks, @locks)
   proof frees_overlap_when_due(before, detection, told_locks, @locks)
   proof tails_are_given(before, detection, told_locks, @locks)
   proof stirring_is_a_fault(before, detection, told_locks, @locks)
-  @with_true_unlocks(events)
+  events
 }
 
 // Two routes can watch one section, and what either takes for a glitch is no train to the other.
@@ -426,11 +425,10 @@ pub fn Interlocking.cancel(edit self, name: RouteName) -> List<Event> fails Refu
   var events = List<Event>()
   is_approach_trusted = @trusts(@locks[at].route.approach)
   @locks[at].cancel(is_approach_trusted, @plan.delay, edit events)
-  proof overlaps_stay_apart(before, @locks)
   spec canceled = @locks
-  @locks.retain(lock => lock.phase is not :released)
-  proof those_left_stay_apart(canceled, @locks)
-  @with_true_unlocks(events)
+  finish(edit @locks, @plan, edit events)
+  proof those_left_keep_rules(before, canceled, @locks)
+  events
 }
 
 // Recovers from a fault. The route is released once its detectors have been steady for the delay.
@@ -485,38 +483,41 @@ pub fn Interlocking.wait(edit self, elapsed: Elapsed) -> List<Event> {
     lock.wait(elapsed, edit events)
   }
 
-  proof waiting_keeps_rules(before, elapsed, @locks)
-  proof overlaps_stay_apart(before, @locks)
+  proof suspects_stay_out_of_use(before, elapsed, @locks)
   spec waited = @locks
-  @locks.retain(lock => lock.phase is not :released)
-  proof those_left_stay_apart(waited, @locks)
-  proof those_left_are_not_revived(before, waited, @locks)
+  finish(edit @locks, @plan, edit events)
+  proof those_left_keep_rules(before, waited, @locks)
   proof released_are_gone(before, elapsed, waited, @locks)
-  @with_true_unlocks(events)
+  events
+}
+
+// Ends each command that may free something. It can't be a method, since an interlocking never has
+// a released route.
+fn finish(edit locks: List<Lock>, plan: Plan, edit events: List<Event>) {
+  claim locks == (old locks).filter(lock => lock.phase is not :released)
+
+  locks.retain(lock => lock.phase is not :released)
+  if not plan.overlaps.is_empty() { keep_true_unlocks(locks, edit events) }
 }
 
 // An overlap and its onward route lock the same switches, and neither knows of the other. This
 // leaves a switch only in the event of the last to let go of it.
-fn Interlocking.with_true_unlocks(self, take events: List<Event>) -> List<Event> {
-  if @plan.overlaps.is_empty() { return events }
-
+fn keep_true_unlocks(locks: [Lock], edit events: List<Event>) {
   var unlocked_later = Set<Text>()
   for at in reverse 0..events.size {
     match edit events[at].change {
-      :freed(step) => @check_unlock(edit step, edit unlocked_later)
+      :freed(step) => check_unlock(locks, edit step, edit unlocked_later)
       :overlap_freed(steps) => for edit step in steps {
-        @check_unlock(edit step, edit unlocked_later)
+        check_unlock(locks, edit step, edit unlocked_later)
       }
       else => {}
     }
   }
-
-  events
 }
 
-fn Interlocking.check_unlock(self, edit step: Step, edit unlocked_later: Set<Text>) {
+fn check_unlock(locks: [Lock], edit step: Step, edit unlocked_later: Set<Text>) {
   if step.setting is none { return }
-  if unlocked_later.has(step.section) or @is_locked(step.section) { step.setting = none }
+  if unlocked_later.has(step.section) or is_locked_by(locks, step.section) { step.setting = none }
   unlocked_later.add(step.section)
 }
 

@@ -28,16 +28,45 @@ proof fn routes_differ(tower: Interlocking) {
   }
 }
 
-// A route's name picks out its lock, so it's enough that each lock keeps the rule by itself.
-proof fn those_left_are_not_revived(tower: Interlocking, later: [Lock], left: [Lock]) {
-  require later.size == tower.locks.size and every i, now in later {
-    was = tower.locks[i]
-    now.route == was.route and (was.awaits_train() or not now.awaits_train())
+// Each route has kept or given up what it had, and taken nothing. `left` has those of them that
+// aren't released.
+spec fn have_given_up(tower: Interlocking, later: [Lock], left: [Lock]) -> Bool {
+  left == later.filter(lock => lock.phase is not :released)
+    and later.size == tower.locks.size
+    and every i, now in later {
+      was = tower.locks[i]
+      now.route == was.route
+        and now.freed >= was.freed
+        and (now.overlap is :absent or was.overlap is not :absent)
+        and (was.awaits_train() or not now.awaits_train())
+    }
+}
+
+// This goes with `finish`, at the end of each command that may free something.
+proof fn those_left_keep_rules(tower: Interlocking, later: [Lock], left: [Lock]) {
+  require have_given_up(tower, later, left)
+
+  claim every i, a in left {
+    every j, b in left { i == j or (are_apart(a, b) and keeps_off_overlap(b, a)) }
   }
 
-  require every lock in left { later.has(lock) }
-
+  claim every lock in left { is_overlap_lined_up(lock, tower.reversed) }
   claim revives_none(tower.locks, left)
+
+  overlaps_stay_apart(tower, later)
+  those_left_stay_apart(later, left)
+}
+
+// Dropping the released routes brings no two routes or overlaps together.
+proof fn those_left_stay_apart(locks: [Lock], left: [Lock]) {
+  require left == locks.filter(lock => lock.phase is not :released)
+  require every i, a in locks {
+    every j, b in locks { i == j or (are_apart(a, b) and keeps_off_overlap(b, a)) }
+  }
+
+  claim every i, a in left {
+    every j, b in left { i == j or (are_apart(a, b) and keeps_off_overlap(b, a)) }
+  }
 }
 
 // If a section empties in turn for the route that holds it, only a route behind can object.
@@ -160,15 +189,6 @@ proof fn routes_keep_up(
   }
 }
 
-// No route takes a section, so they stay apart.
-proof fn routes_stay_apart(tower: Interlocking, detection: Detection, told: [Lock]) {
-  require are_told(tower, detection, told)
-
-  claim every i, a in told {
-    every j, b in told { i == j or are_apart(a, b) }
-  }
-}
-
 // `left` has the routes that weren't released by the change.
 spec fn are_left(tower: Interlocking, detection: Detection, told: [Lock], left: [Lock]) -> Bool {
   are_told(tower, detection, told)
@@ -287,12 +307,9 @@ spec fn have_waited(tower: Interlocking, elapsed: Elapsed, waited: [Lock]) -> Bo
     and every i in 0..waited.size { has_waited(tower.locks[i], waited[i], elapsed) }
 }
 
-proof fn waiting_keeps_rules(tower: Interlocking, elapsed: Elapsed, waited: [Lock]) {
+// Time gives no route a suspect, and sets none watching again.
+proof fn suspects_stay_out_of_use(tower: Interlocking, elapsed: Elapsed, waited: [Lock]) {
   require have_waited(tower, elapsed, waited)
-
-  claim every i, a in waited {
-    every j, b in waited { i == j or are_apart(a, b) }
-  }
 
   claim every a in waited {
     every b in waited {

@@ -57,18 +57,6 @@ proof fn overlaps_stay_apart(tower: Interlocking, later: [Lock]) {
   claim every lock in later { is_overlap_lined_up(lock, tower.reversed) }
 }
 
-// Nor do any when the released routes are dropped.
-proof fn those_left_stay_apart(locks: [Lock], left: [Lock]) {
-  require left == locks.filter(lock => lock.phase is not :released)
-  require every i, a in locks {
-    every j, b in locks { i == j or (are_apart(a, b) and keeps_off_overlap(b, a)) }
-  }
-
-  claim every i, a in left {
-    every j, b in left { i == j or (are_apart(a, b) and keeps_off_overlap(b, a)) }
-  }
-}
-
 // What a change does to the overlap of a route that it takes from `was` to `now`.
 spec fn minds_overlap(was: Lock, now: Lock, detection: Detection, is_doubted: Bool) -> Bool {
   opaque
