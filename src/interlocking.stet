@@ -1,5 +1,5 @@
 // The interlocking: it takes commands and detector changes, and returns what each one caused.
-part interlocking_rules, detect_promises, interlocking_proofs, overlap_proofs
+part interlocking_rules, detect_promises, interlocking_proofs, overlap_proofs, detect_proofs
 
 import ./event { Event, Refusal }
 import ./lock { Detection, Elapsed, Lock, Overlap, Phase, could_run_on, may_free }
@@ -330,11 +330,7 @@ pub fn Interlocking.detect(edit self, section: Str, is_occupied: Bool) -> List<E
       @locks[i] == once_told(earlier[i], detection, @occupied, is_doubted, @plan.delay)
     }
 
-    invariant every i in 0..at {
-      takes_in(earlier[i], @locks[i], detection, @occupied, is_doubted)
-        and minds_overlap(earlier[i], @locks[i], detection, is_doubted)
-        and minds_strays(before, earlier[i], @locks[i], detection)
-    }
+    invariant every i in 0..at { is_told(before, detection, earlier[i], @locks[i]) }
 
     proof holder_tells_trains_apart(before, section, lock)
     events += lock.detect(detection, @occupied, is_doubted, @plan.delay)
@@ -346,16 +342,10 @@ pub fn Interlocking.detect(edit self, section: Str, is_occupied: Bool) -> List<E
 
   set_member(edit @occupied, section, is_occupied)
   proof routes_keep_up(before, detection, @locks, @occupied)
-  proof overlaps_keep_up(before, detection, @locks, @occupied)
   spec told_locks = @locks
   finish(edit @locks, @plan, edit events)
   proof those_left_keep_rules(before, told_locks, @locks)
-  proof faults_free_nothing(before, detection, told_locks, @locks)
-  proof glitch_is_contained(before, detection, told_locks, @locks)
-  proof frees_when_due(before, detection, told_locks, @locks)
-  proof frees_overlap_when_due(before, detection, told_locks, @locks)
-  proof tails_are_given(before, detection, told_locks, @locks)
-  proof stirring_is_a_fault(before, detection, told_locks, @locks)
+  proof promises_are_kept(reading, detection, told_locks, self)
   events
 }
 

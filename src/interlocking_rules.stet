@@ -160,11 +160,7 @@ spec fn Interlocking.is_for_another_train(self, section: Text, lock: Lock) -> Bo
 
 // The route holds, reserves and suspects all that it did earlier, and is now in this phase.
 spec fn Interlocking.keeps(self, earlier: Lock, phase: Phase) -> Bool {
-  are_kept(@locks, earlier, phase)
-}
-
-spec fn are_kept(locks: [Lock], earlier: Lock, phase: Phase) -> Bool {
-  any lock in locks {
+  any lock in @locks {
     lock.route == earlier.route
       and lock.freed == earlier.freed
       and (lock.overlap is :absent) == (earlier.overlap is :absent)

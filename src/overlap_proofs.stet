@@ -57,25 +57,6 @@ proof fn overlaps_stay_apart(tower: Interlocking, later: [Lock]) {
   claim every lock in later { is_overlap_lined_up(lock, tower.reversed) }
 }
 
-// What a change does to the overlap of a route that it takes from `was` to `now`.
-spec fn minds_overlap(was: Lock, now: Lock, detection: Detection, is_doubted: Bool) -> Bool {
-  opaque
-
-  goes_on = detection.is_occupied
-    and detection.is_awaited
-    and was.reached() == was.route.steps.size
-    and was.route.beyond?.section == detection.section
-    and could_run_on(was, detection)
-  (now.overlap is :absent) == (was.overlap is :absent or (goes_on and not is_doubted))
-    and (goes_on
-      or not (detection.is_occupied and now.is_watching() and now.reserves(detection.section)))
-    and (not was.reserves(detection.section)
-      or detection.holder is not none
-      or (was.is_watching() and not detection.is_occupied)
-      or detection.is_awaited
-      or (now.phase is :faulty and now.guards(detection.section)))
-}
-
 // What the routes are told picks out a train that goes on into an onward route, and none doubts it.
 proof fn onward_is_recognized(tower: Interlocking, section: Text, lock: Lock) {
   require tower.locks.has(lock), lock.overlap is not :absent
@@ -97,86 +78,4 @@ proof fn overlap_admits_train(plan: Plan, route: Route) {
   require fits(route, plan), not route.overlap.is_empty()
 
   claim route.beyond is some(beyond) and (beyond.setting is none or beyond == route.overlap[0])
-}
-
-spec fn mind_overlaps(tower: Interlocking, detection: Detection, told: [Lock]) -> Bool {
-  told.size == tower.locks.size and every i in 0..told.size {
-    minds_overlap(tower.locks[i], told[i], detection, tower.doubts(detection))
-  }
-}
-
-proof fn overlaps_keep_up(
-  tower: Interlocking,
-  detection: Detection,
-  told: [Lock],
-  occupied: Set<Text>,
-) {
-  require are_told(tower, detection, told), mind_overlaps(tower, detection, told)
-  require detection == tower.detection(detection.section, detection.is_occupied)
-  require tower.occupied.has(detection.section) != detection.is_occupied
-  require every other: Text {
-    other == detection.section or occupied.has(other) == tower.occupied.has(other)
-  }
-
-  claim every lock in told { lock.matches_overlap(occupied) }
-  claim every a in told {
-    every b in told {
-      not a.is_watching() or every section in b.suspects { not a.reserves(section) }
-    }
-  }
-
-  prove every i, now in told {
-    if detection.is_occupied and now.is_watching() and tower.locks[i].overlap is not :absent {
-      not now.reserves(detection.section)
-    }
-  } by {
-    onward_is_recognized(tower, detection.section, tower.locks[i])
-  }
-}
-
-// Until a route has a fault its overlap is empty, so the only change there is something entering.
-proof fn stirring_is_a_fault(
-  tower: Interlocking,
-  detection: Detection,
-  told: [Lock],
-  left: [Lock],
-) {
-  require are_left(tower, detection, told, left), mind_overlaps(tower, detection, told)
-  require detection == tower.detection(detection.section, detection.is_occupied)
-  require tower.occupied.has(detection.section) != detection.is_occupied
-
-  claim every lock in tower.locks {
-    if lock.reserves(detection.section) and not tower.is_held(detection.section) {
-      are_kept(left, lock, :faulty) and any now in left { now.suspects.has(detection.section) }
-    }
-  }
-
-  faults_free_nothing(tower, detection, told, left)
-}
-
-proof fn frees_overlap_when_due(
-  tower: Interlocking,
-  detection: Detection,
-  told: [Lock],
-  left: [Lock],
-) {
-  require are_left(tower, detection, told, left), mind_overlaps(tower, detection, told)
-  require detection == tower.detection(detection.section, detection.is_occupied)
-
-  claim every lock in tower.locks {
-    lock.overlap is :absent
-      or has_overlap(left, lock.route)
-        != (detection.is_occupied and tower.leads_onward(lock, detection.section))
-  }
-
-  routes_differ(tower)
-  prove every i, lock in tower.locks {
-    if lock.overlap is not :absent {
-      told[i].route == lock.route
-        and (told[i].overlap is :absent)
-          == (detection.is_occupied and tower.leads_onward(lock, detection.section))
-    }
-  } by {
-    onward_is_recognized(tower, detection.section, lock)
-  }
 }
