@@ -196,15 +196,15 @@ Overlaps:
 
 Faults and delays:
 - Exactly five things are faults, so a flicker anywhere else is none:
-  - A change in a held or suspect section, unless it's a train entering the sections in order, or
-    leaving one as above.
-  - The section past the exit signal emptying before the last section does, once the train was seen there.
-  - The section that a route freed last showing occupied again before that route is released, unless
-    another route holds it, or it counts as the section past the exit signal.
-  - Something entering the overlap of a route that's green, canceled or following a train, unless it's
-    that train going on into a green or canceled onward route. This is also a fault for an onward route
-    that holds the section.
-  - Any change in the overlap of a route that's faulty or being reset, in a section that no route holds.
+  1. Something enters the overlap of a route that's green, canceled or following a train, and isn't that
+     train going on into a green or canceled onward route. This is also a fault for an onward route that
+     holds the section.
+  2. The overlap of a route that's faulty or being reset changes, in a section that no route holds.
+  3. A held or suspect section changes, and it isn't a train entering the sections in order, or leaving
+     one as above.
+  4. The section past the exit signal empties before the last section does, once the train was seen there.
+  5. The section that a route freed last shows occupied again before that route is released, unless
+     another route holds it, or it counts as the section past the exit signal.
 - A change that's a fault for one route frees nothing, moves no train on and starts no delay, in any
   route. Nor does a change in a section that a faulty route holds or suspects.
 - A section that gives a route a fault stays held or suspect until that route is released.

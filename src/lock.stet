@@ -1,5 +1,5 @@
 // The state machine of one route, from when it's set until it holds nothing.
-part lock_rules, lock_promises
+part lock_faults, lock_rules, lock_promises
 
 import ./event { Event, Change, Fault, Refusal }
 import ./plan { Delay }
@@ -178,17 +178,12 @@ pub fn Lock.detect(
   var events = List<Event>()
   section = detection.section
   place = @place_of(section)
-  found = @fault_in(detection, occupied)
+  found = @fault_in(detection, place, occupied, is_doubted)
   if @is_green() and (place is not none or found is not none) { @report(:signal_stop, edit events) }
   if found is some(fault) {
     @fault(section, fault, edit events)
-  } else if place is some(at) and @phase is not :faulty {
-    if is_doubted {
-      // This looks like the train's rear moving on, but the route behind still has its tail.
-      @fault(section, :emptied_ahead(section), edit events)
-    } else {
-      @follow(at, detection, occupied, delay, edit events)
-    }
+  } else if place is some(at) and @is_watching() {
+    @follow(at, detection, occupied, delay, edit events)
   } else if @runs_on(detection) and not is_doubted {
     @report(:ran_on(section), edit events)
     free_overlap(@route, edit @overlap, edit events)
@@ -206,81 +201,6 @@ pub fn Lock.detect(
   events
 }
 
-// Whether the change is a glitch as far as this route can tell, or comes from a detector that it
-// has stopped trusting.
-pub fn Lock.doubts(self, detection: Detection, occupied: Set<Text>) -> Bool {
-  // The claims of `detect` say what it doubts in every other phase.
-  claim if @phase is :faulty {
-    result
-      == (@holds(detection.section)
-        or @suspects.has(detection.section)
-        or (@reserves(detection.section) and detection.holder is none)
-        or (detection.is_occupied
-          and detection.holder is none
-          and @has_just_left(detection.section)))
-  }
-
-  @fault_in(detection, occupied) is not none or (@phase is :faulty and @guards(detection.section))
-}
-
-// Only two changes fit a moving train: its front enters the next section, or its rear leaves one.
-// Returns what's wrong with any other that concerns this route.
-fn Lock.fault_in(self, detection: Detection, occupied: Set<Text>) -> Fault? {
-  section = detection.section
-  if detection.is_occupied and detection.fouled_signal is some(signal) and @holds(section) {
-    return :occupied_in_overlap(section, signal)
-  }
-
-  reached = match @phase {
-    :green(_) | :canceled(_) => 0
-    :following(reached) => reached
-    :settling(_) if @guards(section) or @is_in_unheld_overlap(detection) =>
-      return :unsettled(section)
-    :faulty if not @guards(section) and @is_in_unheld_overlap(detection) => {
-      if detection.is_occupied { return :occupied_in_overlap(section, @route.name.exit) }
-      return :emptied_in_overlap(section, @route.name.exit)
-    }
-    :settling(_) | :faulty if not @guards(section) and @is_just_behind(detection) =>
-      return :occupied_again(section)
-    :settling(_) | :faulty | :released => return none
-  }
-
-  if @place_of(section) is some(at) {
-    if detection.is_occupied {
-      return if at == reached { none } else { :occupied_early(section) }
-    }
-
-    // A tail is remembered while the approach may be falsely empty, and counts if it shows again.
-    is_tail_seen = @has_tail and occupied.has(@route.approach)
-    if at != @freed or is_tail_seen { return :emptied_ahead(section) }
-    if reached <= at + 1 and not @is_at_track_end() { return :emptied_early(section) }
-  } else if detection.is_occupied and @reserves(section) {
-    if @is_fouled_in(section) { return :occupied_in_overlap(section, @route.name.exit) }
-    if not (detection.is_awaited and @runs_on(detection)) {
-      return :passed_at_stop(section, @route.name.exit)
-    }
-  } else if @is_just_behind(detection) and not @runs_on(detection) {
-    return :occupied_again(section)
-  } else if not detection.is_occupied and @route.beyond?.section == section {
-    // Until the train is seen there, the section beyond can only empty behind an earlier train.
-    if reached > @route.steps.size { return :emptied_ahead(section) }
-  }
-
-  none
-}
-
-// Whether something in this section would be in the overlap, and couldn't be the route's own train.
-pub fn Lock.is_fouled_in(self, section: Str) -> Bool {
-  @reserves(section)
-    and @is_watching()
-    and not (@phase == :following(@route.steps.size) and @route.beyond?.section == section)
-}
-
-// Whether the change is in the route's overlap, with no onward route to explain it.
-fn Lock.is_in_unheld_overlap(self, detection: Detection) -> Bool {
-  detection.holder is none and @reserves(detection.section)
-}
-
 // Whether the whole train is in the route's last section, and the track ends there.
 fn Lock.is_at_track_end(self) -> Bool {
   @route.beyond is none and @phase is :following(_) and @freed == @route.steps.size - 1
@@ -296,14 +216,6 @@ fn Lock.runs_on(self, detection: Detection) -> Bool {
     and beyond.section == detection.section
     and (beyond.setting is none or beyond.setting?.position == detection.position)
     and (detection.holder is none or detection.holder?.entry == @route.name.exit)
-}
-
-// Whether the section that was freed last is occupied again, with no other route to explain it.
-fn Lock.is_just_behind(self, detection: Detection) -> Bool {
-  detection.is_occupied
-    and detection.holder is none
-    and @freed > 0
-    and @route.steps[@freed - 1].section == detection.section
 }
 
 // The train has entered or left the section number `at`, in the proper order.

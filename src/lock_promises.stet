@@ -151,7 +151,18 @@ spec fn Sighting.tail_leaves(self) -> Bool {
   @may_be_leaving() and @was.has_tail and @detection.section == @was.route.approach
 }
 
-// The five glitches. The first is in a section that the route guards, and the others needn't be.
+// The five glitches, which lock_faults.stet has to find.
+
+spec fn Sighting.overlap_is_entered(self) -> Bool {
+  @detection.is_occupied
+    and @was.is_watching()
+    and @was.reserves(@detection.section)
+    and not (@is_next_ahead() and @detection.is_awaited)
+}
+
+spec fn Sighting.overlap_stirs(self) -> Bool {
+  not @was.is_watching() and @was.reserves(@detection.section) and @detection.holder is none
+}
 
 spec fn Sighting.is_out_of_turn(self) -> Bool {
   @was.phase is not :released
@@ -174,17 +185,7 @@ spec fn Sighting.rear_comes_back(self) -> Bool {
     and not @is_next_ahead()
 }
 
-spec fn Sighting.overlap_is_entered(self) -> Bool {
-  @detection.is_occupied
-    and @was.is_watching()
-    and @was.reserves(@detection.section)
-    and not (@is_next_ahead() and @detection.is_awaited)
-}
-
-spec fn Sighting.overlap_stirs(self) -> Bool {
-  not @was.is_watching() and @was.reserves(@detection.section) and @detection.holder is none
-}
-
+// It's one of the four that can be in a section that the route doesn't hold or suspect.
 spec fn Sighting.is_glitch_outside(self) -> Bool {
   @beyond_drops_out() or @rear_comes_back() or @overlap_is_entered() or @overlap_stirs()
 }
