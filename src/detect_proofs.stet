@@ -4,14 +4,14 @@ part of interlocking
 
 // All that the lemmas need to know of how a change takes a route from `was` to `now`.
 spec fn is_told(tower: Interlocking, detection: Detection, was: Lock, now: Lock) -> Bool {
-  is_doubted = tower.doubts(detection)
+  is_disputed = tower.disputes(detection)
   only_gives_up(was, now)
-    and rear_moves_in_turn(was, now, detection, tower.occupied, is_doubted)
+    and rear_moves_in_turn(was, now, detection, tower.occupied, is_disputed)
     and notes_approach(was, now, detection, tower.occupied)
     and follows_detectors(was, now, detection)
     and delay_is_undisturbed(was, now, detection.section)
-    and faults_only_if_doubted(was, now, detection.section, is_doubted)
-    and minds_overlap(was, now, detection, is_doubted)
+    and faults_only_if_disputed(was, now, detection.section, is_disputed)
+    and minds_overlap(was, now, detection, is_disputed)
     and rejects_strays(tower, was, now, detection)
 }
 
@@ -29,12 +29,12 @@ spec fn rear_moves_in_turn(
   now: Lock,
   detection: Detection,
   occupied: Set<Text>,
-  is_doubted: Bool,
+  is_disputed: Bool,
 ) -> Bool {
   opaque
 
   rear_moves = not detection.is_occupied
-    and not is_doubted
+    and not is_disputed
     and not (was.has_tail and occupied.has(was.route.approach))
     and was.route.steps.get(was.freed)?.section == detection.section
     and was.reached() > was.freed + 1
@@ -86,13 +86,13 @@ spec fn delay_is_undisturbed(was: Lock, now: Lock, section: Text) -> Bool {
     or (now.suspects.is_empty() and now.freed == now.route.steps.size - 1)
 }
 
-// Only a doubted change gives it a fault or a suspect. That gets it no further, and is a fault if
+// Only a disputed change gives it a fault or a suspect. That gets it no further, and is a fault if
 // it holds the section.
-spec fn faults_only_if_doubted(was: Lock, now: Lock, section: Text, is_doubted: Bool) -> Bool {
+spec fn faults_only_if_disputed(was: Lock, now: Lock, section: Text, is_disputed: Bool) -> Bool {
   opaque
 
   is_new_fault = now.phase is :faulty and was.phase is not :faulty
-  if is_doubted {
+  if is_disputed {
     (now == was or now.phase is :faulty or (was.is_green() and now.phase == :green(true)))
       and (now.phase is :faulty or not now.holds(section))
       and (not is_new_fault or now.guards(section))
@@ -107,7 +107,7 @@ spec fn faults_only_if_doubted(was: Lock, now: Lock, section: Text, is_doubted: 
 
 // Its overlap is freed if the train goes on into an onward route, and any other change there that
 // no route explains is a fault.
-spec fn minds_overlap(was: Lock, now: Lock, detection: Detection, is_doubted: Bool) -> Bool {
+spec fn minds_overlap(was: Lock, now: Lock, detection: Detection, is_disputed: Bool) -> Bool {
   opaque
 
   section = detection.section
@@ -120,7 +120,7 @@ spec fn minds_overlap(was: Lock, now: Lock, detection: Detection, is_doubted: Bo
     and detection.holder is none
     and not detection.is_awaited
     and (detection.is_occupied or not was.is_watching())
-  (now.overlap is :absent) == (was.overlap is :absent or (goes_on and not is_doubted))
+  (now.overlap is :absent) == (was.overlap is :absent or (goes_on and not is_disputed))
     and (goes_on or not (detection.is_occupied and now.is_watching() and now.reserves(section)))
     and (not is_unexplained or (now.phase is :faulty and now.guards(section)))
 }
@@ -264,18 +264,18 @@ proof fn frees_when_due(reading: Reading, detection: Detection, told: [Lock], af
 
   claim after.frees_exactly_behind_train(reading)
 
-  only_a_tail_casts_doubt(reading.was, detection)
+  only_a_tail_disputes(reading.was, detection)
 }
 
 // If a section empties in turn for the route that holds it, only a route behind can object.
-proof fn only_a_tail_casts_doubt(tower: Interlocking, detection: Detection) {
+proof fn only_a_tail_disputes(tower: Interlocking, detection: Detection) {
   require detection == tower.detection(detection.section, detection.is_occupied)
 
   claim every lock in tower.locks {
     if not detection.is_occupied
         and may_free(lock, lock.freed, tower.occupied)
         and lock.route.steps[lock.freed].section == detection.section {
-      tower.doubts(detection) == tower.has_tail_behind(detection.section)
+      tower.disputes(detection) == tower.has_tail_behind(detection.section)
     }
   }
 }
@@ -337,7 +337,7 @@ proof fn strays_are_faults(
   }
 }
 
-// Only a doubted change gives a route a fault or a suspect, and then the section's holder has a
+// Only a disputed change gives a route a fault or a suspect, and then the section's holder has a
 // fault too.
 proof fn glitch_is_contained(
   reading: Reading,

@@ -43,7 +43,8 @@ pub type Interlocking {
     every j, b in @locks { i == j or keeps_off_overlap(b, a) }
   }
 
-  // Its switches lie the way that it needs. Until its route has a fault, it's empty and trusted.
+  // Its switches lie the way that it needs. Until its route has a fault, it's empty, with no
+  // suspect.
   claim every lock in @locks { is_overlap_lined_up(lock, @reversed) }
   claim every lock in @locks { lock.matches_overlap(@occupied) }
   claim every a in @locks {
@@ -122,9 +123,11 @@ pub fn Interlocking.suspected_by(self, section: Str) -> RouteName? {
   @locks.first_where(lock => lock.suspects.has(section))?.route.name
 }
 
-// Whether this section's detector can be taken at its word.
-fn Interlocking.trusts(self, section: Str) -> Bool {
-  @locks.all(lock => lock.is_watching() or not lock.guards(section))
+// Whether a train may be in front of this route's signal, whatever the detector there says.
+fn Interlocking.is_approach_in_doubt(self, route: Route) -> Bool {
+  claim result == @is_in_doubt(route.approach)
+
+  @locks.any(lock => not lock.is_watching() and lock.guards(route.approach))
 }
 
 // Returns the route that has this section in its overlap.
@@ -167,7 +170,8 @@ pub fn Interlocking.request(edit self, name: RouteName) -> List<Event> fails Ref
       }
   }
 
-  // Any other route is set exactly when all of it and its overlap are free, empty and trusted.
+  // Any other route is set exactly when all of it and its overlap are free and empty, with no
+  // suspect.
   claim if Route.find(old @plan, name) returns route {
     is_again
       or (succeeds == (old self).is_available(route) and (fails or @locks.last()?.route == route))
@@ -311,7 +315,7 @@ pub fn Interlocking.detect(edit self, section: Str, is_occupied: Bool) -> List<E
   claim if reading.is_change() {
     reported = (old self).detection(section, is_occupied)
     every lock in old @locks {
-      told = once_told(lock, reported, old @occupied, (old self).doubts(reported), @plan.delay)
+      told = once_told(lock, reported, old @occupied, (old self).disputes(reported), @plan.delay)
       told.phase is :released or @locks.has(told)
     }
   }
@@ -321,23 +325,23 @@ pub fn Interlocking.detect(edit self, section: Str, is_occupied: Bool) -> List<E
   if @occupied.has(section) == is_occupied { return events }
 
   detection = @detection(section, is_occupied)
-  is_doubted = @doubts(detection)
-  prove is_doubted or detection.fouled_signal is none
+  is_disputed = @disputes(detection)
+  prove is_disputed or detection.fouled_signal is none
   spec before = self
   spec earlier = @locks
   for at, edit lock in @locks {
     invariant every i in 0..at {
-      @locks[i] == once_told(earlier[i], detection, @occupied, is_doubted, @plan.delay)
+      @locks[i] == once_told(earlier[i], detection, @occupied, is_disputed, @plan.delay)
     }
 
     invariant every i in 0..at { is_told(before, detection, earlier[i], @locks[i]) }
 
     proof holder_tells_trains_apart(before, section, lock)
-    events += lock.detect(detection, @occupied, is_doubted, @plan.delay)
+    events += lock.detect(detection, @occupied, is_disputed, @plan.delay)
   }
 
   prove every i in 0..earlier.size {
-    @locks[i] == once_told(earlier[i], detection, @occupied, is_doubted, @plan.delay)
+    @locks[i] == once_told(earlier[i], detection, @occupied, is_disputed, @plan.delay)
   }
 
   set_member(edit @occupied, section, is_occupied)
@@ -350,10 +354,10 @@ pub fn Interlocking.detect(edit self, section: Str, is_occupied: Bool) -> List<E
 }
 
 // Two routes can watch one section, and what either takes for a glitch is no train to the other.
-fn Interlocking.doubts(self, detection: Detection) -> Bool {
-  claim result == any lock in @locks { lock.doubts(detection, @occupied) }
+fn Interlocking.disputes(self, detection: Detection) -> Bool {
+  claim result == any lock in @locks { lock.disputes(detection, @occupied) }
 
-  @locks.any(lock => lock.doubts(detection, @occupied))
+  @locks.any(lock => lock.disputes(detection, @occupied))
 }
 
 fn Interlocking.detection(self, section: Str, is_occupied: Bool) -> Detection {
@@ -365,9 +369,7 @@ fn Interlocking.detection(self, section: Str, is_occupied: Bool) -> Detection {
     some(name) => any lock in @locks { lock.route.name == name and lock.holds(section) }
   }
 
-  claim result.is_awaited == any lock in @locks {
-    lock.holds(section) and lock.phase is :green(_) | :canceled(_)
-  }
+  claim result.is_awaited == any lock in @locks { lock.holds(section) and lock.awaits_train() }
 
   claim result.is_approach_in_doubt
     == any lock in @locks { lock.holds(section) and @is_in_doubt(lock.route.approach) }
@@ -383,7 +385,7 @@ fn Interlocking.detection(self, section: Str, is_occupied: Bool) -> Detection {
     position: @position_in(section),
     holder: holder?.route.name,
     is_awaited: holder is some(onward) and onward.awaits_train(),
-    is_approach_in_doubt: holder is some(lock) and not @trusts(lock.route.approach),
+    is_approach_in_doubt: holder is some(lock) and @is_approach_in_doubt(lock.route),
     fouled_signal: fouled?.route.name.exit,
   }
 }
@@ -413,8 +415,8 @@ pub fn Interlocking.cancel(edit self, name: RouteName) -> List<Event> fails Refu
   spec before = self
   at = @find_lock(name)
   var events = List<Event>()
-  is_approach_trusted = @trusts(@locks[at].route.approach)
-  @locks[at].cancel(is_approach_trusted, @plan.delay, edit events)
+  is_approach_in_doubt = @is_approach_in_doubt(@locks[at].route)
+  @locks[at].cancel(is_approach_in_doubt, @plan.delay, edit events)
   spec canceled = @locks
   finish(edit @locks, @plan, edit events)
   proof those_left_keep_rules(before, canceled, @locks)

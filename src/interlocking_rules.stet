@@ -40,19 +40,19 @@ pub proof fn green_has_its_overlap(tower: Interlocking, lock: Lock) {
   }
 }
 
-// Whatever faults other routes have, a train that enters its route's next section is doubted only
+// Whatever faults other routes have, a train that enters its route's next section is disputed only
 // if that's in the overlap of a route which it can't have come from properly.
 pub proof fn entering_is_believed(tower: Interlocking, lock: Lock, section: Text) {
   require tower.locks.has(lock), lock.is_watching()
   require lock.route.steps.get(lock.reached())?.section == section
 
-  claim tower.doubts(tower.detection(section, true)) == any behind in tower.locks {
+  claim tower.disputes(tower.detection(section, true)) == any behind in tower.locks {
     behind.is_watching() and behind.reserves(section) and not tower.leads_onward(behind, section)
   }
 
   // The section is held, so no route that's faulty or being reset objects.
   prove every other in tower.locks {
-    other.is_watching() or not other.doubts(tower.detection(section, true), tower.occupied)
+    other.is_watching() or not other.disputes(tower.detection(section, true), tower.occupied)
   }
 }
 
@@ -90,9 +90,7 @@ spec fn revives_none(earlier: [Lock], later: [Lock]) -> Bool {
 
   every was in earlier {
     every now in later {
-      if now.route.name == was.route.name and now.phase is :green(_) | :canceled(_) {
-        was.phase is :green(_) | :canceled(_)
-      }
+      if now.route.name == was.route.name and now.awaits_train() { was.awaits_train() }
     }
   }
 }
@@ -134,7 +132,7 @@ spec fn Interlocking.may_reserve(self, route: Route, section: Text) -> Bool {
 // of an onward route that's green or canceled.
 spec fn Interlocking.leads_onward(self, lock: Lock, section: Text) -> Bool {
   lock.reached() == lock.route.steps.size and any onward in @locks {
-    onward.phase is :green(_) | :canceled(_)
+    onward.awaits_train()
       and is_onward(onward.route, lock.route)
       and onward.route.steps[0].section == section
   }
@@ -192,9 +190,9 @@ fn once_told(
   take lock: Lock,
   detection: Detection,
   occupied: Set<Text>,
-  is_doubted: Bool,
+  is_disputed: Bool,
   delay: Delay,
 ) -> Lock {
-  _ = lock.detect(detection, occupied, is_doubted, delay)
+  _ = lock.detect(detection, occupied, is_disputed, delay)
   lock
 }

@@ -35,7 +35,7 @@ pub type Lock {
 }
   claim @freed <= @route.steps.size
   claim (@freed == @route.steps.size) == (@phase is :released)
-  claim if @phase is :green(_) | :canceled(_) { @freed == 0 }
+  claim if @awaits_train() { @freed == 0 }
   claim not @is_watching() or @suspects.is_empty()
   claim if @has_tail { @phase is :following(_) and @freed == 0 }
   claim if @phase is :following(reached) {
@@ -83,13 +83,13 @@ pub data Detection {
   is_occupied: Bool,
   position: Position,
   holder: RouteName?,
-  is_awaited: Bool = false,            // The holder is green or canceled.
+  is_awaited: Bool = false,            // The holder awaits a train.
   is_approach_in_doubt: Bool = false,  // That's the holder's approach.
   fouled_signal: Text? = none,         // The change fouls this signal's overlap.
 }
 
 // Whether every detection so far has fitted a train that runs along the route.
-pub fn Lock.is_watching(self) -> Bool { @phase is :green(_) | :canceled(_) | :following(_) }
+pub fn Lock.is_watching(self) -> Bool { @awaits_train() or @phase is :following(_) }
 
 pub fn Lock.new(take route: Route, is_approached: Bool) -> Lock {
   proved require not route.overlaps_itself()
@@ -102,7 +102,13 @@ pub fn Lock.is_green(self) -> Bool { @phase is :green(_) }
 
 pub fn Lock.is_canceled(self) -> Bool { @phase is :canceled(_) }
 
-pub fn Lock.awaits_train(self) -> Bool { @phase is :green(_) | :canceled(_) }
+// Whether the route is green or canceled, so that a train may still take it.
+pub fn Lock.awaits_train(self) -> Bool {
+  // The code and the claims both rely on this, so it has a claim of its own.
+  claim result == (@is_green() or @is_canceled())
+
+  @phase is :green(_) | :canceled(_)
+}
 
 // Returns how long it is until the route is released, if its delay is running.
 pub fn Lock.time_left(self) -> Delay? {
@@ -149,17 +155,17 @@ fn Lock.place_of(self, section: Str) -> Int? {
   none
 }
 
-// `is_doubted` says that some route doubts the change, so that it can't count as a train moving.
-// `occupied` has the sections that were occupied before it.
+// Takes in a detector's change. `occupied` has the sections that were occupied before it.
+// `is_disputed` says that some route disputes it, so that it can't count as a train moving.
 pub fn Lock.detect(
   edit self,
   detection: Detection,
   occupied: Set<Text>,
-  is_doubted: Bool,
+  is_disputed: Bool,
   delay: Delay,
 ) -> List<Event> {
   // lock_promises.stet spells out each of these.
-  spec seen = Sighting { was: old self, detection, occupied, is_doubted }
+  spec seen = Sighting { was: old self, detection, occupied, is_disputed }
 
   claim @counts_train_in_order(seen)
   claim @keeps_up_with_detectors(seen)
@@ -168,8 +174,8 @@ pub fn Lock.detect(
   claim @frees_nothing_over_tail(seen)
   claim @finds_exactly_five_faults(seen)
   claim @keeps_glitch_out_of_use(seen)
-  claim @doubts_its_own_faults(seen)
-  claim @stays_put_if_doubted(seen)
+  claim @disputes_its_own_faults(seen)
+  claim @stays_put_if_disputed(seen)
   claim @ends_overlap_when_due(seen, delay)
   claim @remembers_approach(seen)
   claim @never_shortens_delay(seen, delay)
@@ -178,13 +184,13 @@ pub fn Lock.detect(
   var events = List<Event>()
   section = detection.section
   place = @place_of(section)
-  found = @fault_in(detection, place, occupied, is_doubted)
+  found = @fault_in(detection, place, occupied, is_disputed)
   if @is_green() and (place is not none or found is not none) { @report(:signal_stop, edit events) }
   if found is some(fault) {
     @fault(section, fault, edit events)
   } else if place is some(at) and @is_watching() {
     @follow(at, detection, occupied, delay, edit events)
-  } else if @runs_on(detection) and not is_doubted {
+  } else if @runs_on(detection) and not is_disputed {
     @report(:ran_on(section), edit events)
     free_overlap(@route, edit @overlap, edit events)
     @phase = :following(@route.steps.size + 1)
@@ -194,7 +200,7 @@ pub fn Lock.detect(
   } else if @has_tail
       and not detection.is_occupied
       and section == @route.approach
-      and not is_doubted {
+      and not is_disputed {
     @has_tail = false
   }
 
@@ -252,13 +258,13 @@ fn Lock.follow(
   }
 }
 
-pub fn Lock.cancel(edit self, is_approach_trusted: Bool, delay: Delay, edit events: List<Event>)
+pub fn Lock.cancel(edit self, is_approach_in_doubt: Bool, delay: Delay, edit events: List<Event>)
     fails Refusal {
   claim succeeds == (old self).is_green()
   claim if fails { self == old self }
   claim if old @phase == :green(true) { @phase == :canceled(delay) }
   claim if old @phase == :green(false) {
-    if is_approach_trusted { @phase is :released } else { @phase == :canceled(delay) }
+    if is_approach_in_doubt { @phase == :canceled(delay) } else { @phase is :released }
   }
 
   is_approached = match @phase {
@@ -273,7 +279,7 @@ pub fn Lock.cancel(edit self, is_approach_trusted: Bool, delay: Delay, edit even
   if is_approached {
     @phase = :canceled(delay)
     @report(:held_for_approach(@route.approach, delay), edit events)
-  } else if not is_approach_trusted {
+  } else if is_approach_in_doubt {
     @phase = :canceled(delay)
     @report(:held_for_doubt(@route.approach, delay), edit events)
   } else {

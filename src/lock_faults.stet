@@ -8,11 +8,11 @@ fn Lock.fault_in(
   detection: Detection,
   place: Int?,
   occupied: Set<Text>,
-  is_doubted: Bool,
+  is_disputed: Bool,
 ) -> Fault? {
   @overlap_is_entered(detection, place)
     else @overlap_stirs(detection)
-    else @out_of_turn(detection, place, occupied, is_doubted)
+    else @out_of_turn(detection, place, occupied, is_disputed)
     else @beyond_drops_out(detection)
     else @rear_comes_back(detection)
 }
@@ -52,7 +52,7 @@ fn Lock.out_of_turn(
   detection: Detection,
   place: Int?,
   occupied: Set<Text>,
-  is_doubted: Bool,
+  is_disputed: Bool,
 ) -> Fault? {
   section = detection.section
   if @phase is :settling(_) and (place is not none or @suspects.has(section)) {
@@ -72,7 +72,7 @@ fn Lock.out_of_turn(
   }
 
   // This looks like the train's rear moving on, but the route behind still has its tail.
-  if is_doubted { :emptied_ahead(section) } else { none }
+  if is_disputed { :emptied_ahead(section) } else { none }
 }
 
 // The section past the exit signal empties before the last section does. Until the train is seen
@@ -97,10 +97,11 @@ fn Lock.rear_comes_back(self, detection: Detection) -> Fault? {
   if comes_back { :occupied_again(detection.section) } else { none }
 }
 
-// Whether the change is a glitch as far as this route can tell, or comes from a detector that it
-// has stopped trusting.
-pub fn Lock.doubts(self, detection: Detection, occupied: Set<Text>) -> Bool {
-  // The claims of `detect` say what it doubts in every other phase.
+// A route disputes a change that's a fault for it, or that's in a section which it holds or
+// suspects while it's faulty. That's about one change, whereas a section stays in doubt until a
+// release.
+pub fn Lock.disputes(self, detection: Detection, occupied: Set<Text>) -> Bool {
+  // The claims of `detect` say what it disputes in every other phase.
   claim if @phase is :faulty {
     result
       == (@holds(detection.section)
@@ -112,7 +113,7 @@ pub fn Lock.doubts(self, detection: Detection, occupied: Set<Text>) -> Bool {
   }
 
   place = @place_of(detection.section)
-  @fault_in(detection, place, occupied, is_doubted: false) is not none
+  @fault_in(detection, place, occupied, is_disputed: false) is not none
     or (@phase is :faulty and @guards(detection.section))
 }
 

@@ -2,7 +2,7 @@
 part of lock
 
 // A detector's change as one route meets it. `was` and `occupied` are from before the change.
-spec data Sighting { was: Lock, detection: Detection, occupied: Set<Text>, is_doubted: Bool }
+spec data Sighting { was: Lock, detection: Detection, occupied: Set<Text>, is_disputed: Bool }
 
 // The train is counted into sections only one at a time, in order, as each becomes occupied.
 spec fn Lock.counts_train_in_order(self, seen: Sighting) -> Bool {
@@ -47,10 +47,10 @@ spec fn Lock.remembers_tail(self, seen: Sighting) -> Bool {
 // after a delay. Once the train has entered, the route either knows of its tail or has a fault.
 spec fn Lock.frees_nothing_over_tail(self, seen: Sighting) -> Bool {
   was = seen.was
-  train_stays = (was.has_tail or was.phase is :green(_) | :canceled(_))
+  train_stays = (was.has_tail or was.awaits_train())
     and seen.is_approach_occupied()
     and seen.detection.section != was.route.approach
-  not train_stays or (@freed == 0 and (@phase is :green(_) | :canceled(_) | :faulty or @has_tail))
+  not train_stays or (@freed == 0 and (@awaits_train() or @phase is :faulty or @has_tail))
 }
 
 // The five glitches below are faults, nothing else is, and no detection clears one.
@@ -67,17 +67,17 @@ spec fn Lock.keeps_glitch_out_of_use(self, seen: Sighting) -> Bool {
       or (@suspects == seen.was.suspects + [section] and seen.is_glitch_outside()))
 }
 
-// The route doubts every change that's a fault of its own finding.
-spec fn Lock.doubts_its_own_faults(self, seen: Sighting) -> Bool {
-  seen.is_doubted
+// The route disputes every change that's a fault of its own finding.
+spec fn Lock.disputes_its_own_faults(self, seen: Sighting) -> Bool {
+  seen.is_disputed
     or (@phase is :faulty)
-      == (seen.was.phase is :faulty or seen.was.doubts(seen.detection, seen.occupied))
+      == (seen.was.phase is :faulty or seen.was.disputes(seen.detection, seen.occupied))
 }
 
-// A doubted change is no move.
-spec fn Lock.stays_put_if_doubted(self, seen: Sighting) -> Bool {
+// A disputed change is no move.
+spec fn Lock.stays_put_if_disputed(self, seen: Sighting) -> Bool {
   was = seen.was
-  not seen.is_doubted
+  not seen.is_disputed
     or (@freed == was.freed
       and (self == was or @phase is :faulty or (was.is_green() and @phase == :green(true))))
 }
@@ -129,7 +129,7 @@ spec fn Lock.ignores_other_sections(self, seen: Sighting) -> Bool {
 
 spec fn Sighting.front_moves(self) -> Bool {
   fouls_overlap_behind = @detection.fouled_signal is not none and @was.holds(@detection.section)
-  @is_next_ahead() and not (@is_doubted or @overlap_is_entered() or fouls_overlap_behind)
+  @is_next_ahead() and not (@is_disputed or @overlap_is_entered() or fouls_overlap_behind)
 }
 
 spec fn Sighting.rear_moves(self) -> Bool {
@@ -200,7 +200,7 @@ spec fn Sighting.is_next_ahead(self) -> Bool {
     and (@was.reached() < @was.route.steps.size or could_run_on(@was, @detection))
 }
 
-spec fn Sighting.may_be_leaving(self) -> Bool { not @detection.is_occupied and not @is_doubted }
+spec fn Sighting.may_be_leaving(self) -> Bool { not @detection.is_occupied and not @is_disputed }
 
 spec fn Sighting.is_approach_occupied(self) -> Bool { @occupied.has(@was.route.approach) }
 

@@ -57,7 +57,8 @@ proof fn overlaps_stay_apart(tower: Interlocking, later: [Lock]) {
   claim every lock in later { is_overlap_lined_up(lock, tower.reversed) }
 }
 
-// What the routes are told picks out a train that goes on into an onward route, and none doubts it.
+// What the routes are told picks out a train that goes on into an onward route, and none disputes
+// it.
 proof fn onward_is_recognized(tower: Interlocking, section: Text, lock: Lock) {
   require tower.locks.has(lock), lock.overlap is not :absent
 
@@ -68,7 +69,7 @@ proof fn onward_is_recognized(tower: Interlocking, section: Text, lock: Lock) {
   claim lock.route.beyond is some(beyond) and lies_right(beyond, tower.reversed)
   claim if tower.leads_onward(lock, section) {
     tower.detection(section, true).holder?.entry == lock.route.name.exit
-      and not tower.doubts(tower.detection(section, true))
+      and not tower.disputes(tower.detection(section, true))
   }
 
   overlap_admits_train(tower.plan, lock.route)
