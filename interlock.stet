@@ -27,6 +27,7 @@ pub type Lock = lock.Lock
 pub type Phase = lock.Phase
 pub type Overlap = lock.Overlap
 pub type Detection = lock.Detection
+pub type Report = lock.Report
 pub type Elapsed = lock.Elapsed
 
 pub type Event = event.Event

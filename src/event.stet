@@ -19,7 +19,7 @@ pub type Change =
   | delay_ended
   | entered(section: Text)
   | ran_on(section: Text)  // The train passed the exit signal, into this section.
-  // In these two, a step has its setting only if nothing else still locks that switch.
+  // In these two, a step has its setting only if this unlocks its switch, as unlock.stet decides.
   | freed(Step)
   | overlap_freed(List<Step>)
   | released  // The route holds nothing any more.

@@ -2,10 +2,11 @@
 part interlocking_rules, detect_promises, interlocking_proofs, overlap_proofs, detect_proofs
 
 import ./event { Event, Refusal }
-import ./lock { Detection, Elapsed, Lock, Overlap, Phase, could_run_on, may_free }
+import ./lock { Detection, Elapsed, Lock, Overlap, Phase, Report, could_run_on, may_free }
 import ./plan { Delay, Plan }
 import ./route { Position, Route, RouteName, Step, are_distinct }
 import ./route_rules { admits, fits, is_onward, is_overlap, is_run, is_slide, steers }
+import ./unlock
 
 pub type Interlocking {
   pub readonly plan: Plan,
@@ -136,11 +137,7 @@ pub fn Interlocking.overlap_holder(self, section: Str) -> RouteName? {
 }
 
 // Whether a route or an overlap keeps the switch in this section from moving.
-pub fn Interlocking.is_locked(self, section: Str) -> Bool { is_locked_by(@locks, section) }
-
-fn is_locked_by(locks: [Lock], section: Str) -> Bool {
-  locks.any(lock => lock.holds(section) or lock.overlap_locks(section))
-}
+pub fn Interlocking.is_locked(self, section: Str) -> Bool { unlock.is_locked(@locks, section) }
 
 // Returns how the switch in this section lies. A section without one counts as normal.
 pub fn Interlocking.position_in(self, section: Str) -> Position {
@@ -321,11 +318,11 @@ pub fn Interlocking.detect(edit self, section: Str, is_occupied: Bool) -> List<E
   }
 
   if not @plan.neighbors.has(section) { fail :unknown_section(section) }
-  var events = List<Event>()
-  if @occupied.has(section) == is_occupied { return events }
+  if @occupied.has(section) == is_occupied { return [] }
 
   detection = @detection(section, is_occupied)
   is_disputed = @disputes(detection)
+  var reports = List<Report>()
   prove is_disputed or detection.fouled_signal is none
   spec before = self
   spec earlier = @locks
@@ -337,7 +334,7 @@ pub fn Interlocking.detect(edit self, section: Str, is_occupied: Bool) -> List<E
     invariant every i in 0..at { is_told(before, detection, earlier[i], @locks[i]) }
 
     proof holder_tells_trains_apart(before, section, lock)
-    events += lock.detect(detection, @occupied, is_disputed, @plan.delay)
+    lock.detect(detection, @occupied, is_disputed, @plan.delay, edit reports)
   }
 
   prove every i in 0..earlier.size {
@@ -347,7 +344,7 @@ pub fn Interlocking.detect(edit self, section: Str, is_occupied: Bool) -> List<E
   set_member(edit @occupied, section, is_occupied)
   proof routes_keep_up(before, detection, @locks, @occupied)
   spec told_locks = @locks
-  finish(edit @locks, @plan, edit events)
+  events = finish(edit @locks, @plan, reports)
   proof those_left_keep_rules(before, told_locks, @locks)
   proof promises_are_kept(reading, detection, told_locks, self)
   events
@@ -414,11 +411,11 @@ pub fn Interlocking.cancel(edit self, name: RouteName) -> List<Event> fails Refu
   proof routes_differ(self)
   spec before = self
   at = @find_lock(name)
-  var events = List<Event>()
+  var reports = List<Report>()
   is_approach_in_doubt = @is_approach_in_doubt(@locks[at].route)
-  @locks[at].cancel(is_approach_in_doubt, @plan.delay, edit events)
+  @locks[at].cancel(is_approach_in_doubt, @plan.delay, edit reports)
   spec canceled = @locks
-  finish(edit @locks, @plan, edit events)
+  events = finish(edit @locks, @plan, reports)
   proof those_left_keep_rules(before, canceled, @locks)
   events
 }
@@ -444,8 +441,7 @@ pub fn Interlocking.reset(edit self, name: RouteName) -> List<Event> fails Refus
   proof routes_differ(self)
   spec before = self
   at = @find_lock(name)
-  var events = List<Event>()
-  @locks[at].reset(@occupied, @plan.delay, edit events)
+  events = @locks[at].reset(@occupied, @plan.delay)
   proof overlaps_stay_apart(before, @locks)
   events
 }
@@ -467,50 +463,29 @@ pub fn Interlocking.wait(edit self, elapsed: Elapsed) -> List<Event> {
     }
   }
 
-  var events = List<Event>()
+  var reports = List<Report>()
   spec before = self
   for at, edit lock in @locks {
     invariant every i in 0..at { has_waited(before.locks[i], @locks[i], elapsed) }
 
-    lock.wait(elapsed, edit events)
+    lock.wait(elapsed, edit reports)
   }
 
   proof suspects_stay_out_of_use(before, elapsed, @locks)
   spec waited = @locks
-  finish(edit @locks, @plan, edit events)
+  events = finish(edit @locks, @plan, reports)
   proof those_left_keep_rules(before, waited, @locks)
   proof released_are_gone(before, elapsed, waited, @locks)
   events
 }
 
-// Ends each command that may free something. It can't be a method, since an interlocking never has
-// a released route.
-fn finish(edit locks: List<Lock>, plan: Plan, edit events: List<Event>) {
+// Ends each command that may free something: it drops the released routes, and returns the events.
+// It can't be a method, since an interlocking never has a released route.
+fn finish(edit locks: List<Lock>, plan: Plan, take reports: List<Report>) -> List<Event> {
   claim locks == (old locks).filter(lock => lock.phase is not :released)
 
   locks.retain(lock => lock.phase is not :released)
-  if not plan.overlaps.is_empty() { keep_true_unlocks(locks, edit events) }
-}
-
-// An overlap and its onward route lock the same switches, and neither knows of the other. This
-// leaves a switch only in the event of the last to let go of it.
-fn keep_true_unlocks(locks: [Lock], edit events: List<Event>) {
-  var unlocked_later = Set<Text>()
-  for at in reverse 0..events.size {
-    match edit events[at].change {
-      :freed(step) => check_unlock(locks, edit step, edit unlocked_later)
-      :overlap_freed(steps) => for edit step in steps {
-        check_unlock(locks, edit step, edit unlocked_later)
-      }
-      else => {}
-    }
-  }
-}
-
-fn check_unlock(locks: [Lock], edit step: Step, edit unlocked_later: Set<Text>) {
-  if step.setting is none { return }
-  if unlocked_later.has(step.section) or is_locked_by(locks, step.section) { step.setting = none }
-  unlocked_later.add(step.section)
+  unlock.events_from(reports, locks, plan)
 }
 
 fn Interlocking.find_lock(self, name: RouteName) -> Size fails Refusal {

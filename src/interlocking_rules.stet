@@ -193,6 +193,7 @@ fn once_told(
   is_disputed: Bool,
   delay: Delay,
 ) -> Lock {
-  _ = lock.detect(detection, occupied, is_disputed, delay)
+  var reports = List<Report>()
+  lock.detect(detection, occupied, is_disputed, delay, edit reports)
   lock
 }

@@ -3,7 +3,7 @@ part lock_faults, lock_rules, lock_promises
 
 import ./event { Event, Change, Fault, Refusal }
 import ./plan { Delay }
-import ./route { Position, Route, RouteName }
+import ./route { Position, Route, RouteName, Step }
 
 pub type Phase =
   // The route is waiting for a train. In every other phase its signal is at stop. Once a train has
@@ -91,6 +91,13 @@ pub data Detection {
 // Whether every detection so far has fitted a train that runs along the route.
 pub fn Lock.is_watching(self) -> Bool { @awaits_train() or @phase is :following(_) }
 
+// What a route tells the interlocking. A route can't know whether letting go of a section unlocks
+// the switch there, so unlock.stet makes the events for that.
+pub type Report =
+  | event(Event)
+  | let_go(route: RouteName, step: Step)
+  | let_go_of_overlap(route: RouteName, steps: List<Step>)
+
 pub fn Lock.new(take route: Route, is_approached: Bool) -> Lock {
   proved require not route.overlaps_itself()
 
@@ -163,7 +170,8 @@ pub fn Lock.detect(
   occupied: Set<Text>,
   is_disputed: Bool,
   delay: Delay,
-) -> List<Event> {
+  edit reports: List<Report>,
+) {
   // lock_promises.stet spells out each of these.
   spec seen = Sighting { was: old self, detection, occupied, is_disputed }
 
@@ -181,30 +189,30 @@ pub fn Lock.detect(
   claim @never_shortens_delay(seen, delay)
   claim @ignores_other_sections(seen)
 
-  var events = List<Event>()
   section = detection.section
   place = @place_of(section)
   found = @fault_in(detection, place, occupied, is_disputed)
-  if @is_green() and (place is not none or found is not none) { @report(:signal_stop, edit events) }
+  if @is_green() and (place is not none or found is not none) {
+    @report(:signal_stop, edit reports)
+  }
+
   if found is some(fault) {
-    @fault(section, fault, edit events)
+    @fault(section, fault, edit reports)
   } else if place is some(at) and @is_watching() {
-    @follow(at, detection, occupied, delay, edit events)
+    @follow(at, detection, occupied, delay, edit reports)
   } else if @runs_on(detection) and not is_disputed {
-    @report(:ran_on(section), edit events)
-    free_overlap(@route, edit @overlap, edit events)
+    @report(:ran_on(section), edit reports)
+    free_overlap(@route, edit @overlap, edit reports)
     @phase = :following(@route.steps.size + 1)
   } else if @phase == :green(false) and detection.is_occupied and section == @route.approach {
     @phase = :green(true)
-    @report(:approach_locked(section), edit events)
+    @report(:approach_locked(section), edit reports)
   } else if @has_tail
       and not detection.is_occupied
       and section == @route.approach
       and not is_disputed {
     @has_tail = false
   }
-
-  events
 }
 
 // Whether the whole train is in the route's last section, and the track ends there.
@@ -231,7 +239,7 @@ fn Lock.follow(
   detection: Detection,
   occupied: Set<Text>,
   delay: Delay,
-  edit events: List<Event>,
+  edit reports: List<Report>,
 ) {
   proved require @is_watching() and @freed <= at < @route.steps.size
   proved require not detection.is_occupied or at == @reached()
@@ -248,17 +256,17 @@ fn Lock.follow(
     // If the route was canceled, that ends its delay, and it's freed behind the train instead.
     @phase = :following(at + 1)
     if at + 1 == @route.steps.size and @overlap is :reserved { @overlap = :ending(delay) }
-    @report(:entered(section), edit events)
+    @report(:entered(section), edit reports)
   } else if @is_at_track_end() {
     // No next section can confirm that the train has gone, so the delay rules out a flicker.
     @phase = :settling(delay)
-    @report(:held_at_track_end(section, delay), edit events)
+    @report(:held_at_track_end(section, delay), edit reports)
   } else {
-    @free_up_to(at + 1, edit events)
+    @free_up_to(at + 1, edit reports)
   }
 }
 
-pub fn Lock.cancel(edit self, is_approach_in_doubt: Bool, delay: Delay, edit events: List<Event>)
+pub fn Lock.cancel(edit self, is_approach_in_doubt: Bool, delay: Delay, edit reports: List<Report>)
     fails Refusal {
   claim succeeds == (old self).is_green()
   claim if fails { self == old self }
@@ -275,15 +283,15 @@ pub fn Lock.cancel(edit self, is_approach_in_doubt: Bool, delay: Delay, edit eve
     :released => fail :not_set
   }
 
-  @report(:signal_stop, edit events)
+  @report(:signal_stop, edit reports)
   if is_approached {
     @phase = :canceled(delay)
-    @report(:held_for_approach(@route.approach, delay), edit events)
+    @report(:held_for_approach(@route.approach, delay), edit reports)
   } else if is_approach_in_doubt {
     @phase = :canceled(delay)
-    @report(:held_for_doubt(@route.approach, delay), edit events)
+    @report(:held_for_doubt(@route.approach, delay), edit reports)
   } else {
-    @free_up_to(@route.steps.size, edit events)
+    @free_up_to(@route.steps.size, edit reports)
   }
 }
 
@@ -293,15 +301,10 @@ pub fn Lock.set_again(edit self) -> List<Event> {
   proved require @is_canceled()
 
   @phase = :green(true)
-  var events = List<Event>()
-  @report(:set_again, edit events)
-  @report(:signal_green, edit events)
-  @report(:approach_locked(@route.approach), edit events)
-  events
+  [@event(:set_again), @event(:signal_green), @event(:approach_locked(@route.approach))]
 }
 
-pub fn Lock.reset(edit self, occupied: Set<Text>, delay: Delay, edit events: List<Event>)
-    fails Refusal {
+pub fn Lock.reset(edit self, occupied: Set<Text>, delay: Delay) -> List<Event> fails Refusal {
   claim succeeds == (old @phase is :faulty and (old self).is_clear_up_to_last(occupied))
   claim if fails { self == old self } else { @phase == :settling(delay) and @freed == old @freed }
 
@@ -317,10 +320,10 @@ pub fn Lock.reset(edit self, occupied: Set<Text>, delay: Delay, edit events: Lis
   }
 
   @phase = :settling(delay)
-  @report(:reset(delay), edit events)
+  [@event(:reset(delay))]
 }
 
-pub fn Lock.wait(edit self, elapsed: Elapsed, edit events: List<Event>) {
+pub fn Lock.wait(edit self, elapsed: Elapsed, edit reports: List<Report>) {
   // Time only counts a delay down, and releases the route exactly when none of it is left.
   claim match (old self).time_left() {
     none => @is_same_but_for_overlap(old self)
@@ -339,7 +342,7 @@ pub fn Lock.wait(edit self, elapsed: Elapsed, edit events: List<Event>) {
 
   match @overlap {
     :ending(left) if left > elapsed => @overlap = :ending(left - elapsed)
-    :ending(_) => free_overlap(@route, edit @overlap, edit events)
+    :ending(_) => free_overlap(@route, edit @overlap, edit reports)
     :absent | :reserved => {}
   }
 
@@ -351,43 +354,45 @@ pub fn Lock.wait(edit self, elapsed: Elapsed, edit events: List<Event>) {
       :settling(left - elapsed)
     }
   } else {
-    @report(:delay_ended, edit events)
-    @free_up_to(@route.steps.size, edit events)
+    @report(:delay_ended, edit reports)
+    @free_up_to(@route.steps.size, edit reports)
   }
 }
 
 // This is the only place where a section is freed.
-fn Lock.free_up_to(edit self, end: Size, edit events: List<Event>) {
+fn Lock.free_up_to(edit self, end: Size, edit reports: List<Report>) {
   proved require end == @route.steps.size
     or (@phase is :following(reached) and @freed <= end < reached and end < @route.steps.size)
   proved require not @has_tail
 
-  for at in @freed..end { @report(:freed(@route.steps[at]), edit events) }
+  for at in @freed..end { reports.push(:let_go(@route.name, @route.steps[at])) }
   @freed = end
   if end == @route.steps.size {
-    free_overlap(@route, edit @overlap, edit events)
+    free_overlap(@route, edit @overlap, edit reports)
     @phase = :released
-    @report(:released, edit events)
+    @report(:released, edit reports)
   }
 }
 
 // This is the only place where an overlap is freed.
-fn free_overlap(route: Route, edit overlap: Overlap, edit events: List<Event>) {
+fn free_overlap(route: Route, edit overlap: Overlap, edit reports: List<Report>) {
   if overlap is :absent { return }
   overlap = :absent
-  events.push(Event { route: route.name, change: :overlap_freed(route.overlap) })
+  reports.push(:let_go_of_overlap(route.name, route.overlap))
 }
 
-fn Lock.fault(edit self, section: Str, take fault: Fault, edit events: List<Event>) {
+fn Lock.fault(edit self, section: Str, take fault: Fault, edit reports: List<Report>) {
   proved require @phase is not :released
 
   @phase = :faulty
   @has_tail = false
   if @overlap is :ending(_) { @overlap = :reserved }
   if not @guards(section) { @suspects.push(section) }
-  @report(:fault(fault), edit events)
+  @report(:fault(fault), edit reports)
 }
 
-fn Lock.report(self, take change: Change, edit events: List<Event>) {
-  events.push(Event { route: @route.name, change })
+fn Lock.report(self, take change: Change, edit reports: List<Report>) {
+  reports.push(:event(@event(change)))
 }
+
+fn Lock.event(self, take change: Change) -> Event { Event { route: @route.name, change } }

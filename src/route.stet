@@ -9,7 +9,8 @@ pub type Position = normal | reverse
 // How a switch has to lie.
 pub data Setting { switch: Text, position: Position }
 
-// One section of a route, and what the route needs of that section's switch, if it has one.
+// One section of a route, and what the route needs of that section's switch, if it has one. An
+// event that frees a step gives the setting only if that unlocks the switch.
 pub data Step { section: Text, setting: Setting? = none }
 
 // A route is known by the signals at its two ends.
