@@ -2,6 +2,7 @@
 import time
 import ./route { Step, are_distinct, step_into, step_through }
 import ./route_rules { admits, is_overlap, is_slide, is_unsignaled, steers }
+import ./words { keyword_of, words_of }
 
 // A delay of zero would free a canceled route in front of a train that can't stop.
 pub type Delay = Duration where it > 0s
@@ -84,63 +85,62 @@ pub fn Plan.signal_between(self, from: Str, take to: Text?) -> Text? {
   @signal_names.get(Signal { from, to })
 }
 
-// Splits a line of a plan or a script into words, and drops its comment.
-pub fn words_of(line: Str) -> List<Str> {
-  spec all = line.words().list()
-
-  // No word is cut short, and the comment is all from the first one that begins with #.
-  claim result.is_prefix_of(all)
-  claim result.size == all.size or all[result.size].starts_with("#")
-  claim every word in result { not word.starts_with("#") }
-
-  var words = List<Str>()
-  for word in line.words() {
-    if word.starts_with("#") { break }
-    words.push(word)
-  }
-
-  words
-}
-
-// A # inside a word could be meant as part of a name or as a comment, so it's taken for neither.
-pub fn check_names(words: [Str]) fails PlanError {
-  if words.any(word => word.contains("#")) {
-    fail mistake("a name can't contain #, and a comment needs a space before it")
-  }
-}
-
-// Reads a plan in the format that README.md describes.
+// Reads a plan in the format that README.md describes. Its lines can come in any order, so they're
+// read in three passes, each of which needs the ones before it.
 pub fn Plan.parse(text: Str) -> Plan fails PlanError {
-  lines = text.trim_prefix("\u{feff}").lines()
+  passes = Passes.of(text)
   var draft = Draft {}
+  for line in passes.tracks {
+    invariant draft.signals.is_empty()
 
-  // The tracks are read first, so that the lines can come in any order.
-  for is_track_pass in [true, false] {
-    for index, line in lines {
-      invariant not is_track_pass or draft.signals.is_empty()
-
-      words = words_of(line)
-      if words.is_empty() or words[0] == "overlap" { continue }
-
-      // A first word with a # in it may be a spoiled track, which other lines would be blamed for.
-      if (words[0] == "track" or words[0].contains("#")) != is_track_pass { continue }
-      draft.add(words) catch e { fail PlanError { line: index + 1, message: e.message } }
-    }
+    draft.add_track(line.words()) catch e { fail line.blame(e) }
   }
 
-  // An overlap follows the track past switches and signals, so it needs all the rest of the plan.
+  for line in passes.equipment {
+    draft.add_equipment(line.words()) catch e { fail line.blame(e) }
+  }
+
   var plan = draft.finish()
-  for index, line in lines {
-    words = words_of(line)
-    if words is not ["overlap", ..] { continue }
-    plan.add_overlap(words) catch e { fail PlanError { line: index + 1, message: e.message } }
+  for line in passes.overlaps {
+    plan.add_overlap(line.words()) catch e { fail line.blame(e) }
   }
 
   plan
 }
 
+// A plan's lines, by the pass that reads them.
+type Passes {
+  tracks: List<Line> = [],
+  equipment: List<Line> = [],  // The delay, switches and signals, and any line that's unknown.
+  overlaps: List<Line> = [],   // These follow the track past switches and signals.
+}
+
+fn Passes.of(text: Str) -> Passes {
+  var passes = Passes {}
+  for index, content in text.trim_prefix("\u{feff}").lines() {
+    line = Line { number: index + 1, content }
+    keyword = keyword_of(content) else continue
+    match keyword {
+      "track" => passes.tracks.push(line)
+      "overlap" => passes.overlaps.push(line)
+      // This may be a spoiled track, which other lines would be blamed for if they were read first.
+      _ if keyword.contains("#") => passes.tracks.push(line)
+      else => passes.equipment.push(line)
+    }
+  }
+
+  passes
+}
+
+type Line { number: Int, content: Str }
+
+fn Line.words(self) -> List<Str> fails PlanError {
+  words_of(@content) catch e { fail mistake(e.message) }
+}
+
+fn Line.blame(self, error: PlanError) -> PlanError { PlanError { ..error, line: @number } }
+
 fn Plan.add_overlap(edit self, words: [Str]) {
-  check_names(words)
   [_, name, _, ..] = words else fail mistake("expected overlap SIGNAL SECTION ...")
   signal = @signals.get(name) else fail mistake("there's no signal {name}")
   first = signal.to else fail mistake("signal {name} ends a track, so nothing lies past it")
@@ -212,44 +212,13 @@ type Draft {
 
 fn mistake(take message: Text) -> PlanError { PlanError { line: none, message } }
 
-fn Draft.add(edit self, words: [Str]) {
-  spec is_track = words.size > 0 and words[0] == "track"
-
+fn Draft.add_track(edit self, words: [Str]) {
   // A track that came later could run on past a signal that was put at its end.
-  proved require not is_track or @signals.is_empty()
-  claim not is_track or @signals.is_empty()
-
-  check_names(words)
-  match words {
-    ["delay", length] => @set_delay(length)
-    ["track", _, ..] => @add_track(words[1..])
-    ["switch", name, "in", section, "toe", toe, "normal", normal, "reverse", reverse] => {
-      @add_switch(section, Switch { name, toe, normal, reverse })
-    }
-    ["signal", name, "from", from, "to", to] => @add_signal(name, Signal { from, to })
-    ["signal", name, "ends", from] => @add_signal(name, Signal { from, to: none })
-    else => fail mistake("expected {usage(words[0])}")
-  }
-}
-
-table usage(keyword: Str) -> Str {
-  "delay"  => "delay DURATION"
-  "track"  => "track SECTION SECTION ..."
-  "switch" => "switch NAME in SECTION toe SECTION normal SECTION reverse SECTION"
-  "signal" => "signal NAME from SECTION to SECTION, or signal NAME ends SECTION"
-  else     => "delay, track, switch, signal or overlap"
-}
-
-fn Draft.set_delay(edit self, length: Str) {
-  if @delay is not none { fail mistake("the delay is given twice") }
-  duration = time.parse_duration(length) else fail mistake("expected a delay such as 90s or 2m")
-  delay = Delay.of(duration) else fail mistake("the delay has to be more than zero")
-  @delay = delay
-}
-
-fn Draft.add_track(edit self, sections: [Str]) {
   proved require @signals.is_empty()
+  claim @signals.is_empty()
 
+  if words is not ["track", _, ..] { fail mistake("expected track SECTION SECTION ...") }
+  sections = words[1..]
   for section in sections { _ = @neighbors.get_or_insert(section, []) }
   for at in 1..sections.size { @join(sections[at - 1], sections[at]) }
 }
@@ -270,6 +239,32 @@ fn Draft.check_room(self, section: Str, neighbor: Str) {
   if neighbors.size == 3 {
     fail mistake("{section} joins more than three sections: give each switch its own section")
   }
+}
+
+fn Draft.add_equipment(edit self, words: [Str]) {
+  match words {
+    ["delay", length] => @set_delay(length)
+    ["switch", name, "in", section, "toe", toe, "normal", normal, "reverse", reverse] => {
+      @add_switch(section, Switch { name, toe, normal, reverse })
+    }
+    ["signal", name, "from", from, "to", to] => @add_signal(name, Signal { from, to })
+    ["signal", name, "ends", from] => @add_signal(name, Signal { from, to: none })
+    else => fail mistake("expected {usage(words[0])}")
+  }
+}
+
+table usage(keyword: Str) -> Str {
+  "delay"  => "delay DURATION"
+  "switch" => "switch NAME in SECTION toe SECTION normal SECTION reverse SECTION"
+  "signal" => "signal NAME from SECTION to SECTION, or signal NAME ends SECTION"
+  else     => "delay, track, switch, signal or overlap"
+}
+
+fn Draft.set_delay(edit self, length: Str) {
+  if @delay is not none { fail mistake("the delay is given twice") }
+  duration = time.parse_duration(length) else fail mistake("expected a delay such as 90s or 2m")
+  delay = Delay.of(duration) else fail mistake("the delay has to be more than zero")
+  @delay = delay
 }
 
 fn Draft.neighbors_of(self, section: Str) -> [Text] {

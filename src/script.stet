@@ -4,8 +4,8 @@ import ./event { Refusal }
 import ./explain
 import ./interlocking { Interlocking }
 import ./lock { Elapsed }
-import ./plan { check_names, words_of }
 import ./route { RouteName }
+import ./words { words_of }
 
 // A line that isn't a command, or that names something that isn't in the plan.
 pub data ScriptError { message: Text }
@@ -15,9 +15,8 @@ pub data ScriptError { message: Text }
 pub fn play_line(edit tower: Interlocking, line: Str) -> List<Text> fails ScriptError {
   claim if fails { identical(tower, old tower) }
 
-  words = words_of(line)
+  words = words_of(line) catch e { fail ScriptError { message: e.message } }
   if words.is_empty() { return [] }
-  check_names(words) catch e { fail ScriptError { message: e.message } }
 
   response = respond(edit tower, words) catch Refusal(reason) {
     message = explain.refusal(reason)
