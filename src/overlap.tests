@@ -1,29 +1,13 @@
 // Plays scripts on plans that have overlaps.
-import ./interlocking { Interlocking }
-import ./plan { Plan }
+import ./lessons {
+  cancel_away, cancel_main, fault, on_overlaps, on_plan, out_of_use, play, request_away,
+  request_main, reset_away, reset_main, run_into_main, tower_on,
+}
 import ./samples { overlaps_text, ring_text, station_text }
-import ./script { play_line }
-
-fn tower_on(text: Str) -> Interlocking { Interlocking.new(Plan.parse(text)) }
-
-// Plays commands that are separated by semicolons, and returns the answer to the last.
-fn Interlocking.answer(edit self, commands: Str) -> Text {
-  var lines = List<Text>()
-  for command in commands.split(';') { lines = play_line(edit self, command) }
-  lines[1..].map(line => Text(line.trim())).join("\n")
-}
-
-pub fn answer(commands: Str, plan_text: Str = overlaps_text) -> Text {
-  var tower = tower_on(plan_text)
-  tower.answer(commands)
-}
-
-const to_main = "request Home MainEast"
-const in_main = "occupy J1; occupy Main; clear J1"
 
 test "a request reserves the overlap, and only an onward route gets any of it" {
   var tower = tower_on(overlaps_text)
-  expect tower.answer("request Home LoopEast") == """
+  expect play(edit tower, "request Home LoopEast") == """
     Home-LoopEast: reserved J1, Loop
     Home-LoopEast: switch P1 moved to reverse
     Home-LoopEast: switch P1 locked reverse
@@ -39,21 +23,21 @@ test "a request reserves the overlap, and only an onward route gets any of it" {
     switches: P1 reverse (locked), P2 reverse (locked), P3 normal (locked)
     green signals: Home
     """
-  expect tower.answer("show") == shown
-  expect tower.answer("request Back MainWest")
+  expect play(edit tower, "show") == shown
+  expect play(edit tower, "request Back MainWest")
     == "refused: J3 is in the overlap of route Home-LoopEast"
-  expect tower.answer("request LoopEast Buffer")
+  expect play(edit tower, "request LoopEast Buffer")
     == "refused: J2 is in the overlap of route Home-LoopEast"
-  expect tower.answer("request LoopEast Away").ends_with("signal LoopEast is green")
-  expect tower.answer("cancel LoopEast Away") == """
+  expect play(edit tower, "request LoopEast Away").ends_with("signal LoopEast is green")
+  expect play(edit tower, "cancel LoopEast Away") == """
     LoopEast-Away: signal LoopEast is at stop
     LoopEast-Away: freed J2
     LoopEast-Away: freed J3
     LoopEast-Away: freed East
     LoopEast-Away: released
     """
-  expect tower.answer("show") == shown
-  expect tower.answer("cancel Home LoopEast").lines().last_items(2) == [
+  expect play(edit tower, "show") == shown
+  expect play(edit tower, "cancel Home LoopEast").lines().last_items(2) == [
     "Home-LoopEast: freed the overlap J2, J3, East, and unlocked switch P2 and switch P3",
     "Home-LoopEast: released",
   ]
@@ -61,36 +45,36 @@ test "a request reserves the overlap, and only an onward route gets any of it" {
 
 test "an overlap has to be free, apart from a green onward route" {
   var tower = tower_on(overlaps_text)
-  expect tower.answer("request Back LoopWest; {to_main}")
+  expect play(edit tower, "request Back LoopWest; {request_main}")
     == "refused: J1 is in the overlap of route Back-LoopWest"
-  expect tower.answer("cancel Back LoopWest; occupy J3; {to_main}")
+  expect play(edit tower, "cancel Back LoopWest; occupy J3; {request_main}")
     == "refused: its overlap isn't free: J3 is occupied"
-  expect tower.answer("show").lines()[1] == "switches: P1 reverse, P2 reverse, P3 normal"
-  expect tower.answer("clear J3; request MainEast Buffer; {to_main}; show").lines()[3..] == [
-    "switches: P1 normal (locked), P2 normal (locked), P3 reverse (locked)",
-    "green signals: Home, MainEast",
-  ]
-  expect tower.answer("cancel Home MainEast").lines().has("Home-MainEast: freed the overlap J2, J3")
+  expect play(edit tower, "show").lines()[1] == "switches: P1 reverse, P2 reverse, P3 normal"
+  expect play(edit tower, "clear J3; request MainEast Buffer; {request_main}; show").lines()[3..]
+    == [
+      "switches: P1 normal (locked), P2 normal (locked), P3 reverse (locked)",
+      "green signals: Home, MainEast",
+    ]
+  expect play(edit tower, cancel_main).lines().has("Home-MainEast: freed the overlap J2, J3")
 }
 
 test "a route from the exit signal is in the way if it's no longer green, or leaves the overlap" {
-  stop = each("occupy East", "occupy J2", "occupy Main; cancel MainEast Away; clear Main")
-  expect answer("request MainEast Away; {stop}; {to_main}")
+  stop = each("occupy East", "occupy J2", "occupy Main; {cancel_away}; clear Main")
+  expect on_overlaps("{request_away}; {stop}; {request_main}")
     == "refused: its overlap isn't free: J2 is held by route MainEast-Away"
-  expect answer("request LoopEast Buffer; request Home LoopEast")
+  expect on_overlaps("request LoopEast Buffer; request Home LoopEast")
     == "refused: its overlap isn't free: J2 is held by route LoopEast-Buffer"
 }
 
 test "a refusal names the first section in the way, and an overlap only as its last reason" {
-  expect answer("occupy J2; occupy Main; {to_main}") == "refused: Main is occupied"
-  expect answer("{to_main}; occupy East; request LoopEast Away")
+  expect on_overlaps("occupy J2; occupy Main; {request_main}") == "refused: Main is occupied"
+  expect on_overlaps("{request_main}; occupy East; request LoopEast Away")
     == "refused: J2 is in the overlap of route Home-MainEast"
-  expect answer("{to_main}; request MainEast Away; request LoopEast Away")
+  expect on_overlaps("{request_main}; {request_away}; request LoopEast Away")
     == "refused: J2 is held by route MainEast-Away"
-  flicker = "request MainEast Away; occupy J2; occupy J3; clear J2; occupy J2; clear J2"
-  expect answer("{flicker}; {to_main}")
-    == "refused: its overlap isn't free: "
-      + "J2 gave route MainEast-Away a fault, and is out of use until that's released"
+  flicker = "{request_away}; occupy J2; occupy J3; clear J2; occupy J2; clear J2"
+  expect on_overlaps("{flicker}; {request_main}")
+    == "refused: its overlap isn't free: {out_of_use("J2", "MainEast-Away")}"
 }
 
 test "two overlaps never share a section" {
@@ -104,21 +88,21 @@ test "two overlaps never share a section" {
     overlap T C
     overlap U C
     """
-  expect answer("request S T; request V U", head_on)
+  expect on_plan(head_on, "request S T; request V U")
     == "refused: its overlap isn't free: C is in the overlap of route S-T"
 }
 
 test "a route whose overlap runs into it uses a section twice" {
-  expect answer("{each("", "occupy B")}; request S S", "{ring_text}\noverlap S A")
+  expect on_plan("{ring_text}\noverlap S A", "{each("", "occupy B")}; request S S")
     == "refused: the path would run through one section twice"
 }
 
 test "a route that's canceled in front of a train keeps its overlap for the delay" {
   var tower = tower_on(overlaps_text)
-  _ = tower.answer("occupy West; {to_main}; cancel Home MainEast; wait 119s")
-  expect tower.answer("request LoopEast Away")
+  _ = play(edit tower, "occupy West; {request_main}; {cancel_main}; wait 119s")
+  expect play(edit tower, "request LoopEast Away")
     == "refused: J2 is in the overlap of route Home-MainEast"
-  expect tower.answer("wait 1s; request LoopEast Away").ends_with("signal LoopEast is green")
+  expect play(edit tower, "wait 1s; request LoopEast Away").ends_with("signal LoopEast is green")
 }
 
 test "if one wait frees an overlap and its onward route, only the later unlocks their switch" {
@@ -127,12 +111,9 @@ test "if one wait frees an overlap and its onward route, only the later unlocks 
     ("MainEast Away", "Home MainEast", "Home-MainEast: freed the overlap J2, J3"),
   )
   faults = "request {first}; request {second}; occupy Main; occupy East"
-  lines = answer("{faults}; reset {first}; reset {second}; wait 2m").lines().map(line => Text(line))
+  lines =
+    on_overlaps("{faults}; reset {first}; reset {second}; wait 2m").lines().map(line => Text(line))
   expect lines.filter(line => line.contains("P2")) == ["{unlock}, and unlocked switch P2"]
-}
-
-fn fault(route: Str, cause: Str) -> Text {
-  "{route}: FAULT: {cause}; the locks stay on until the route is reset"
 }
 
 const overrun = "the train passed signal MainEast at stop, into J2"
@@ -143,37 +124,38 @@ fn fouled(section: Str) -> Text {
 
 test "a train that goes on into a green or canceled onward route frees the overlap" {
   var tower = tower_on(overlaps_text)
-  _ = tower.answer("{to_main}; request MainEast Buffer; {in_main}")
-  expect tower.answer("{each("", "cancel MainEast Buffer")}; occupy J2").lines()[..2] == [
+  _ = play(edit tower, "{request_main}; request MainEast Buffer; {run_into_main}")
+  expect play(edit tower, "{each("", "cancel MainEast Buffer")}; occupy J2").lines()[..2] == [
     "Home-MainEast: the train passed signal MainEast into J2",
     "Home-MainEast: freed the overlap J2, J3",
   ]
-  expect tower.answer("show") == """
+  expect play(edit tower, "show") == """
     Home-MainEast: holds Main; a train has entered
     MainEast-Buffer: holds J2, J3, Bay; a train has entered
     occupied: Main, J2
     switches: P1 normal, P2 normal (locked), P3 reverse (locked)
     green signals: none
     """
-  expect tower.answer("clear Main").ends_with("Home-MainEast: released")
-  expect tower.answer("occupy J3; clear J2") == "MainEast-Buffer: freed J2, and unlocked switch P2"
+  expect play(edit tower, "clear Main").ends_with("Home-MainEast: released")
+  expect play(edit tower, "occupy J3; clear J2")
+    == "MainEast-Buffer: freed J2, and unlocked switch P2"
 }
 
 test "a train that passes its exit signal at stop keeps the overlap locked until a reset" {
   var tower = tower_on(overlaps_text)
-  expect tower.answer("{to_main}; {in_main}; occupy J2") == fault("Home-MainEast", overrun)
-  expect tower.answer("clear J2; wait 5m; show").lines()[0]
+  expect play(edit tower, "{request_main}; {run_into_main}; occupy J2")
+    == fault("Home-MainEast", overrun)
+  expect play(edit tower, "clear J2; wait 5m; show").lines()[0]
     == "Home-MainEast: holds Main; overlap J2, J3; keeps J2 out of use; FAULT, needs a reset"
-  expect tower.answer("request MainEast Away")
-    == "refused: J2 gave route Home-MainEast a fault, and is out of use until that's released"
-  expect tower.answer("reset Home MainEast; wait 2m; request MainEast Away")
+  expect play(edit tower, request_away) == "refused: {out_of_use("J2", "Home-MainEast")}"
+  expect play(edit tower, "{reset_main}; wait 2m; {request_away}")
     .contains("signal MainEast is green")
 }
 
 test "an onward route that's faulty or being reset isn't waiting for the train" {
-  start = "{to_main}; request MainEast Away; {in_main}; occupy East"
-  expect answer("{start}; occupy J2") == fault("Home-MainEast", overrun)
-  expect answer("{start}; reset MainEast Away; occupy J2")
+  start = "{request_main}; {request_away}; {run_into_main}; occupy East"
+  expect on_overlaps("{start}; occupy J2") == fault("Home-MainEast", overrun)
+  expect on_overlaps("{start}; {reset_away}; occupy J2")
     == fault("Home-MainEast", overrun)
       + "\n"
       + fault("MainEast-Away", "J2 changed during the delay")
@@ -181,7 +163,7 @@ test "an onward route that's faulty or being reset isn't waiting for the train" 
 
 test "any other occupation of the overlap is a fault for the onward route too" {
   var tower = tower_on(overlaps_text)
-  expect tower.answer("{to_main}; request MainEast Away; occupy J2") == """
+  expect play(edit tower, "{request_main}; {request_away}; occupy J2") == """
     Home-MainEast: signal Home is at stop
     {fault("Home-MainEast", fouled("J2"))}
     MainEast-Away: signal MainEast is at stop
@@ -191,75 +173,75 @@ test "any other occupation of the overlap is a fault for the onward route too" {
 }
 
 test "that's so wherever the train is, and whatever state the onward route is in" {
-  behind = each("occupy West; cancel Home MainEast", "occupy J1", in_main)
-  onward = each("", "occupy East", "occupy East; reset MainEast Away")
+  behind = each("occupy West; {cancel_main}", "occupy J1", run_into_main)
+  onward = each("", "occupy East", "occupy East; {reset_away}")
   stop = if onward == "" { "MainEast-Away: signal MainEast is at stop\n" } else { "" }
-  expect answer("{to_main}; request MainEast Away; {behind}; {onward}; occupy J3")
+  expect on_overlaps("{request_main}; {request_away}; {behind}; {onward}; occupy J3")
     == fault("Home-MainEast", fouled("J3")) + "\n{stop}" + fault("MainEast-Away", fouled("J3"))
 }
 
 test "a faulty route keeps its overlap, and lets an onward route take the train away" {
   var tower = tower_on(overlaps_text)
-  _ = tower.answer("{to_main}; occupy Main; {each("", "reset Home MainEast")}; show")
-  expect tower.answer("request MainEast Away; occupy J2") == """
+  _ = play(edit tower, "{request_main}; occupy Main; {each("", reset_main)}; show")
+  expect play(edit tower, "{request_away}; occupy J2") == """
     MainEast-Away: signal MainEast is at stop
     MainEast-Away: the train entered J2
     """
-  expect tower.answer("clear Main; occupy J3; clear J2") == "MainEast-Away: freed J2"
+  expect play(edit tower, "clear Main; occupy J3; clear J2") == "MainEast-Away: freed J2"
   expect tower.is_locked("J2")
 }
 
 test "an occupied overlap doesn't stop a reset" {
-  expect answer("{to_main}; occupy J2; occupy J3; reset Home MainEast; wait 2m")
+  expect on_overlaps("{request_main}; occupy J2; occupy J3; {reset_main}; wait 2m")
     .ends_with("Home-MainEast: released")
 }
 
 test "a suspect in the overlap still disturbs a reset" {
-  expect answer("{to_main}; occupy J2; reset Home MainEast; clear J2")
+  expect on_overlaps("{request_main}; occupy J2; {reset_main}; clear J2")
     == fault("Home-MainEast", "J2 changed during the delay")
 }
 
 test "the overlap is freed once the train has been in the last section for the delay" {
   var tower = tower_on(overlaps_text)
-  expect tower.answer("{to_main}; {in_main}; wait 119s")
+  expect play(edit tower, "{request_main}; {run_into_main}; wait 119s")
     == "Home-MainEast: overlap still reserved, 1s to go"
-  expect tower.answer("show") == """
+  expect play(edit tower, "show") == """
     Home-MainEast: holds Main; overlap J2, J3 (1s to go); a train has entered
     occupied: Main
     switches: P1 normal, P2 normal (locked), P3 normal
     green signals: none
     """
-  expect tower.answer("request Back LoopWest")
+  expect play(edit tower, "request Back LoopWest")
     == "refused: J3 is in the overlap of route Home-MainEast"
-  expect tower.answer("wait 1s")
+  expect play(edit tower, "wait 1s")
     == "Home-MainEast: freed the overlap J2, J3, and unlocked switch P2"
-  expect tower.answer("request Back LoopWest").ends_with("signal Back is green")
-  expect tower.answer("show").lines()[0] == "Home-MainEast: holds Main; a train has entered"
+  expect play(edit tower, "request Back LoopWest").ends_with("signal Back is green")
+  expect play(edit tower, "show").lines()[0] == "Home-MainEast: holds Main; a train has entered"
 }
 
 test "the countdown starts only in the last section, and a fault ends it for good" {
-  expect answer("{to_main}; wait 1h; occupy J1; wait 1h; occupy Main; wait 0s")
+  expect on_overlaps("{request_main}; wait 1h; occupy J1; wait 1h; occupy Main; wait 0s")
     == "Home-MainEast: overlap still reserved, 2m0s to go"
-  dropout = "{to_main}; {in_main}; wait 119s; clear Main; occupy Main"
-  expect answer("{dropout}; wait 1h") == "no delay is running"
-  expect answer("{dropout}; reset Home MainEast; wait 119s; show").lines()[0]
+  dropout = "{request_main}; {run_into_main}; wait 119s; clear Main; occupy Main"
+  expect on_overlaps("{dropout}; wait 1h") == "no delay is running"
+  expect on_overlaps("{dropout}; {reset_main}; wait 119s; show").lines()[0]
     == "Home-MainEast: holds Main; overlap J2, J3; waiting for steady detectors, 1s to go"
 }
 
 test "once the overlap is freed, the train runs on as if there had been none" {
-  expect answer("{to_main}; {in_main}; wait 2m; occupy J2")
+  expect on_overlaps("{request_main}; {run_into_main}; wait 2m; occupy J2")
     == "Home-MainEast: the train passed signal MainEast into J2"
 }
 
 test "a runaway that moves on through the overlap ends the reset" {
   var tower = tower_on(overlaps_text)
-  _ = tower.answer("request Home LoopEast; occupy J1; occupy Loop; clear J1; occupy J2")
-  expect tower.answer("reset Home LoopEast; wait 119s; occupy J3")
+  _ = play(edit tower, "request Home LoopEast; occupy J1; occupy Loop; clear J1; occupy J2")
+  expect play(edit tower, "reset Home LoopEast; wait 119s; occupy J3")
     == fault("Home-LoopEast", "J3 changed during the delay")
-  expect tower.answer("wait 1s") == "no delay is running"
-  expect tower.answer("show").lines()[0]
+  expect play(edit tower, "wait 1s") == "no delay is running"
+  expect play(edit tower, "show").lines()[0]
     == "Home-LoopEast: holds Loop; overlap J2, J3, East; keeps J2, J3 out of use; FAULT, needs a reset"
-  expect tower.answer("reset Home LoopEast; wait 2m").lines().last_items(2) == [
+  expect play(edit tower, "reset Home LoopEast; wait 2m").lines().last_items(2) == [
     "Home-LoopEast: freed the overlap J2, J3, East, and unlocked switch P2 and switch P3",
     "Home-LoopEast: released",
   ]
@@ -267,13 +249,12 @@ test "a runaway that moves on through the overlap ends the reset" {
 
 test "a flicker in a faulty route's overlap keeps that section out of use" {
   var tower = tower_on(overlaps_text)
-  expect tower.answer("{to_main}; occupy Main; clear Main; occupy J3")
+  expect play(edit tower, "{request_main}; occupy Main; clear Main; occupy J3")
     == fault("Home-MainEast", fouled("J3"))
-  expect tower.answer("clear J3")
+  expect play(edit tower, "clear J3")
     == "J3 is empty, and stays out of use, since route Home-MainEast has a fault"
-  expect tower.answer("request MainEast Away")
-    == "refused: J3 gave route Home-MainEast a fault, and is out of use until that's released"
-  expect tower.answer("reset Home MainEast; wait 2m; request MainEast Away")
+  expect play(edit tower, request_away) == "refused: {out_of_use("J3", "Home-MainEast")}"
+  expect play(edit tower, "{reset_main}; wait 2m; {request_away}")
     .ends_with("signal MainEast is green")
 }
 
@@ -283,45 +264,45 @@ test "a section of the overlap emptying is a fault too, once no route holds it" 
     ("reset Home LoopEast", "East changed during the delay"),
   )
   var tower = tower_on(overlaps_text)
-  _ = tower.answer("request Home LoopEast; occupy Loop; request LoopEast Away; occupy East")
-  _ = tower.answer("reset LoopEast Away; wait 2m")
-  expect tower.answer("{reset}; clear East") == fault("Home-LoopEast", cause)
+  _ = play(edit tower, "request Home LoopEast; occupy Loop; request LoopEast Away; occupy East")
+  _ = play(edit tower, "reset LoopEast Away; wait 2m")
+  expect play(edit tower, "{reset}; clear East") == fault("Home-LoopEast", cause)
   expect tower.suspected_by("East")?.exit == "LoopEast"
 }
 
 test "a train that leaves on an onward route doesn't disturb the reset" {
   var tower = tower_on(overlaps_text)
-  _ = tower.answer("{to_main}; occupy Main; request MainEast Away; occupy J2; clear Main")
-  expect tower.answer("reset Home MainEast; occupy J3") == "MainEast-Away: the train entered J3"
-  expect tower.answer("clear J2") == "MainEast-Away: freed J2"
+  _ = play(edit tower, "{request_main}; occupy Main; {request_away}; occupy J2; clear Main")
+  expect play(edit tower, "{reset_main}; occupy J3") == "MainEast-Away: the train entered J3"
+  expect play(edit tower, "clear J2") == "MainEast-Away: freed J2"
   expect tower.locks.all(lock => lock.suspects.is_empty())
-  expect tower.answer("wait 2m").ends_with("Home-MainEast: released")
+  expect play(edit tower, "wait 2m").ends_with("Home-MainEast: released")
 }
 
 test "a suspect in the overlap disturbs a reset even if an onward route holds it" {
   var tower = tower_on(overlaps_text)
-  expect tower.answer("{to_main}; request MainEast Away; occupy J3; reset Home MainEast; clear J3")
+  expect play(edit tower, "{request_main}; {request_away}; occupy J3; {reset_main}; clear J3")
     == fault("Home-MainEast", "J3 changed during the delay")
-  expect tower.answer("wait 2m") == "no delay is running"
+  expect play(edit tower, "wait 2m") == "no delay is running"
 }
 
 test "a canceled route's overlap leaves a switch for its onward route to unlock" {
   var tower = tower_on(overlaps_text)
-  _ = tower.answer("occupy West; {to_main}; request MainEast Away; cancel Home MainEast; wait 30s")
-  expect tower.answer("show").lines()[0]
+  _ = play(edit tower, "occupy West; {request_main}; {request_away}; {cancel_main}; wait 30s")
+  expect play(edit tower, "show").lines()[0]
     == "Home-MainEast: holds J1, Main; overlap J2, J3; canceled, 1m30s to go"
-  expect tower.answer("wait 90s").lines().has("Home-MainEast: freed the overlap J2, J3")
-  expect tower.answer("cancel MainEast Away")
+  expect play(edit tower, "wait 90s").lines().has("Home-MainEast: freed the overlap J2, J3")
+  expect play(edit tower, cancel_away)
     .lines()
     .has("MainEast-Away: freed J2, and unlocked switch P2")
 }
 
 test "with an overlap at the plan's edge, a train has to wait out the countdown to leave" {
   edge = "{station_text}overlap Away Beyond"
-  run = "request MainEast Away; occupy J2; occupy J3; clear J2; occupy East; clear J3"
-  expect answer("{run}; occupy Beyond", edge)
+  run = "{request_away}; occupy J2; occupy J3; clear J2; occupy East; clear J3"
+  expect on_plan(edge, "{run}; occupy Beyond")
     == fault("MainEast-Away", "the train passed signal Away at stop, into Beyond")
-  expect answer("{run}; wait 2m", edge) == "MainEast-Away: freed the overlap Beyond"
-  expect answer("{run}; wait 2m; occupy Beyond", edge)
+  expect on_plan(edge, "{run}; wait 2m") == "MainEast-Away: freed the overlap Beyond"
+  expect on_plan(edge, "{run}; wait 2m; occupy Beyond")
     == "MainEast-Away: the train passed signal Away into Beyond"
 }

@@ -1,17 +1,12 @@
+import ./lessons {
+  cancel_main, fault, flicker_behind_train, on_station, out_of_use, request_away, request_main,
+  reset_main,
+}
 import ./samples { cut_short, station }
 
-// Plays commands that are separated by semicolons, and returns the response to the last.
-fn response(commands: Str) -> Text {
-  var tower = Interlocking.new(station()), lines = List<Text>()
-  for command in commands.split(';') { lines = play_line(edit tower, command) }
-  lines[1..].map(line => Text(line.trim())).join("\n")
-}
-
 fn problem(command: Str) -> Text {
-  response(command) catch ScriptError(e) { e.message }
+  on_station(command) catch ScriptError(e) { e.message }
 }
-
-const set = "request Home MainEast"
 
 test "a command is echoed without its comment, and a blank line says nothing" {
   var tower = Interlocking.new(station())
@@ -21,48 +16,48 @@ test "a command is echoed without its comment, and a blank line says nothing" {
 }
 
 test "each refusal says why" {
-  expect response("request Home Away")
+  expect on_station("request Home Away")
     == "refused: no path leads there without passing another signal"
-  expect response("{set}; request Back MainWest") == "refused: Main is held by route Home-MainEast"
-  expect response("occupy J1; {set}") == "refused: J1 is occupied"
-  expect response("cancel Home MainEast") == "refused: that route isn't set"
-  expect response("{set}; reset Home MainEast") == "refused: that route has no fault"
-  expect response("{set}; occupy J1; cancel Home MainEast")
+  expect on_station("{request_main}; request Back MainWest")
+    == "refused: Main is held by route Home-MainEast"
+  expect on_station("occupy J1; {request_main}") == "refused: J1 is occupied"
+  expect on_station(cancel_main) == "refused: that route isn't set"
+  expect on_station("{request_main}; {reset_main}") == "refused: that route has no fault"
+  expect on_station("{request_main}; occupy J1; {cancel_main}")
     == "refused: a train has entered that route, and will free it as it goes"
-  expect response("{set}; occupy Main; cancel Home MainEast")
+  expect on_station("{request_main}; occupy Main; {cancel_main}")
     == "refused: that route has a fault, so it has to be reset"
-  expect response("{set}; occupy West; cancel Home MainEast; wait 30s; cancel Home MainEast")
+  expect on_station("{request_main}; occupy West; {cancel_main}; wait 30s; {cancel_main}")
     == "refused: that route is already due to be released in 1m30s"
 }
 
 test "a command that changes no route is explained too" {
-  expect response("clear J1") == "J1 was already empty"
-  expect response("wait 0s") == "no delay is running"
-  expect response("{set}; occupy Main; clear Main")
+  expect on_station("clear J1") == "J1 was already empty"
+  expect on_station("wait 0s") == "no delay is running"
+  expect on_station("{request_main}; occupy Main; clear Main")
     == "Main is empty, and stays held, since route Home-MainEast has a fault"
-  expect response("{set}; occupy West; cancel Home MainEast; wait 100s")
+  expect on_station("{request_main}; occupy West; {cancel_main}; wait 100s")
     == "Home-MainEast: still held, 20s to go"
 }
 
 test "a section that's out of use says why" {
-  flicker = "{set}; occupy J1; occupy Main; clear J1; occupy J1; clear J1"
-  expect response(flicker)
+  expect on_station(flicker_behind_train)
     == "J1 is empty, and stays out of use, since route Home-MainEast has a fault"
-  expect response("{flicker}; request Home LoopEast")
-    == "refused: J1 gave route Home-MainEast a fault, and is out of use until that's released"
-  expect response("{flicker}; show").lines()[0]
+  expect on_station("{flicker_behind_train}; request Home LoopEast")
+    == "refused: {out_of_use("J1", "Home-MainEast")}"
+  expect on_station("{flicker_behind_train}; show").lines()[0]
     == "Home-MainEast: holds Main; keeps J1 out of use; FAULT, needs a reset"
 }
 
 test "show lists the routes, trains, switches and signals" {
-  expect response("request Home LoopEast; request MainEast Away; occupy J2; show") == """
+  expect on_station("request Home LoopEast; {request_away}; occupy J2; show") == """
     Home-LoopEast: holds J1, Loop; waiting for a train
     MainEast-Away: holds J2, J3, East; a train has entered
     occupied: J2
     switches: P1 reverse (locked), P2 normal (locked), P3 normal (locked)
     green signals: Home
     """
-  expect response("show")
+  expect on_station("show")
     == "occupied: none\nswitches: P1 normal, P2 normal, P3 normal\ngreen signals: none"
 }
 
@@ -79,7 +74,7 @@ test "a mistake in the script is an error, and not a refusal" {
 }
 
 test "wherever a # is put in a command, it comments out whole words or is a mistake" {
-  command = each(set, "occupy\tWest", "wait 90s", "show # all")
+  command = each(request_main, "occupy\tWest", "wait 90s", "show # all")
   cut = each(0..=command.size)
   kept = command[..cut]
   outcome = problem("{kept}#{command[cut..]}; show")
@@ -90,15 +85,14 @@ test "wherever a # is put in a command, it comments out whole words or is a mist
   }
 }
 
-const long_train_drops_out = "{set}; occupy West; occupy J1; occupy Main; clear J1"
+const long_train_drops_out = "{request_main}; occupy West; occupy J1; occupy Main; clear J1"
 
 test "a dropout under a train that's still in front of the signal leaves the switch locked" {
-  expect response(long_train_drops_out)
-    == "Home-MainEast: FAULT: J1 emptied while the train was still behind it; "
-      + "the locks stay on until the route is reset"
-  expect response("{long_train_drops_out}; request Home LoopEast")
+  expect on_station(long_train_drops_out)
+    == fault("Home-MainEast", "J1 emptied while the train was still behind it")
+  expect on_station("{long_train_drops_out}; request Home LoopEast")
     == "refused: J1 is held by route Home-MainEast"
-  expect response("{long_train_drops_out}; show") == """
+  expect on_station("{long_train_drops_out}; show") == """
     Home-MainEast: holds J1, Main; FAULT, needs a reset
     occupied: West, Main
     switches: P1 normal (locked), P2 normal, P3 normal
@@ -108,8 +102,9 @@ test "a dropout under a train that's still in front of the signal leaves the swi
 
 test "a detector that sticks at occupied holds its route for as long as it sticks" {
   stuck = "request Back MainWest; occupy J3"
-  expect response("{stuck}; cancel Back MainWest")
+  expect on_station("{stuck}; cancel Back MainWest")
     == "refused: a train has entered that route, and will free it as it goes"
-  expect response("{stuck}; reset Back MainWest") == "refused: that route has no fault"
-  expect response("{stuck}; wait 1h; {set}") == "refused: Main is held by route Back-MainWest"
+  expect on_station("{stuck}; reset Back MainWest") == "refused: that route has no fault"
+  expect on_station("{stuck}; wait 1h; {request_main}")
+    == "refused: Main is held by route Back-MainWest"
 }
