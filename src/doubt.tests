@@ -35,7 +35,7 @@ test "the approach is in doubt until the route behind is released" {
   expect with_train_in_main("{reset}; wait 2m; {cancel_away}").ends_with("MainEast-Away: released")
 }
 
-test "so is one that's a suspect, or that has just emptied at the end of a track" {
+test "an approach is in doubt if it's a suspect, or has just emptied at the end of a track" {
   short_route = "{station_text}signal Mid from J1 to Loop"
   expect on_plan(short_route, "{flicker_behind_train}; request Mid LoopEast; cancel Mid LoopEast")
     == held_for_doubt("Mid-LoopEast", "Mid", "J1")
@@ -43,7 +43,7 @@ test "so is one that's a suspect, or that has just emptied at the end of a track
     == held_for_doubt("BayWest-LoopWest", "BayWest", "Bay")
 }
 
-test "a train that counted as approaching is still the reason given" {
+test "a cancel gives a train that approached as its reason, even if the approach is in doubt" {
   expect with_train_in_main("{request_away}; clear Main; {cancel_away}")
     .ends_with("held for 2m0s, since the train seen in Main may not be able to stop")
 }
@@ -74,13 +74,13 @@ test "a train that enters during a known dropout of the approach still has a tai
     """
 }
 
-test "that's so if its route was canceled, or the one behind is being reset" {
+test "a doubt gives a tail even on a canceled route, or while the one behind is being reset" {
   start = "clear Main; {request_away}; {each("", cancel_away)}; {each("", reset_main)}"
   expect with_train_in_main("{start}; occupy J2; occupy Main; occupy J3; clear J2")
     == dropout_under_train
 }
 
-test "that tail counts as gone while the approach is empty" {
+test "a tail that came from a doubt counts as gone while the approach is empty" {
   flicker = each("", "occupy Main; clear Main")
   expect with_train_in_main("{request_away}; clear Main; occupy J2; {flicker}; occupy J3; clear J2")
     == frees_first

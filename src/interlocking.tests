@@ -172,7 +172,7 @@ test "a dropout under the middle of a train that spans two routes leaves both he
   expect tower.held() == "Main J2 J3 East"
 }
 
-test "such a dropout at the end of a track doesn't start the delay" {
+test "a dropout under a train that spans two routes doesn't start the delay at the end of a track" {
   plan = Plan.parse(stub_text + "\ntrack Z A\nsignal R from Z to A\n")
   var tower = tower_with(plan, [named("R", "S"), named("S", "End")])
   _ = tower.play("+A +B -B")
@@ -233,7 +233,7 @@ test "a train that overruns a canceled route keeps it past the delay" {
   expect tower.held() == "Main"
 }
 
-test "a glitch during the delay keeps the route past it" {
+test "a glitch during a cancel's delay keeps the route past it" {
   var tower = station_with([to_main])
   _ = tower.play("+West")
   _ = tower.cancel(to_main)
@@ -363,7 +363,7 @@ test "a section that flickers behind a train isn't used again until the route is
   _ = tower.request(to_loop)
 }
 
-test "nor is one that drops out under a train that has passed the exit signal" {
+test "a section that drops out under a train that has passed the exit signal is kept out of use" {
   var tower = station_with([to_main])
   _ = tower.play("+J1 +Main -J1 +J2 -J2")
   expect tower.request(named("LoopEast", "Away")) fails :suspect("J2", _)
@@ -395,7 +395,7 @@ test "the first section can't empty before the approach, however far the train's
   expect tower.play("-J1") == [:fault(:emptied_ahead("J1"))] and tower.held() == "J1 Main"
 }
 
-test "that fault is reset as usual, whatever the approach shows" {
+test "a dropout in front of a tail is reset as usual, whatever the approach shows" {
   var tower = station_with([to_main])
   _ = tower.play("+West +J1 +Main -J1")
   expect changes(tower.reset(to_main)) == [:reset(2m)]
@@ -414,7 +414,7 @@ test "a second train that draws up to the signal isn't the first one's tail" {
   expect tower.held() == "Main"
 }
 
-test "a train that overruns a canceled route has a tail too" {
+test "a train that overruns a canceled route has a tail" {
   var tower = station_with([])
   _ = tower.play("+Main")
   _ = tower.request(leaving)

@@ -59,7 +59,7 @@ test "a # in a name is a mistake in a plan, and doesn't join two tracks" with sc
   })
 }
 
-test "it stops a script too, and at a terminal the lesson goes on" with scenarios {
+test "a # in a name stops a script, and at a terminal the lesson goes on" with scenarios {
   with_tool(() => {
     lesson = "# lesson #1\nrequest Home MainEast #set#1\noccupy West#2\nshow\n"
     stderr = "interlock: script: line 3: {cut_short}\n"

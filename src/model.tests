@@ -567,7 +567,7 @@ test "a long, busy session agrees with the model, and meets every kind of fault"
   expect_every_outcome(busy_session(station_text, 60_000, edit rng))
 }
 
-test "so do sessions on many random plans" {
+test "sessions on many random plans agree with the model, and meet every kind of fault" {
   var rng = random.new(1), seen = List<Change>()
   for _ in 0..200 {
     seen += busy_session(random_plan_text(edit rng), 300, edit rng)
@@ -609,7 +609,7 @@ test "a long session with overlaps agrees with the model, and frees them in ever
   expect_every_overlap_outcome(busy_session(overlaps_text, 30_000, edit rng))
 }
 
-test "so do sessions on many random plans with overlaps" {
+test "sessions on random plans with overlaps agree with the model, and free them in every way" {
   var rng = random.new(1), seen = List<Change>()
   for _ in 0..200 {
     text = with_random_overlaps(random_plan_text(edit rng), edit rng)

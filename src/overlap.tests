@@ -161,7 +161,7 @@ test "an onward route that's faulty or being reset isn't waiting for the train" 
       + fault("MainEast-Away", "J2 changed during the delay")
 }
 
-test "any other occupation of the overlap is a fault for the onward route too" {
+test "an occupied overlap that no train explains is a fault for the onward route too" {
   var tower = tower_on(overlaps_text)
   expect play(edit tower, "{request_main}; {request_away}; occupy J2") == """
     Home-MainEast: signal Home is at stop
@@ -172,7 +172,7 @@ test "any other occupation of the overlap is a fault for the onward route too" {
   expect tower.suspected_by("J2")?.exit == "MainEast"
 }
 
-test "that's so wherever the train is, and whatever state the onward route is in" {
+test "a fouled overlap is a fault for both routes, whatever the onward route's state" {
   behind = each("occupy West; {cancel_main}", "occupy J1", run_into_main)
   onward = each("", "occupy East", "occupy East; {reset_away}")
   stop = if onward == "" { "MainEast-Away: signal MainEast is at stop\n" } else { "" }
@@ -196,7 +196,7 @@ test "an occupied overlap doesn't stop a reset" {
     .ends_with("Home-MainEast: released")
 }
 
-test "a suspect in the overlap still disturbs a reset" {
+test "a suspect in the overlap disturbs a reset" {
   expect on_overlaps("{request_main}; occupy J2; {reset_main}; clear J2")
     == fault("Home-MainEast", "J2 changed during the delay")
 }
@@ -219,7 +219,7 @@ test "the overlap is freed once the train has been in the last section for the d
   expect play(edit tower, "show").lines()[0] == "Home-MainEast: holds Main; a train has entered"
 }
 
-test "the countdown starts only in the last section, and a fault ends it for good" {
+test "an overlap's countdown starts only in the last section, and a fault ends it for good" {
   expect on_overlaps("{request_main}; wait 1h; occupy J1; wait 1h; occupy Main; wait 0s")
     == "Home-MainEast: overlap still reserved, 2m0s to go"
   dropout = "{request_main}; {run_into_main}; wait 119s; clear Main; occupy Main"
@@ -258,7 +258,7 @@ test "a flicker in a faulty route's overlap keeps that section out of use" {
     .ends_with("signal MainEast is green")
 }
 
-test "a section of the overlap emptying is a fault too, once no route holds it" {
+test "a section of a faulty route's overlap emptying is a fault, once no route holds it" {
   (reset, cause) = each(
     ("", "East emptied in the overlap of signal LoopEast"),
     ("reset Home LoopEast", "East changed during the delay"),

@@ -49,7 +49,7 @@ test "a malformed line is refused with its form" {
   expect problem("signal S A B").starts_with("line 1: expected signal NAME from")
 }
 
-test "a misspelled overlap is told of that word, even if the plan has no other" {
+test "the message for a misspelled overlap line lists that word, even in a plan with no overlaps" {
   expect problem("{station_text}overlpa MainEast J2")
     == "line 32: expected delay, track, switch, signal or overlap"
 }

@@ -74,7 +74,7 @@ fn loop_lines(count: Int, normal_side: Str) -> Text {
   text
 }
 
-test "of two paths it takes the shorter, and then the normal one" {
+test "of two paths the search takes the shorter, and then the normal one" {
   expect path(loops(1, "Extra"), "In", "Out") == "T0 A0:PA0:reverse R0 B0:PB0:reverse T1"
   expect path(loops(1, ""), "In", "Out") == "T0 A0:PA0:normal N0 B0:PB0:normal T1"
 }
@@ -165,7 +165,7 @@ test "on any plan, the search agrees with a walk of every path" (seed: u32) {
   for _ in 0..10 { compare_with_survey(random_plan_text(edit rng)) }
 }
 
-test "so it does on larger plans with few signals, where many paths double back" {
+test "on larger plans where many paths double back, the search agrees with a walk of every path" {
   var rng = random.new(1)
   for _ in 0..1000 { compare_with_survey(random_plan_text(edit rng, extra: 7)) }
 }

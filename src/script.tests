@@ -31,7 +31,7 @@ test "each refusal says why" {
     == "refused: that route is already due to be released in 1m30s"
 }
 
-test "a command that changes no route is explained too" {
+test "a command that changes no route is explained" {
   expect on_station("clear J1") == "J1 was already empty"
   expect on_station("wait 0s") == "no delay is running"
   expect on_station("{request_main}; occupy Main; clear Main")

@@ -48,7 +48,7 @@ test "a dropout in the approach doesn't let a second cancel skip the delay" {
     == "Home-MainEast: still held, 1s to go"
 }
 
-test "another route from the signal has to wait, and a released one is set afresh" {
+test "another route from a canceled route's signal has to wait, and a released one is set afresh" {
   expect after_cancel("request Home LoopEast") == still_held
   expect after_cancel("request Home LoopEast; wait 30s").ends_with("Home-MainEast: released")
   expect after_cancel("request Home LoopEast; wait 30s; {request_main}")
@@ -62,7 +62,7 @@ test "a route isn't set again once it has had a fault, or a train has entered it
   expect after_cancel("{since}; {request_main}") == still_held
 }
 
-test "nor is one that's counting down at the end of a track" {
+test "a route that's counting down at the end of a track isn't set again" {
   expect on_station("{vanish_in_bay}; request MainEast Buffer")
     == "refused: Bay is held by route MainEast-Buffer"
 }
@@ -86,7 +86,7 @@ test "a fault in a canceled route's overlap keeps it from being set again" {
   ) == still_held
 }
 
-test "an onward route can be set again too" {
+test "a canceled onward route can be set again" {
   start = "{request_main}; {request_away}; occupy J1; occupy Main; {cancel_away}"
   expect on_overlaps("{start}; {request_away}").starts_with("MainEast-Away: set again\n")
 }
