@@ -1,35 +1,9 @@
 import ./event { Change, Fault }
 import ./route { Setting }
-import ./samples { back_to_back_text, balloon_text, ring_text, station, stub_text }
-
-const to_main = RouteName { entry: "Home", exit: "MainEast" }
-const to_loop = RouteName { entry: "Home", exit: "LoopEast" }
-const leaving = RouteName { entry: "MainEast", exit: "Away" }
-const to_bay = RouteName { entry: "MainEast", exit: "Buffer" }
-const opposing = RouteName { entry: "Back", exit: "MainWest" }
-const opposing_to_loop = RouteName { entry: "Back", exit: "LoopWest" }
-
-fn changes(events: [Event]) -> List<Change> { events.map(event => event.change) }
-
-fn tower_with(take plan: Plan, routes: [RouteName]) -> Interlocking {
-  var tower = Interlocking.new(plan)
-  for name in routes { _ = tower.request(name) }
-  tower
-}
-
-fn station_with(routes: [RouteName]) -> Interlocking { tower_with(station(), routes) }
-
-fn named(entry: Str, exit: Str) -> RouteName { RouteName { entry, exit } }
-
-// Plays detections such as "+A -A", in which A is occupied and then empties.
-fn Interlocking.play(edit self, detections: Str) -> List<Change> {
-  var all = List<Change>()
-  for word in detections.words() { all += changes(@detect(word[1..], word.starts_with("+"))) }
-  all
-}
-
-fn Interlocking.held(self) -> Text {
-  @plan.neighbors.keys().filter(section => @is_held(section)).join(" ")
+import ./samples { back_to_back_text, balloon_text, ring_text, stub_text }
+import ./towers {
+  changes, detect, held_in, leaving, named, opposing, opposing_to_loop, station_with, to_bay,
+  to_loop, to_main, tower_with,
 }
 
 test "a request reserves, then moves and locks, then clears the signal" {
@@ -39,7 +13,7 @@ test "a request reserves, then moves and locks, then clears the signal" {
   expect changes(tower.request(to_loop))
     == [:reserved(["J1", "Loop"]), :switch_moved(setting), :switch_locked(setting), :signal_green]
   expect tower.is_green("Home") and tower.position_in("J1") == :reverse
-  expect tower.held() == "J1 Loop" and tower.holder("Loop") == to_loop
+  expect held_in(tower) == "J1 Loop" and tower.holder("Loop") == to_loop
 }
 
 test "a switch that already lies right is locked without moving" {
@@ -53,16 +27,16 @@ test "routes that share a section exclude each other, and others don't" {
   var tower = station_with([to_main])
   expect tower.request(each(to_main, to_loop)) fails :held("J1", RouteName { exit: "MainEast", .. })
   expect tower.request(opposing) fails :held("Main", _)
-  expect tower.held() == "J1 Main"
+  expect held_in(tower) == "J1 Main"
   _ = tower.request(opposing_to_loop)
   expect tower.is_green("Home") and tower.is_green("Back")
 }
 
 test "a route isn't set over a train, and none of its switches moves" {
   var tower = station_with([])
-  _ = tower.play("+Loop")
+  _ = detect(edit tower, "+Loop")
   expect tower.request(to_loop) fails :occupied("Loop")
-  expect tower.position_in("J1") == :normal and tower.held() == ""
+  expect tower.position_in("J1") == :normal and held_in(tower) == ""
 }
 
 test "names that aren't in the plan are refused" {
@@ -74,39 +48,40 @@ test "names that aren't in the plan are refused" {
 
 test "a detection in the middle of a green route puts it to stop for good" {
   var tower = station_with([leaving])
-  expect tower.play("+J3 -J3") == [:signal_stop, :fault(:occupied_early("J3"))]
-  expect not tower.is_green("MainEast") and tower.held() == "J2 J3 East"
+  expect detect(edit tower, "+J3 -J3") == [:signal_stop, :fault(:occupied_early("J3"))]
+  expect not tower.is_green("MainEast") and held_in(tower) == "J2 J3 East"
 }
 
 test "sections are freed one by one behind a train" {
   var tower = station_with([leaving])
-  expect tower.play("+J2") == [:signal_stop, :entered("J2")]
-  expect tower.play("+J3") == [:entered("J3")] and tower.held() == "J2 J3 East"
-  expect tower.play("-J2") is [:freed(Step { section: "J2", .. })] and tower.held() == "J3 East"
-  _ = tower.play("+East -J3")
-  expect tower.play("+Beyond") == [:ran_on("Beyond")] and tower.held() == "East"
-  expect tower.play("-East") == [:freed(Step { section: "East" }), :released]
+  expect detect(edit tower, "+J2") == [:signal_stop, :entered("J2")]
+  expect detect(edit tower, "+J3") == [:entered("J3")] and held_in(tower) == "J2 J3 East"
+  expect detect(edit tower, "-J2") is [:freed(Step { section: "J2", .. })]
+    and held_in(tower) == "J3 East"
+  _ = detect(edit tower, "+East -J3")
+  expect detect(edit tower, "+Beyond") == [:ran_on("Beyond")] and held_in(tower) == "East"
+  expect detect(edit tower, "-East") == [:freed(Step { section: "East" }), :released]
   expect tower.locks.is_empty() and not tower.is_green("MainEast")
 }
 
 test "a train may be longer than its route" {
   var tower = station_with([leaving])
-  _ = tower.play("+J2 +J3 +East +Beyond -J2 -J3 -East")
+  _ = detect(edit tower, "+J2 +J3 +East +Beyond -J2 -J3 -East")
   expect tower.locks.is_empty()
 }
 
 test "a freed switch can be used while the first train is still on its route" {
   var tower = station_with([to_main])
-  _ = tower.play("+J1 +Main -J1")
+  _ = detect(edit tower, "+J1 +Main -J1")
   _ = tower.request(to_loop)
   expect tower.is_green("Home") and tower.holder("Main") == to_main
-  expect tower.play("+J1") == [:signal_stop, :entered("J1")]
+  expect detect(edit tower, "+J1") == [:signal_stop, :entered("J1")]
 }
 
 test "a repeated report changes nothing" {
   var tower = station_with([leaving])
-  expect tower.play("-J2 -J3") == [] and tower.is_green("MainEast")
-  expect tower.play("+J2 +J2") == [:signal_stop, :entered("J2")]
+  expect detect(edit tower, "-J2 -J3") == [] and tower.is_green("MainEast")
+  expect detect(edit tower, "+J2 +J2") == [:signal_stop, :entered("J2")]
 }
 
 table Glitch      | detections: Str                       | fault: Fault             | still_held: Str {
@@ -123,7 +98,7 @@ table Glitch      | detections: Str                       | fault: Fault        
 test "after a glitch, even a perfect run frees nothing" {
   glitch = each(Glitch.all)
   var tower = station_with([leaving])
-  expect tower.play(glitch.detections).last() == :fault(glitch.fault)
+  expect detect(edit tower, glitch.detections).last() == :fault(glitch.fault)
 
   // The run brings back the section that was freed last, which is a fault of its own.
   later: List<Change> = match glitch {
@@ -132,73 +107,73 @@ test "after a glitch, even a perfect run frees nothing" {
     else => []
   }
 
-  expect tower.play("-J2 -J3 -East -Beyond +J2 +J3 -J2 +East -J3 +Beyond -East") == later
-  expect tower.held() == glitch.still_held and not tower.is_green("MainEast")
+  expect detect(edit tower, "-J2 -J3 -East -Beyond +J2 +J3 -J2 +East -J3 +Beyond -East") == later
+  expect held_in(tower) == glitch.still_held and not tower.is_green("MainEast")
 }
 
 test "an earlier train may leave the section beyond while this one waits" {
   var tower = station_with([to_main])
-  _ = tower.play("+J2 +J1 +Main -J1 -J2 +J2 -Main")
+  _ = detect(edit tower, "+J2 +J1 +Main -J1 -J2 +J2 -Main")
   expect tower.locks.is_empty()
 }
 
 test "a train that passes on the other leg isn't taken for the one that's waiting" {
   var tower = station_with([to_main, opposing_to_loop])
-  _ = tower.play("+J1 +Main -J1 +J3 +J2 -J3")
-  expect tower.play("-Main") == [:fault(:emptied_early("Main"))] and tower.is_held("Main")
+  _ = detect(edit tower, "+J1 +Main -J1 +J3 +J2 -J3")
+  expect detect(edit tower, "-Main") == [:fault(:emptied_early("Main"))] and tower.is_held("Main")
 }
 
 test "a train that draws up from the other way isn't taken for the one that's waiting" {
-  var tower = tower_with(Plan.parse(back_to_back_text), [named("S", "T"), named("V", "U")])
-  expect tower.play("+B +C") == [:signal_stop, :entered("B"), :signal_stop, :entered("C")]
-  expect tower.play("-B +B") == [:fault(:emptied_early("B"))] and tower.held() == "B C"
+  var tower = tower_with(back_to_back_text, [named("S", "T"), named("V", "U")])
+  expect detect(edit tower, "+B +C") == [:signal_stop, :entered("B"), :signal_stop, :entered("C")]
+  expect detect(edit tower, "-B +B") == [:fault(:emptied_early("B"))] and held_in(tower) == "B C"
 }
 
 test "a train that overruns into an opposing route leaves both held" {
-  var tower = tower_with(Plan.parse(back_to_back_text), [named("S", "T"), named("V", "U")])
-  expect tower.play("+B +C -B +D -C").last() == :fault(:emptied_early("C"))
-  expect tower.held() == "B C"
+  var tower = tower_with(back_to_back_text, [named("S", "T"), named("V", "U")])
+  expect detect(edit tower, "+B +C -B +D -C").last() == :fault(:emptied_early("C"))
+  expect held_in(tower) == "B C"
 }
 
 test "a train runs on into its next route, past a signal that faces the other way" {
-  var tower = tower_with(Plan.parse(back_to_back_text), [named("S", "T"), named("T", "EastEnd")])
-  expect tower.play("+B +C -B").last() == :released and tower.held() == "C D"
+  var tower = tower_with(back_to_back_text, [named("S", "T"), named("T", "EastEnd")])
+  expect detect(edit tower, "+B +C -B").last() == :released and held_in(tower) == "C D"
 }
 
 test "a dropout under the middle of a train that spans two routes leaves both held" {
   var tower = station_with([to_main, leaving])
-  _ = tower.play("+J1 +Main -J1 +J2 +J3")
-  expect tower.play("-J2") == [:fault(:emptied_ahead("J2")), :fault(:emptied_ahead("J2"))]
-  expect tower.held() == "Main J2 J3 East"
+  _ = detect(edit tower, "+J1 +Main -J1 +J2 +J3")
+  expect detect(edit tower, "-J2") == [:fault(:emptied_ahead("J2")), :fault(:emptied_ahead("J2"))]
+  expect held_in(tower) == "Main J2 J3 East"
 }
 
 test "a dropout under a train that spans two routes doesn't start the delay at the end of a track" {
-  plan = Plan.parse(stub_text + "\ntrack Z A\nsignal R from Z to A\n")
+  plan = stub_text + "\ntrack Z A\nsignal R from Z to A\n"
   var tower = tower_with(plan, [named("R", "S"), named("S", "End")])
-  _ = tower.play("+A +B -B")
-  expect tower.wait(1h) == [] and tower.held() == "A B"
+  _ = detect(edit tower, "+A +B -B")
+  expect tower.wait(1h) == [] and held_in(tower) == "A B"
 }
 
 test "an earlier train's flicker that its route has noticed isn't taken for the waiting train" {
   var tower = station_with([leaving])
-  _ = tower.play(each("+J2", "+J2 +J3"))
+  _ = detect(edit tower, each("+J2", "+J2 +J3"))
   _ = tower.request(to_main)
-  _ = tower.play("+J1 +Main -J1 -J2")
-  expect not tower.play("+J2").has(:ran_on("J2"))
-  expect tower.play("-Main") == [:fault(:emptied_early("Main"))] and tower.is_held("Main")
+  _ = detect(edit tower, "+J1 +Main -J1 -J2")
+  expect not detect(edit tower, "+J2").has(:ran_on("J2"))
+  expect detect(edit tower, "-Main") == [:fault(:emptied_early("Main"))] and tower.is_held("Main")
 }
 
 test "with no train near, canceling releases the route at once" {
   var tower = station_with([to_loop])
   expect changes(tower.cancel(to_loop)) is [:signal_stop, :freed(_), :freed(_), :released]
-  expect tower.held() == "" and not tower.is_green("Home")
+  expect held_in(tower) == "" and not tower.is_green("Home")
   expect tower.cancel(to_loop) fails :not_set
   expect tower.cancel(RouteName { entry: "X", exit: "Away" }) fails :unknown_signal("X")
 }
 
 test "in front of a train, canceling holds the route for exactly the delay" {
   var tower = station_with([to_loop])
-  expect tower.play("+West") == [:approach_locked("West")]
+  expect detect(edit tower, "+West") == [:approach_locked("West")]
   expect changes(tower.cancel(to_loop)) == [:signal_stop, :held_for_approach("West", 2m)]
   expect not tower.is_green("Home")
   expect tower.wait(1m) == [] and tower.wait(1m - 1us) == []
@@ -210,40 +185,42 @@ test "in front of a train, canceling holds the route for exactly the delay" {
 
 test "a train that was there before the request counts as approaching" {
   var tower = station_with([])
-  _ = tower.play("+West")
+  _ = detect(edit tower, "+West")
   expect changes(tower.request(to_main)).last() == :approach_locked("West")
   _ = tower.cancel(to_main)
-  expect tower.held() == "J1 Main"
+  expect held_in(tower) == "J1 Main"
 }
 
 test "a flicker of the approach doesn't skip or shorten the delay" {
   var tower = station_with([to_main])
-  _ = tower.play("+West -West")
+  _ = detect(edit tower, "+West -West")
   _ = tower.cancel(to_main)
-  expect tower.play("+West -West") == [] and tower.wait(119s) == [] and tower.held() == "J1 Main"
+  expect detect(edit tower, "+West -West") == []
+    and tower.wait(119s) == []
+    and held_in(tower) == "J1 Main"
 }
 
 test "a train that overruns a canceled route keeps it past the delay" {
   var tower = station_with([to_main])
-  _ = tower.play("+West")
+  _ = detect(edit tower, "+West")
   _ = tower.cancel(to_main)
-  expect tower.play("+J1") == [:entered("J1")]
-  expect tower.wait(1h) == [] and tower.held() == "J1 Main"
-  _ = tower.play("-West +Main -J1")
-  expect tower.held() == "Main"
+  expect detect(edit tower, "+J1") == [:entered("J1")]
+  expect tower.wait(1h) == [] and held_in(tower) == "J1 Main"
+  _ = detect(edit tower, "-West +Main -J1")
+  expect held_in(tower) == "Main"
 }
 
 test "a glitch during a cancel's delay keeps the route past it" {
   var tower = station_with([to_main])
-  _ = tower.play("+West")
+  _ = detect(edit tower, "+West")
   _ = tower.cancel(to_main)
-  expect tower.play("+Main -Main") == [:fault(:occupied_early("Main"))]
-  expect tower.wait(1h) == [] and tower.held() == "J1 Main"
+  expect detect(edit tower, "+Main -Main") == [:fault(:occupied_early("Main"))]
+  expect tower.wait(1h) == [] and held_in(tower) == "J1 Main"
 }
 
 test "a request undoes a cancel, with an event that says so" {
   var tower = station_with([to_loop])
-  _ = tower.play("+West")
+  _ = detect(edit tower, "+West")
   before = tower
   _ = tower.cancel(to_loop)
   expect changes(tower.request(to_loop)) == [:set_again, :signal_green, :approach_locked("West")]
@@ -252,26 +229,26 @@ test "a request undoes a cancel, with an event that says so" {
 
 test "a route can't be canceled under a train or after a fault" {
   var tower = station_with([to_main])
-  _ = tower.play("+J1")
+  _ = detect(edit tower, "+J1")
   expect tower.cancel(to_main) fails :train_in_route
-  _ = tower.play("-J1")
+  _ = detect(edit tower, "-J1")
   expect tower.cancel(to_main) fails :faulty
 }
 
 test "however much time has passed, a delay still runs in full" {
   var tower = station_with([to_main])
   for _ in 0..3 { _ = tower.wait(Duration.from_seconds(Int.max_value())) }
-  _ = tower.play("+West")
+  _ = detect(edit tower, "+West")
   _ = tower.cancel(to_main)
-  expect tower.wait(119s) == [] and tower.held() == "J1 Main"
+  expect tower.wait(119s) == [] and held_in(tower) == "J1 Main"
 }
 
 test "a reset releases a faulty route after the delay, with its signal still at stop" {
   var tower = station_with([to_loop])
   expect tower.reset(to_loop) fails :no_fault
-  _ = tower.play("+J1 -J1")
+  _ = detect(edit tower, "+J1 -J1")
   expect changes(tower.reset(to_loop)) == [:reset(2m)]
-  expect tower.wait(119s) == [] and tower.held() == "J1 Loop" and not tower.is_green("Home")
+  expect tower.wait(119s) == [] and held_in(tower) == "J1 Loop" and not tower.is_green("Home")
   expect tower.reset(to_loop) fails :already_ending(_)
   expect tower.cancel(to_loop) fails :already_ending(_)
   expect changes(tower.wait(1s)) is [:delay_ended, :freed(_), :freed(_), :released]
@@ -280,9 +257,9 @@ test "a reset releases a faulty route after the delay, with its signal still at 
 
 test "a reset needs every section but the last to be empty" {
   var tower = station_with([to_main])
-  _ = tower.play("+Main +J1")
+  _ = detect(edit tower, "+Main +J1")
   expect tower.reset(to_main) fails :occupied("J1")
-  _ = tower.play("-J1")
+  _ = detect(edit tower, "-J1")
   _ = tower.reset(to_main)
   _ = tower.wait(2m)
   expect tower.request(to_main) fails :occupied("Main")
@@ -290,70 +267,72 @@ test "a reset needs every section but the last to be empty" {
 
 test "a detection during a reset makes the route faulty again" {
   var tower = station_with([to_main])
-  _ = tower.play("+J1 -J1")
+  _ = detect(edit tower, "+J1 -J1")
   _ = tower.reset(to_main)
   _ = tower.wait(119s)
-  expect tower.play("+J1 -J1") == [:fault(:unsettled("J1"))]
+  expect detect(edit tower, "+J1 -J1") == [:fault(:unsettled("J1"))]
   expect tower.wait(1h) == []
   _ = tower.reset(to_main)
-  expect tower.wait(119s) == [] and tower.held() == "J1 Main"
+  expect tower.wait(119s) == [] and held_in(tower) == "J1 Main"
 }
 
 test "at the end of a track, the last section is freed once it has stayed empty for the delay" {
   var tower = station_with([to_bay])
-  _ = tower.play("+J2 +J3 -J2 +Bay -J3")
-  expect tower.wait(1h) == [] and tower.held() == "Bay"
+  _ = detect(edit tower, "+J2 +J3 -J2 +Bay -J3")
+  expect tower.wait(1h) == [] and held_in(tower) == "Bay"
   _ = tower.request(RouteName { entry: "BayWest", exit: "LoopWest" })
-  expect tower.play("+J3 -Bay") == [:signal_stop, :entered("J3"), :held_at_track_end("Bay", 2m)]
+  expect detect(edit tower, "+J3 -Bay")
+    == [:signal_stop, :entered("J3"), :held_at_track_end("Bay", 2m)]
   expect tower.wait(119s) == []
   expect changes(tower.wait(1s)) == [:delay_ended, :freed(Step { section: "Bay" }), :released]
 }
 
 test "a flicker at the end of a track is a fault" {
   var tower = station_with([to_bay])
-  expect tower.play(each("+J2 +J3 -J2 +Bay -J3 -Bay +Bay", "+J2 +J3 -J2 +Bay -Bay")).last()
+  expect detect(edit tower, each("+J2 +J3 -J2 +Bay -J3 -Bay +Bay", "+J2 +J3 -J2 +Bay -Bay")).last()
     is some(:fault(_))
   expect tower.wait(1h) == [] and tower.is_held("Bay")
 }
 
 test "on a ring, a train runs on into the section that it freed first" {
-  var tower = tower_with(Plan.parse(ring_text), [named("S", "S")])
-  expect tower.play("+A +B -A +C -B +A").last() == :ran_on("A") and tower.held() == "C"
-  expect tower.play("-C").last() == :released
+  var tower = tower_with(ring_text, [named("S", "S")])
+  expect detect(edit tower, "+A +B -A +C -B +A").last() == :ran_on("A") and held_in(tower) == "C"
+  expect detect(edit tower, "-C").last() == :released
 }
 
 test "on a ring, a freed section that comes back before the train could get there is a fault" {
-  var tower = tower_with(Plan.parse(ring_text), [named("S", "S")])
-  expect tower.play("+A +B -A +A").last() == :fault(:occupied_again("A")) and tower.held() == "B C"
+  var tower = tower_with(ring_text, [named("S", "S")])
+  expect detect(edit tower, "+A +B -A +A").last() == :fault(:occupied_again("A"))
+    and held_in(tower) == "B C"
 }
 
 test "a train leaves a reversing loop only once its switch has moved" {
-  var tower = tower_with(Plan.parse(balloon_text), [named("In", "Turn")])
-  _ = tower.play("+J +A -J +B -A")
+  var tower = tower_with(balloon_text, [named("In", "Turn")])
+  _ = detect(edit tower, "+J +A -J +B -A")
   if each(true, false) {
     _ = tower.request(named("Turn", "Out"))
-    expect tower.play("+J -B +W -J").last() == :released and tower.held() == ""
+    expect detect(edit tower, "+J -B +W -J").last() == :released and held_in(tower) == ""
   } else {
-    expect tower.play("+J -B") == [:fault(:emptied_early("B"))] and tower.held() == "B"
+    expect detect(edit tower, "+J -B") == [:fault(:emptied_early("B"))] and held_in(tower) == "B"
   }
 }
 
 test "a flicker of a route's only section, or of the one beyond, leaves it held" {
-  var tower = tower_with(Plan.parse(back_to_back_text), [named("S", "T")])
-  expect tower.play(each("+B -B", "+B +C -C -B")).last() is some(:fault(_))
-  expect tower.wait(1h) == [] and tower.held() == "B" and not tower.is_green("S")
+  var tower = tower_with(back_to_back_text, [named("S", "T")])
+  expect detect(edit tower, each("+B -B", "+B +C -C -B")).last() is some(:fault(_))
+  expect tower.wait(1h) == [] and held_in(tower) == "B" and not tower.is_green("S")
 }
 
 test "if a route's only section ends the track, a blip there holds it for the delay" {
-  var tower = tower_with(Plan.parse(stub_text), [named("S", "End")])
-  expect tower.play("+B -B") == [:signal_stop, :entered("B"), :held_at_track_end("B", 2m)]
-  expect tower.wait(119s) == [] and tower.held() == "B"
+  var tower = tower_with(stub_text, [named("S", "End")])
+  expect detect(edit tower, "+B -B") == [:signal_stop, :entered("B"), :held_at_track_end("B", 2m)]
+  expect tower.wait(119s) == [] and held_in(tower) == "B"
   expect changes(tower.wait(1s)).last() == :released and not tower.is_green("S")
 }
 
 test "a section that flickers behind a train isn't used again until the route is released" {
   var tower = station_with([to_main])
-  _ = tower.play(each("+J1 +Main -J1 +J1 -J1", "+J1 +Main -J1 -Main +J1 -J1"))
+  _ = detect(edit tower, each("+J1 +Main -J1 +J1 -J1", "+J1 +Main -J1 -Main +J1 -J1"))
   expect tower.request(to_loop) fails :suspect("J1", _)
   _ = tower.reset(to_main)
   _ = tower.wait(119s)
@@ -365,82 +344,83 @@ test "a section that flickers behind a train isn't used again until the route is
 
 test "a section that drops out under a train that has passed the exit signal is kept out of use" {
   var tower = station_with([to_main])
-  _ = tower.play("+J1 +Main -J1 +J2 -J2")
+  _ = detect(edit tower, "+J1 +Main -J1 +J2 -J2")
   expect tower.request(named("LoopEast", "Away")) fails :suspect("J2", _)
   expect tower.position_in("J2") == :normal
 }
 
 test "a route isn't reset in front of a train that's back in the section just freed" {
   var tower = station_with([leaving])
-  _ = tower.play("+J2 +J3 -J2 +J2 -J3")
+  _ = detect(edit tower, "+J2 +J3 -J2 +J2 -J3")
   expect tower.reset(leaving) fails :occupied("J2")
 }
 
 test "a section that's still flickering stops the delay of a reset" {
   var tower = station_with([to_main])
-  _ = tower.play("+J1 +Main -J1 +J2 -J2")
+  _ = detect(edit tower, "+J1 +Main -J1 +J2 -J2")
   _ = tower.reset(to_main)
-  expect tower.play("+J2") == [:fault(:unsettled("J2"))] and tower.wait(1h) == []
+  expect detect(edit tower, "+J2") == [:fault(:unsettled("J2"))] and tower.wait(1h) == []
 }
 
 test "a freed section that comes back during a delay is a fault" {
   var tower = station_with([to_bay])
-  _ = tower.play("+J2 +J3 -J2 +Bay -J3 -Bay")
-  expect tower.play("+J3") == [:fault(:occupied_again("J3"))] and tower.wait(1h) == []
+  _ = detect(edit tower, "+J2 +J3 -J2 +Bay -J3 -Bay")
+  expect detect(edit tower, "+J3") == [:fault(:occupied_again("J3"))] and tower.wait(1h) == []
 }
 
 test "the first section can't empty before the approach, however far the train's front has got" {
   var tower = station_with([to_main])
-  _ = tower.play("+West +J1 {each("", "+Main", "+Main +J2")}")
-  expect tower.play("-J1") == [:fault(:emptied_ahead("J1"))] and tower.held() == "J1 Main"
+  _ = detect(edit tower, "+West +J1 {each("", "+Main", "+Main +J2")}")
+  expect detect(edit tower, "-J1") == [:fault(:emptied_ahead("J1"))] and held_in(tower) == "J1 Main"
 }
 
 test "a dropout in front of a tail is reset as usual, whatever the approach shows" {
   var tower = station_with([to_main])
-  _ = tower.play("+West +J1 +Main -J1")
+  _ = detect(edit tower, "+West +J1 +Main -J1")
   expect changes(tower.reset(to_main)) == [:reset(2m)]
-  expect tower.wait(119s) == [] and tower.held() == "J1 Main"
-  expect tower.play(each("-West", "")) == []
+  expect tower.wait(119s) == [] and held_in(tower) == "J1 Main"
+  expect detect(edit tower, each("-West", "")) == []
   expect changes(tower.wait(1s)) is [:delay_ended, :freed(_), :freed(_), :released]
-  expect tower.held() == ""
+  expect held_in(tower) == ""
 }
 
 test "a second train that draws up to the signal isn't the first one's tail" {
   var tower = station_with([to_main])
-  _ = tower.play(
-    each("+West +J1 -West +Main +West", "+J1 +West +Main", "+West -West +J1 +West +Main")
+  _ = detect(
+    edit tower,
+    each("+West +J1 -West +Main +West", "+J1 +West +Main", "+West -West +J1 +West +Main"),
   )
-  expect tower.play("-J1") is [:freed(Step { section: "J1", setting: some(_) })]
-  expect tower.held() == "Main"
+  expect detect(edit tower, "-J1") is [:freed(Step { section: "J1", setting: some(_) })]
+  expect held_in(tower) == "Main"
 }
 
 test "a train that overruns a canceled route has a tail" {
   var tower = station_with([])
-  _ = tower.play("+Main")
+  _ = detect(edit tower, "+Main")
   _ = tower.request(leaving)
   _ = tower.cancel(leaving)
-  expect tower.play("+J2 +J3 -J2").last() == :fault(:emptied_ahead("J2"))
-  expect tower.wait(2m) == [] and tower.held() == "J2 J3 East"
+  expect detect(edit tower, "+J2 +J3 -J2").last() == :fault(:emptied_ahead("J2"))
+  expect tower.wait(2m) == [] and held_in(tower) == "J2 J3 East"
 }
 
 test "a route of one section stays held under a long train, even at the end of a track" {
   (text, exit, run) = each((stub_text, "End", "+A +B"), (back_to_back_text, "T", "+A +B +C"))
-  var tower = tower_with(Plan.parse(text), [named("S", exit)])
-  _ = tower.play(run)
-  expect tower.play("-B") == [:fault(:emptied_ahead("B"))]
-  expect tower.wait(tower.plan.delay) == [] and tower.held() == "B"
+  var tower = tower_with(text, [named("S", exit)])
+  _ = detect(edit tower, run)
+  expect detect(edit tower, "-B") == [:fault(:emptied_ahead("B"))]
+  expect tower.wait(tower.plan.delay) == [] and held_in(tower) == "B"
 }
 
 test "a flicker of the approach that the route behind has noticed isn't the tail leaving" {
   var tower = station_with([to_main, leaving])
-  _ = tower.play("+J1 +Main +J2 +J3 {each("-Main +Main", "-Main +Main -Main +Main")}")
-  expect tower.play("-J2") == [:fault(:emptied_ahead("J2"))]
-  expect tower.held() == "J1 Main J2 J3 East"
+  _ = detect(edit tower, "+J1 +Main +J2 +J3 {each("-Main +Main", "-Main +Main -Main +Main")}")
+  expect detect(edit tower, "-J2") == [:fault(:emptied_ahead("J2"))]
+  expect held_in(tower) == "J1 Main J2 J3 East"
 }
 
 test "a train that leaves a faulty route behind frees its next one as usual" {
   var tower = station_with([to_main, leaving])
-  _ = tower.play("+West +J1 +Main -J1 -West")
-  expect tower.play("+J2 -Main +J3 -J2 +East -J3 +Beyond -East").last() == :released
-  expect tower.held() == "J1 Main"
+  _ = detect(edit tower, "+West +J1 +Main -J1 -West")
+  expect detect(edit tower, "+J2 -Main +J3 -J2 +East -J3 +Beyond -East").last() == :released
+  expect held_in(tower) == "J1 Main"
 }
