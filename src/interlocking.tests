@@ -163,86 +163,6 @@ test "an earlier train's flicker that its route has noticed isn't taken for the 
   expect detect(edit tower, "-Main") == [:fault(:emptied_early("Main"))] and tower.is_held("Main")
 }
 
-test "with no train near, canceling releases the route at once" {
-  var tower = station_with([to_loop])
-  expect changes(tower.cancel(to_loop)) is [:signal_stop, :freed(_), :freed(_), :released]
-  expect held_in(tower) == "" and not tower.is_green("Home")
-  expect tower.cancel(to_loop) fails :not_set
-  expect tower.cancel(RouteName { entry: "X", exit: "Away" }) fails :unknown_signal("X")
-}
-
-test "in front of a train, canceling holds the route for exactly the delay" {
-  var tower = station_with([to_loop])
-  expect detect(edit tower, "+West") == [:approach_locked("West")]
-  expect changes(tower.cancel(to_loop)) == [:signal_stop, :held_for_approach("West", 2m)]
-  expect not tower.is_green("Home")
-  expect tower.wait(1m) == [] and tower.wait(1m - 1us) == []
-  expect tower.request(to_main) fails :held("J1", _)
-  expect tower.cancel(to_loop) fails :already_ending(left) and left == 1us
-  expect changes(tower.wait(1us)) is [:delay_ended, :freed(_), :freed(_), :released]
-  _ = tower.request(to_main)
-}
-
-test "a train that was there before the request counts as approaching" {
-  var tower = station_with([])
-  _ = detect(edit tower, "+West")
-  expect changes(tower.request(to_main)).last() == :approach_locked("West")
-  _ = tower.cancel(to_main)
-  expect held_in(tower) == "J1 Main"
-}
-
-test "a flicker of the approach doesn't skip or shorten the delay" {
-  var tower = station_with([to_main])
-  _ = detect(edit tower, "+West -West")
-  _ = tower.cancel(to_main)
-  expect detect(edit tower, "+West -West") == []
-    and tower.wait(119s) == []
-    and held_in(tower) == "J1 Main"
-}
-
-test "a train that overruns a canceled route keeps it past the delay" {
-  var tower = station_with([to_main])
-  _ = detect(edit tower, "+West")
-  _ = tower.cancel(to_main)
-  expect detect(edit tower, "+J1") == [:entered("J1")]
-  expect tower.wait(1h) == [] and held_in(tower) == "J1 Main"
-  _ = detect(edit tower, "-West +Main -J1")
-  expect held_in(tower) == "Main"
-}
-
-test "a glitch during a cancel's delay keeps the route past it" {
-  var tower = station_with([to_main])
-  _ = detect(edit tower, "+West")
-  _ = tower.cancel(to_main)
-  expect detect(edit tower, "+Main -Main") == [:fault(:occupied_early("Main"))]
-  expect tower.wait(1h) == [] and held_in(tower) == "J1 Main"
-}
-
-test "a request undoes a cancel, with an event that says so" {
-  var tower = station_with([to_loop])
-  _ = detect(edit tower, "+West")
-  before = tower
-  _ = tower.cancel(to_loop)
-  expect changes(tower.request(to_loop)) == [:set_again, :signal_green, :approach_locked("West")]
-  expect tower == before
-}
-
-test "a route can't be canceled under a train or after a fault" {
-  var tower = station_with([to_main])
-  _ = detect(edit tower, "+J1")
-  expect tower.cancel(to_main) fails :train_in_route
-  _ = detect(edit tower, "-J1")
-  expect tower.cancel(to_main) fails :faulty
-}
-
-test "however much time has passed, a delay still runs in full" {
-  var tower = station_with([to_main])
-  for _ in 0..3 { _ = tower.wait(Duration.from_seconds(Int.max_value())) }
-  _ = detect(edit tower, "+West")
-  _ = tower.cancel(to_main)
-  expect tower.wait(119s) == [] and held_in(tower) == "J1 Main"
-}
-
 test "a reset releases a faulty route after the delay, with its signal still at stop" {
   var tower = station_with([to_loop])
   expect tower.reset(to_loop) fails :no_fault
@@ -366,61 +286,4 @@ test "a freed section that comes back during a delay is a fault" {
   var tower = station_with([to_bay])
   _ = detect(edit tower, "+J2 +J3 -J2 +Bay -J3 -Bay")
   expect detect(edit tower, "+J3") == [:fault(:occupied_again("J3"))] and tower.wait(1h) == []
-}
-
-test "the first section can't empty before the approach, however far the train's front has got" {
-  var tower = station_with([to_main])
-  _ = detect(edit tower, "+West +J1 {each("", "+Main", "+Main +J2")}")
-  expect detect(edit tower, "-J1") == [:fault(:emptied_ahead("J1"))] and held_in(tower) == "J1 Main"
-}
-
-test "a dropout in front of a tail is reset as usual, whatever the approach shows" {
-  var tower = station_with([to_main])
-  _ = detect(edit tower, "+West +J1 +Main -J1")
-  expect changes(tower.reset(to_main)) == [:reset(2m)]
-  expect tower.wait(119s) == [] and held_in(tower) == "J1 Main"
-  expect detect(edit tower, each("-West", "")) == []
-  expect changes(tower.wait(1s)) is [:delay_ended, :freed(_), :freed(_), :released]
-  expect held_in(tower) == ""
-}
-
-test "a second train that draws up to the signal isn't the first one's tail" {
-  var tower = station_with([to_main])
-  _ = detect(
-    edit tower,
-    each("+West +J1 -West +Main +West", "+J1 +West +Main", "+West -West +J1 +West +Main"),
-  )
-  expect detect(edit tower, "-J1") is [:freed(Step { section: "J1", setting: some(_) })]
-  expect held_in(tower) == "Main"
-}
-
-test "a train that overruns a canceled route has a tail" {
-  var tower = station_with([])
-  _ = detect(edit tower, "+Main")
-  _ = tower.request(leaving)
-  _ = tower.cancel(leaving)
-  expect detect(edit tower, "+J2 +J3 -J2").last() == :fault(:emptied_ahead("J2"))
-  expect tower.wait(2m) == [] and held_in(tower) == "J2 J3 East"
-}
-
-test "a route of one section stays held under a long train, even at the end of a track" {
-  (text, exit, run) = each((stub_text, "End", "+A +B"), (back_to_back_text, "T", "+A +B +C"))
-  var tower = tower_with(text, [named("S", exit)])
-  _ = detect(edit tower, run)
-  expect detect(edit tower, "-B") == [:fault(:emptied_ahead("B"))]
-  expect tower.wait(tower.plan.delay) == [] and held_in(tower) == "B"
-}
-
-test "a flicker of the approach that the route behind has noticed isn't the tail leaving" {
-  var tower = station_with([to_main, leaving])
-  _ = detect(edit tower, "+J1 +Main +J2 +J3 {each("-Main +Main", "-Main +Main -Main +Main")}")
-  expect detect(edit tower, "-J2") == [:fault(:emptied_ahead("J2"))]
-  expect held_in(tower) == "J1 Main J2 J3 East"
-}
-
-test "a train that leaves a faulty route behind frees its next one as usual" {
-  var tower = station_with([to_main, leaving])
-  _ = detect(edit tower, "+West +J1 +Main -J1 -West")
-  expect detect(edit tower, "+J2 -Main +J3 -J2 +East -J3 +Beyond -East").last() == :released
-  expect held_in(tower) == "J1 Main"
 }

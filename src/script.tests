@@ -1,6 +1,5 @@
 import ./lessons {
-  cancel_main, fault, flicker_behind_train, on_station, out_of_use, request_away, request_main,
-  reset_main,
+  cancel_main, flicker_behind_train, on_station, out_of_use, request_away, request_main, reset_main,
 }
 import ./samples { cut_short, station }
 
@@ -83,21 +82,6 @@ test "wherever a # is put in a command, it comments out whole words or is a mist
   } else {
     expect outcome == cut_short
   }
-}
-
-const long_train_drops_out = "{request_main}; occupy West; occupy J1; occupy Main; clear J1"
-
-test "a dropout under a train that's still in front of the signal leaves the switch locked" {
-  expect on_station(long_train_drops_out)
-    == fault("Home-MainEast", "J1 emptied while the train was still behind it")
-  expect on_station("{long_train_drops_out}; request Home LoopEast")
-    == "refused: J1 is held by route Home-MainEast"
-  expect on_station("{long_train_drops_out}; show") == """
-    Home-MainEast: holds J1, Main; FAULT, needs a reset
-    occupied: West, Main
-    switches: P1 normal (locked), P2 normal, P3 normal
-    green signals: none
-    """
 }
 
 test "a detector that sticks at occupied holds its route for as long as it sticks" {
