@@ -1,4 +1,4 @@
-// Plays scripts on plans that have overlaps.
+// Overlaps. The first tests are on reserving one.
 import ./lessons {
   cancel_away, cancel_main, fault, on_overlaps, on_plan, out_of_use, play, request_away,
   request_main, reset_away, reset_main, run_into_main, tower_on,
@@ -97,29 +97,14 @@ test "a route whose overlap runs into it uses a section twice" {
     == "refused: the path would run through one section twice"
 }
 
+// Freeing an overlap, and unlocking its switches.
+
 test "a route that's canceled in front of a train keeps its overlap for the delay" {
   var tower = tower_on(overlaps_text)
   _ = play(edit tower, "occupy West; {request_main}; {cancel_main}; wait 119s")
   expect play(edit tower, "request LoopEast Away")
     == "refused: J2 is in the overlap of route Home-MainEast"
   expect play(edit tower, "wait 1s; request LoopEast Away").ends_with("signal LoopEast is green")
-}
-
-test "if one wait frees an overlap and its onward route, only the later unlocks their switch" {
-  (first, second, unlock) = each(
-    ("Home MainEast", "MainEast Away", "MainEast-Away: freed J2"),
-    ("MainEast Away", "Home MainEast", "Home-MainEast: freed the overlap J2, J3"),
-  )
-  faults = "request {first}; request {second}; occupy Main; occupy East"
-  lines =
-    on_overlaps("{faults}; reset {first}; reset {second}; wait 2m").lines().map(line => Text(line))
-  expect lines.filter(line => line.contains("P2")) == ["{unlock}, and unlocked switch P2"]
-}
-
-const overrun = "the train passed signal MainEast at stop, into J2"
-
-fn fouled(section: Str) -> Text {
-  "{section} became occupied in the overlap of signal MainEast"
 }
 
 test "a train that goes on into a green or canceled onward route frees the overlap" {
@@ -139,6 +124,78 @@ test "a train that goes on into a green or canceled onward route frees the overl
   expect play(edit tower, "clear Main").ends_with("Home-MainEast: released")
   expect play(edit tower, "occupy J3; clear J2")
     == "MainEast-Buffer: freed J2, and unlocked switch P2"
+}
+
+test "the overlap is freed once the train has been in the last section for the delay" {
+  var tower = tower_on(overlaps_text)
+  expect play(edit tower, "{request_main}; {run_into_main}; wait 119s")
+    == "Home-MainEast: overlap still reserved, 1s to go"
+  expect play(edit tower, "show") == """
+    Home-MainEast: holds Main; overlap J2, J3 (1s to go); a train has entered
+    occupied: Main
+    switches: P1 normal, P2 normal (locked), P3 normal
+    green signals: none
+    """
+  expect play(edit tower, "request Back LoopWest")
+    == "refused: J3 is in the overlap of route Home-MainEast"
+  expect play(edit tower, "wait 1s")
+    == "Home-MainEast: freed the overlap J2, J3, and unlocked switch P2"
+  expect play(edit tower, "request Back LoopWest").ends_with("signal Back is green")
+  expect play(edit tower, "show").lines()[0] == "Home-MainEast: holds Main; a train has entered"
+}
+
+test "an overlap's countdown starts only in the last section, and a fault ends it for good" {
+  expect on_overlaps("{request_main}; wait 1h; occupy J1; wait 1h; occupy Main; wait 0s")
+    == "Home-MainEast: overlap still reserved, 2m0s to go"
+  dropout = "{request_main}; {run_into_main}; wait 119s; clear Main; occupy Main"
+  expect on_overlaps("{dropout}; wait 1h") == "no delay is running"
+  expect on_overlaps("{dropout}; {reset_main}; wait 119s; show").lines()[0]
+    == "Home-MainEast: holds Main; overlap J2, J3; waiting for steady detectors, 1s to go"
+}
+
+test "once the overlap is freed, the train runs on as if there had been none" {
+  expect on_overlaps("{request_main}; {run_into_main}; wait 2m; occupy J2")
+    == "Home-MainEast: the train passed signal MainEast into J2"
+}
+
+test "with an overlap at the plan's edge, a train has to wait out the countdown to leave" {
+  edge = "{station_text}overlap Away Beyond"
+  run = "{request_away}; occupy J2; occupy J3; clear J2; occupy East; clear J3"
+  expect on_plan(edge, "{run}; occupy Beyond")
+    == fault("MainEast-Away", "the train passed signal Away at stop, into Beyond")
+  expect on_plan(edge, "{run}; wait 2m") == "MainEast-Away: freed the overlap Beyond"
+  expect on_plan(edge, "{run}; wait 2m; occupy Beyond")
+    == "MainEast-Away: the train passed signal Away into Beyond"
+}
+
+test "if one wait frees an overlap and its onward route, only the later unlocks their switch" {
+  (first, second, unlock) = each(
+    ("Home MainEast", "MainEast Away", "MainEast-Away: freed J2"),
+    ("MainEast Away", "Home MainEast", "Home-MainEast: freed the overlap J2, J3"),
+  )
+  faults = "request {first}; request {second}; occupy Main; occupy East"
+  lines =
+    on_overlaps("{faults}; reset {first}; reset {second}; wait 2m").lines().map(line => Text(line))
+  expect lines.filter(line => line.contains("P2")) == ["{unlock}, and unlocked switch P2"]
+}
+
+test "a canceled route's overlap leaves a switch for its onward route to unlock" {
+  var tower = tower_on(overlaps_text)
+  _ = play(edit tower, "occupy West; {request_main}; {request_away}; {cancel_main}; wait 30s")
+  expect play(edit tower, "show").lines()[0]
+    == "Home-MainEast: holds J1, Main; overlap J2, J3; canceled, 1m30s to go"
+  expect play(edit tower, "wait 90s").lines().has("Home-MainEast: freed the overlap J2, J3")
+  expect play(edit tower, cancel_away)
+    .lines()
+    .has("MainEast-Away: freed J2, and unlocked switch P2")
+}
+
+// Faults in an overlap.
+
+const overrun = "the train passed signal MainEast at stop, into J2"
+
+fn fouled(section: Str) -> Text {
+  "{section} became occupied in the overlap of signal MainEast"
 }
 
 test "a train that passes its exit signal at stop keeps the overlap locked until a reset" {
@@ -191,62 +248,6 @@ test "a faulty route keeps its overlap, and lets an onward route take the train 
   expect tower.is_locked("J2")
 }
 
-test "an occupied overlap doesn't stop a reset" {
-  expect on_overlaps("{request_main}; occupy J2; occupy J3; {reset_main}; wait 2m")
-    .ends_with("Home-MainEast: released")
-}
-
-test "a suspect in the overlap disturbs a reset" {
-  expect on_overlaps("{request_main}; occupy J2; {reset_main}; clear J2")
-    == fault("Home-MainEast", "J2 changed during the delay")
-}
-
-test "the overlap is freed once the train has been in the last section for the delay" {
-  var tower = tower_on(overlaps_text)
-  expect play(edit tower, "{request_main}; {run_into_main}; wait 119s")
-    == "Home-MainEast: overlap still reserved, 1s to go"
-  expect play(edit tower, "show") == """
-    Home-MainEast: holds Main; overlap J2, J3 (1s to go); a train has entered
-    occupied: Main
-    switches: P1 normal, P2 normal (locked), P3 normal
-    green signals: none
-    """
-  expect play(edit tower, "request Back LoopWest")
-    == "refused: J3 is in the overlap of route Home-MainEast"
-  expect play(edit tower, "wait 1s")
-    == "Home-MainEast: freed the overlap J2, J3, and unlocked switch P2"
-  expect play(edit tower, "request Back LoopWest").ends_with("signal Back is green")
-  expect play(edit tower, "show").lines()[0] == "Home-MainEast: holds Main; a train has entered"
-}
-
-test "an overlap's countdown starts only in the last section, and a fault ends it for good" {
-  expect on_overlaps("{request_main}; wait 1h; occupy J1; wait 1h; occupy Main; wait 0s")
-    == "Home-MainEast: overlap still reserved, 2m0s to go"
-  dropout = "{request_main}; {run_into_main}; wait 119s; clear Main; occupy Main"
-  expect on_overlaps("{dropout}; wait 1h") == "no delay is running"
-  expect on_overlaps("{dropout}; {reset_main}; wait 119s; show").lines()[0]
-    == "Home-MainEast: holds Main; overlap J2, J3; waiting for steady detectors, 1s to go"
-}
-
-test "once the overlap is freed, the train runs on as if there had been none" {
-  expect on_overlaps("{request_main}; {run_into_main}; wait 2m; occupy J2")
-    == "Home-MainEast: the train passed signal MainEast into J2"
-}
-
-test "a runaway that moves on through the overlap ends the reset" {
-  var tower = tower_on(overlaps_text)
-  _ = play(edit tower, "request Home LoopEast; occupy J1; occupy Loop; clear J1; occupy J2")
-  expect play(edit tower, "reset Home LoopEast; wait 119s; occupy J3")
-    == fault("Home-LoopEast", "J3 changed during the delay")
-  expect play(edit tower, "wait 1s") == "no delay is running"
-  expect play(edit tower, "show").lines()[0]
-    == "Home-LoopEast: holds Loop; overlap J2, J3, East; keeps J2, J3 out of use; FAULT, needs a reset"
-  expect play(edit tower, "reset Home LoopEast; wait 2m").lines().last_items(2) == [
-    "Home-LoopEast: freed the overlap J2, J3, East, and unlocked switch P2 and switch P3",
-    "Home-LoopEast: released",
-  ]
-}
-
 test "a flicker in a faulty route's overlap keeps that section out of use" {
   var tower = tower_on(overlaps_text)
   expect play(edit tower, "{request_main}; occupy Main; clear Main; occupy J3")
@@ -270,13 +271,16 @@ test "a section of a faulty route's overlap emptying is a fault, once no route h
   expect tower.suspected_by("East")?.exit == "LoopEast"
 }
 
-test "a train that leaves on an onward route doesn't disturb the reset" {
-  var tower = tower_on(overlaps_text)
-  _ = play(edit tower, "{request_main}; occupy Main; {request_away}; occupy J2; clear Main")
-  expect play(edit tower, "{reset_main}; occupy J3") == "MainEast-Away: the train entered J3"
-  expect play(edit tower, "clear J2") == "MainEast-Away: freed J2"
-  expect tower.locks.all(lock => lock.suspects.is_empty())
-  expect play(edit tower, "wait 2m").ends_with("Home-MainEast: released")
+// Resetting a route that has an overlap.
+
+test "an occupied overlap doesn't stop a reset" {
+  expect on_overlaps("{request_main}; occupy J2; occupy J3; {reset_main}; wait 2m")
+    .ends_with("Home-MainEast: released")
+}
+
+test "a suspect in the overlap disturbs a reset" {
+  expect on_overlaps("{request_main}; occupy J2; {reset_main}; clear J2")
+    == fault("Home-MainEast", "J2 changed during the delay")
 }
 
 test "a suspect in the overlap disturbs a reset even if an onward route holds it" {
@@ -286,23 +290,25 @@ test "a suspect in the overlap disturbs a reset even if an onward route holds it
   expect play(edit tower, "wait 2m") == "no delay is running"
 }
 
-test "a canceled route's overlap leaves a switch for its onward route to unlock" {
+test "a runaway that moves on through the overlap ends the reset" {
   var tower = tower_on(overlaps_text)
-  _ = play(edit tower, "occupy West; {request_main}; {request_away}; {cancel_main}; wait 30s")
+  _ = play(edit tower, "request Home LoopEast; occupy J1; occupy Loop; clear J1; occupy J2")
+  expect play(edit tower, "reset Home LoopEast; wait 119s; occupy J3")
+    == fault("Home-LoopEast", "J3 changed during the delay")
+  expect play(edit tower, "wait 1s") == "no delay is running"
   expect play(edit tower, "show").lines()[0]
-    == "Home-MainEast: holds J1, Main; overlap J2, J3; canceled, 1m30s to go"
-  expect play(edit tower, "wait 90s").lines().has("Home-MainEast: freed the overlap J2, J3")
-  expect play(edit tower, cancel_away)
-    .lines()
-    .has("MainEast-Away: freed J2, and unlocked switch P2")
+    == "Home-LoopEast: holds Loop; overlap J2, J3, East; keeps J2, J3 out of use; FAULT, needs a reset"
+  expect play(edit tower, "reset Home LoopEast; wait 2m").lines().last_items(2) == [
+    "Home-LoopEast: freed the overlap J2, J3, East, and unlocked switch P2 and switch P3",
+    "Home-LoopEast: released",
+  ]
 }
 
-test "with an overlap at the plan's edge, a train has to wait out the countdown to leave" {
-  edge = "{station_text}overlap Away Beyond"
-  run = "{request_away}; occupy J2; occupy J3; clear J2; occupy East; clear J3"
-  expect on_plan(edge, "{run}; occupy Beyond")
-    == fault("MainEast-Away", "the train passed signal Away at stop, into Beyond")
-  expect on_plan(edge, "{run}; wait 2m") == "MainEast-Away: freed the overlap Beyond"
-  expect on_plan(edge, "{run}; wait 2m; occupy Beyond")
-    == "MainEast-Away: the train passed signal Away into Beyond"
+test "a train that leaves on an onward route doesn't disturb the reset" {
+  var tower = tower_on(overlaps_text)
+  _ = play(edit tower, "{request_main}; occupy Main; {request_away}; occupy J2; clear Main")
+  expect play(edit tower, "{reset_main}; occupy J3") == "MainEast-Away: the train entered J3"
+  expect play(edit tower, "clear J2") == "MainEast-Away: freed J2"
+  expect tower.locks.all(lock => lock.suspects.is_empty())
+  expect play(edit tower, "wait 2m").ends_with("Home-MainEast: released")
 }

@@ -83,12 +83,3 @@ test "wherever a # is put in a command, it comments out whole words or is a mist
     expect outcome == cut_short
   }
 }
-
-test "a detector that sticks at occupied holds its route for as long as it sticks" {
-  stuck = "request Back MainWest; occupy J3"
-  expect on_station("{stuck}; cancel Back MainWest")
-    == "refused: a train has entered that route, and will free it as it goes"
-  expect on_station("{stuck}; reset Back MainWest") == "refused: that route has no fault"
-  expect on_station("{stuck}; wait 1h; {request_main}")
-    == "refused: Main is held by route Back-MainWest"
-}
