@@ -48,14 +48,9 @@ pub const balloon_text: Str = """
   signal Out from J to W
   """
 
-pub const sample_texts: List<Text> = [
-  station_text,
-  overlaps_text,
-  ring_text,
-  back_to_back_text,
-  stub_text,
-  balloon_text,
-]
+pub const small_texts: List<Text> = [ring_text, back_to_back_text, stub_text, balloon_text]
+
+pub const sample_texts: List<Text> = [Text(station_text), Text(overlaps_text)] + small_texts
 
 // Returns a valid plan of up to nine sections, which are joined and signaled at random. `extra`
 // adds that many sections, and makes signals rarer.
