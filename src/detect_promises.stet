@@ -1,7 +1,7 @@
 // What `Interlocking.detect` promises. In each promise, self is the interlocking afterward.
 part of interlocking
 
-// A detector's report, and the interlocking as it was before that.
+// What a detector shows, and the interlocking as it was before that.
 spec data Reading { was: Interlocking, section: Text, is_occupied: Bool }
 
 spec fn Reading.is_accepted(self) -> Bool { @was.plan.neighbors.has(@section) }

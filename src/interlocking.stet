@@ -1,4 +1,6 @@
-// The interlocking: it takes commands and detector changes, and returns what each one caused.
+// The interlocking: it takes commands and detector changes, and returns what each one caused. Its
+// commands are request, detect, cancel, reset and wait, and each begins with what it promises.
+// interlocking_rules.stet defines the terms that those claims use.
 part interlocking_rules, detect_promises, interlocking_proofs, overlap_proofs, detect_proofs
 
 import ./event { Event, Refusal }
@@ -122,13 +124,6 @@ pub fn Interlocking.holder(self, section: Str) -> RouteName? {
 // Returns a route that keeps this section out of use, since its detector gave the route a fault.
 pub fn Interlocking.suspected_by(self, section: Str) -> RouteName? {
   @locks.first_where(lock => lock.suspects.has(section))?.route.name
-}
-
-// Whether a train may be in front of this route's signal, whatever the detector there says.
-fn Interlocking.is_approach_in_doubt(self, route: Route) -> Bool {
-  claim result == @is_in_doubt(route.approach)
-
-  @locks.any(lock => not lock.is_watching() and lock.guards(route.approach))
 }
 
 // Returns the route that has this section in its overlap.
@@ -288,7 +283,7 @@ fn line_up(name: RouteName, steps: [Step], edit reversed: Set<Text>, edit events
   }
 }
 
-// Takes a detector's report. One that repeats what's already known has no effect.
+// Takes a detector's reading. One that repeats what's already known has no effect.
 pub fn Interlocking.detect(edit self, section: Str, is_occupied: Bool) -> List<Event>
     fails Refusal {
   spec reading = Reading { was: old self, section, is_occupied }
@@ -486,6 +481,13 @@ fn finish(edit locks: List<Lock>, plan: Plan, take reports: List<Report>) -> Lis
 
   locks.retain(lock => lock.phase is not :released)
   unlock.events_from(reports, locks, plan)
+}
+
+// Whether a train may be in front of this route's signal, whatever the detector there says.
+fn Interlocking.is_approach_in_doubt(self, route: Route) -> Bool {
+  claim result == @is_in_doubt(route.approach)
+
+  @locks.any(lock => not lock.is_watching() and lock.guards(route.approach))
 }
 
 fn Interlocking.find_lock(self, name: RouteName) -> Size fails Refusal {

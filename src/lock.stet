@@ -1,4 +1,5 @@
-// The state machine of one route, from when it's set until it holds nothing.
+// The state machine of one route, from when it's set until it holds nothing. Its commands are
+// detect, cancel, set_again, reset and wait.
 part lock_faults, lock_rules, lock_promises
 
 import ./event { Event, Change, Fault, Refusal }
@@ -88,9 +89,6 @@ pub data Detection {
   fouled_signal: Text? = none,         // The change fouls this signal's overlap.
 }
 
-// Whether every detection so far has fitted a train that runs along the route.
-pub fn Lock.is_watching(self) -> Bool { @awaits_train() or @phase is :following(_) }
-
 // What a route tells the interlocking. A route can't know whether letting go of a section unlocks
 // the switch there, so unlock.stet makes the events for that.
 pub type Report =
@@ -116,6 +114,9 @@ pub fn Lock.awaits_train(self) -> Bool {
 
   @phase is :green(_) | :canceled(_)
 }
+
+// Whether every detection so far has fitted a train that runs along the route.
+pub fn Lock.is_watching(self) -> Bool { @awaits_train() or @phase is :following(_) }
 
 // Returns how long it is until the route is released, if its delay is running.
 pub fn Lock.time_left(self) -> Delay? {
@@ -266,6 +267,7 @@ fn Lock.follow(
   }
 }
 
+// Puts the signal to stop, and releases the route at once unless a train may be in front of it.
 pub fn Lock.cancel(edit self, is_approach_in_doubt: Bool, delay: Delay, edit reports: List<Report>)
     fails Refusal {
   claim succeeds == (old self).is_green()
@@ -304,6 +306,7 @@ pub fn Lock.set_again(edit self) -> List<Event> {
   [@event(:set_again), @event(:signal_green), @event(:approach_locked(@route.approach))]
 }
 
+// Starts the delay after which a faulty route is released.
 pub fn Lock.reset(edit self, occupied: Set<Text>, delay: Delay) -> List<Event> fails Refusal {
   claim succeeds == (old @phase is :faulty and (old self).is_clear_up_to_last(occupied))
   claim if fails { self == old self } else { @phase == :settling(delay) and @freed == old @freed }
@@ -323,6 +326,7 @@ pub fn Lock.reset(edit self, occupied: Set<Text>, delay: Delay) -> List<Event> f
   [@event(:reset(delay))]
 }
 
+// Counts down the route's delay and its overlap's, and frees whichever has run out.
 pub fn Lock.wait(edit self, elapsed: Elapsed, edit reports: List<Report>) {
   // Time only counts a delay down, and releases the route exactly when none of it is left.
   claim match (old self).time_left() {
