@@ -1,33 +1,79 @@
 # interlock
 
-A library that simulates a railway interlocking on your own track plan, and a small command that
-drives it. It sets and locks routes, and frees them section by section behind a train.
+An *interlocking* is the railway logic that keeps trains from being given conflicting paths. Before it
+turns a signal green, it reserves the track ahead and locks the switches there. It then frees that track
+section by section behind the train, and keeps it locked if a detector misbehaves.
 
-Build it with `stet release -o out/interlock`, and then play the sample lesson:
+This project simulates one, so that signaling trainees can practice on a track plan of their own. It has
+a command that plays a script of requests, cancellations and detector changes, and explains each answer.
+It's also a library that other Stet programs can call. Its main safety rules are proved, and the rest is
+tested, as the last two sections say.
+
+## Running it
+Build the command with `stet release -o out/interlock`. Then this sets a route into the loop of the sample
+station, asks for the same loop from the other end, and runs a train in:
+
+```sh
+out/interlock examples/station.plan <<END
+request Home LoopEast
+request Back LoopWest
+occupy J1
+occupy Loop
+clear J1
+END
+```
+
+It prints each command, and then its answer:
+
+```text
+> request Home LoopEast
+  Home-LoopEast: reserved J1, Loop
+  Home-LoopEast: switch P1 moved to reverse
+  Home-LoopEast: switch P1 locked reverse
+  Home-LoopEast: signal Home is green
+> request Back LoopWest
+  refused: Loop is held by route Home-LoopEast
+> occupy J1
+  Home-LoopEast: signal Home is at stop
+  Home-LoopEast: the train entered J1
+> occupy Loop
+  Home-LoopEast: the train entered Loop
+> clear J1
+  Home-LoopEast: freed J1, and unlocked switch P1
+```
+
+examples/station.plan begins with a drawing of that station. You can also type the commands at a
+terminal, or name a script file after the plan. There are two sample lessons, the second on overlaps:
 
     out/interlock examples/station.plan examples/lesson.script
+    out/interlock examples/overlaps.plan examples/overlaps.script
 
-It begins like this. Without a script file, it answers the commands that you type.
-
-    > request Home LoopEast
-      Home-LoopEast: reserved J1, Loop
-      Home-LoopEast: switch P1 moved to reverse
-      Home-LoopEast: switch P1 locked reverse
-      Home-LoopEast: signal Home is green
-    > request Back LoopWest
-      refused: Loop is held by route Home-LoopEast
-
-examples/overlaps.plan and examples/overlaps.script are a second lesson, on overlaps.
-
-It exits with 0 when the script was played, even if commands were refused, with 1 at a mistake in the
-plan or the script, and with 2 for wrong arguments or a file that can't be read. If its output can't
-be written, as on a full disk, it exits with 101, or quietly with 141 if a pipe's reader has gone.
+The command exits with 0 when the script was played, even if commands were refused, with 1 at a mistake
+in the plan or the script, and with 2 for wrong arguments or a file that can't be read. If its output
+can't be written, as on a full disk, it exits with 101, or quietly with 141 if a pipe's reader has gone.
 
 A script from a file or a pipe stops at its first mistake. If you give no script file and type at a
 terminal, a line with a mistake gets its message and changes nothing, and the next line is read. The
 end of input then exits with 0.
 
+## Terms
+- A *section* is a piece of track with a *detector*, which shows whether it's occupied or empty. A
+  *switch* in a section steers trains one of two ways, which are called normal and reverse.
+- A *route* is the path from one signal, its entry, to the next, its exit. It's named after them, as in
+  Home-LoopEast. It *holds* each of its sections until it frees it, and is *released* once it holds none.
+- A route's *approach* is the section in front of its entry signal, where a train comes up to it.
+- A train's *tail* is the part of it that's still in the approach after its front has entered the route.
+- A *fault* is a detector's change that doesn't fit a train running along the route, such as a flicker.
+  The route then frees nothing, and its signal stays at stop, until you reset it.
+- A *suspect* is a section that gave a route a fault though the route doesn't hold it, such as one just
+  behind the train or past the exit signal. It's out of use until that route is reset and released.
+- A section is *in doubt* while a route that holds or suspects it has a fault, or is waiting for steady
+  detectors, after a reset or at the end of a track. A train may be there, whatever its detector says.
+- An *overlap* is a margin of track past a signal, for a train that fails to stop there.
+- The *delay* is the time that the plan allows for a train to stop, or for detectors to prove steady.
+
 ## Plans
+A plan is a text file that describes the track, with one of the lines below for each thing on it.
 Lines can come in any order, and a name is any word without a `#`. In a plan or a script, a line's first
 `#` begins a comment if it's at the start or after a blank, and anywhere else it's a mistake. You don't
 list the routes, since they're found from the track. examples/station.plan is a whole plan.
@@ -42,6 +88,8 @@ list the routes, since they're found from the track. examples/station.plan is a 
 | `overlap MainEast J2 J3` | The signal's overlap: the sections just past it, as a train would run through them, with none twice and no other signal facing the train between them. |
 
 ## Scripts
+A script has one command on each line. You play both the signaler and the trains.
+
 | Command | Meaning |
 |-|-|
 | `request Home LoopEast` | Sets the route from one signal to the next, if it and its overlap are all free and empty, and no fault keeps part of them out of use. It also undoes a cancel, as below. |
@@ -57,22 +105,18 @@ if its section now shows empty, so a second cancel takes the whole delay.
 
 A route's last section is freed like the others, with the section past the exit signal as its next.
 At the end of a track there's none, so it's freed once the train has left it empty for the delay.
-A flicker just behind a train, or past its exit signal, is a fault too. That section becomes a
-*suspect*, and is out of use until the route is reset and released. NOTES.md has the finer rules.
+A flicker just behind a train, or past its exit signal, is a fault too, and makes that section a suspect.
 
-A section is *in doubt* while a route that holds or suspects it has a fault, or is waiting for steady
-detectors, after a reset or at the end of a track. A train may be there, whatever its detector says.
-
-A route's *approach* is the section in front of its signal. If it's occupied when a train enters the
-route, the train's *tail* is there until it first empties. Until then, the route's first section
-emptying is a fault. The approach doesn't become a suspect, and needn't be empty for the reset.
-Whatever comes into the approach later isn't that tail, so a second train can draw up to the signal.
-A train also has a tail if the approach is in doubt as it enters, even if it shows empty. See Limits.
+If the approach is occupied when a train enters the route, the train has a tail there until the approach
+first empties. Until then, the route's first section emptying is a fault. The approach doesn't become a
+suspect, and needn't be empty for the reset. Whatever comes into the approach later isn't that tail, so a
+second train can draw up to the signal. A train also has a tail if the approach is in doubt as it enters,
+even if it shows empty. Limits says where that can go wrong, and NOTES.md has the finer rules.
 
 ## Overlaps
-An *overlap* is a margin for a train that slides past a signal. A route to that signal reserves it, and
-moves and locks its switches, apart from one that's entered at its toe in the last section. The only
-route that may share it is an *onward route*: one from that signal which runs along the whole overlap.
+A route to a signal that has an overlap reserves that too. It moves and locks the overlap's switches,
+apart from one that's entered at its toe in the last section. The only route that may share the overlap
+is an *onward route*: one from that signal which runs along the whole of it.
 That may be set afterward, or beforehand if it's still green.
 
 An overlap is freed whole, at the first of these:
@@ -89,6 +133,7 @@ ends a reset's delay. It ignores a section that an onward route holds, unless it
 so a train can still leave that way. The overlap needn't be empty for a reset.
 
 ## Limits
+An interlocking knows only what its detectors show, and this one leaves out some of what a real one does.
 - Wagons left behind in the approach look just like a dropout under a long train, so they need a
   reset too.
 - If the approach is in doubt as it empties, or is empty and in doubt as the train enters, or its
@@ -140,7 +185,8 @@ fn main() {
 ```
 
 ## What's proved
-These rules hold for every plan that's accepted, and every sequence of calls to the library. They're
+`stet prove` checks the code against the rules below, which are written in it as claims.
+They hold for every plan that's accepted, and every sequence of calls to the library. They're
 about the plan as it was read and the interlocking's state, and not the events or their wording.
 "Occupied" and "empty" mean what the detector last reported. So a switch can still move under a train
 whose detector shows empty, and some flickers are taken for a train, as Limits says.
@@ -216,22 +262,22 @@ Faults and delays:
   and setting a canceled route again.
 
 ## What's only tested
-- That the plan which is read is the one in the text, that a valid plan is accepted, and that a `#`
-  inside a word is reported as a mistake.
-- Which of two equally short paths is taken. The search is compared with a walk of every path.
-- That the events match what happened, and that a refusal gives the right reason. Random sessions
-  compare the state, and the events for holds, overlaps, signals, switches and faults, with a separate
-  model. That includes calling a switch unlocked only once nothing locks it. They run on the sample
-  stations, a ring, a reversing loop, routes of one section, signals back to back, and random plans
-  with and without overlaps.
-- That every call ends, and doesn't panic. An index or a lookup that isn't proved safe is checked at
-  run time.
-- That a mistyped line at a terminal gets its message, and that the lesson goes on.
-- The wording, the script format and the command. A plan with 2,000 routes set at once plays its
-  10,000 commands in under a second, even with an overlap at each signal. Each command takes longer as
-  more sections are held.
-- The search's speed. Each reversing loop that has no signal, and is a shortcut for the route being
-  requested, doubles its time. Timed by hand, ten along one route take 0.1 s, and fifteen take 5 s.
-  A single such loop is slow too if it lies beyond dozens of crossovers with no signal: on four tracks,
-  48 crossovers took 5 s, and 60 took 94 s.
-- That another project can add the library and run the example above.
+`stet test --scripts` tries these on examples and random cases, but nothing proves them.
+- The plan that's read is the one in the text, a valid plan is accepted, and a `#` inside a word is
+  reported as a mistake.
+- Of two equally short paths, the right one is taken. The search is compared with a walk of every path.
+- The events match what happened, and a refusal gives the right reason. Random sessions compare the
+  state, and the events for holds, overlaps, signals, switches and faults, with a separate model. That
+  includes calling a switch unlocked only once nothing locks it. They run on the sample stations, a ring,
+  a reversing loop, routes of one section, signals back to back, and random plans with and without
+  overlaps.
+- Every call ends, and doesn't panic. An index or a lookup that isn't proved safe is checked at run time.
+- A mistyped line at a terminal gets its message, and the lesson goes on.
+- The wording, the script format and the command are as this page says, and its examples run as shown.
+  The one for the library is run from another project.
+- Large plans work. One with 2,000 routes set at once plays its 10,000 commands in under a second, even
+  with an overlap at each signal. Each command takes longer as more sections are held.
+- The search for a route is quick, except around reversing loops. Each one that has no signal, and is a
+  shortcut for the route being requested, doubles its time. Timed by hand, ten along one route take
+  0.1 s, and fifteen take 5 s. A single such loop is slow too if it lies beyond dozens of crossovers with
+  no signal: on four tracks, 48 crossovers took 5 s, and 60 took 94 s.

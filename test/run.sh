@@ -10,6 +10,16 @@ diff "$examples/lesson.out" out
 "$PROGRAM" "$examples/overlaps.plan" "$examples/overlaps.script" > out
 diff "$examples/overlaps.out" out
 
+# README.md's first example runs as shown.
+shown() { sed -n "/^\`\`\`$1\$/,/^\`\`\`\$/p" "$examples/../README.md" | grep -v '^```'; }
+mkdir -p readme/out
+ln -s "$PROGRAM" readme/out/interlock
+cp -R "$examples" readme/examples
+shown sh > example.sh
+(cd readme && sh ../example.sh) > out
+shown text | diff - out
+[ -s out ]
+
 code=0
 { cat "$examples/station.plan"; echo "overlap MainEast J2 J3 East Beyond"; } > wrong.plan
 "$PROGRAM" wrong.plan < /dev/null 2> err || code=$?
