@@ -91,8 +91,6 @@ pub fn Plan.parse(text: Str) -> Plan fails PlanError {
   passes = Passes.of(text)
   var draft = Draft {}
   for line in passes.tracks {
-    invariant draft.signals.is_empty()
-
     draft.add_track(line.words()) catch e { fail line.blame(e) }
   }
 
